@@ -1,0 +1,41 @@
+// Repeating sets of frames, and the binary tree that they form.
+//
+// The root is every frame. A slot's two halves have twice its period and take its frames in turn,
+// so any two slots either share no frame or one lies within the other.
+
+// The longest interval that a USB device can ask for.
+pub const longest_period = 1 << 15
+
+// A period of 2^level frames.
+pub type Level = Int where 0 <= it < 16
+pub type Period = Int where 1 <= it <= longest_period and it.is_power_of_two()
+
+// The frames whose number leaves `phase` when it's divided by `period`.
+pub data Slot { period: Period, phase: Size } where phase < period
+
+pub const every_frame = Slot { period: 1, phase: 0 }
+
+pub fn level_of(period: Period) -> Level { u32(period).trailing_zeros() }
+
+// The slot's place in a table of the whole tree. If the longest period is n, the places are 1..2n.
+pub fn Slot.index(self) -> Size { @period + @phase }
+
+// The slot with the given period that has all of this one's frames.
+pub fn Slot.widened_to(self, period: Period) -> Slot {
+  require period <= @period
+
+  Slot { period, phase: @phase & (period - 1) }
+}
+
+pub fn Slot.parent(self) -> Slot {
+  require @period > 1
+
+  @widened_to(@period / 2)
+}
+
+pub fn Slot.halves(self) -> (Slot, Slot) {
+  require @period < longest_period
+
+  period = 2 * @period
+  (Slot { period, phase: @phase }, Slot { period, phase: @phase + @period })
+}
