@@ -1,9 +1,62 @@
-// The invented controller, as a driver sees it: what it can be asked to do, and how long that
-// takes.
+// The invented controller, as a driver sees it.
+//
+// It shares a memory of 64-bit words with the driver. That begins with the frame list, which has a
+// link for each frame, and the descriptors follow. In each frame the controller does this:
+//
+// 1. If the frame's number is a multiple of the published alignment, it starts to run the published
+//    version.
+// 2. It reads the frame's link, at the frame's number modulo the length of the list.
+// 3. It follows the links to the end. It carries out a descriptor's transfer if the running version
+//    is at least the descriptor's `from` and less than its `until`, and skips it if not.
+// 4. It adds one to its frame counter, and forgets all that it has read.
+//
+// It reads a word at a time, and the driver may write between any two reads. Only transfers take
+// time on the bus.
 
 pub module
 
-must only panic explicitly
+import ./slots
+
+pub type Period = slots.Period
+
+// A provider has to carry out the calls in order, so that each store is visible to the controller
+// before the next call starts. On real hardware, that takes a memory barrier.
+pub port Controller {
+  // Returns once the controller has stopped reading the memory.
+  stop()
+
+  // Starts at frame 0, with version 0 both published and running.
+  start(frames: Period)
+
+  // Writes one whole word of the shared memory.
+  store(at: Size, word: u64)
+
+  // Sets the version and the alignment together, in one register.
+  publish(version: Version, alignment: Period)
+
+  running_version() readonly -> Version
+
+  // The number of frames that the controller has finished.
+  frame() readonly -> u64
+}
+
+// Each edit of the schedule makes a new version. At a billion edits a second, 64 bits would last
+// for centuries.
+pub type Version = u64
+
+// The `until` of a descriptor that hasn't been removed.
+pub const no_end: Version = 0xffff_ffff_ffff_ffff
+
+// A link is the position of a descriptor's first word, or this. No descriptor can be at position 0,
+// as the frame list is there.
+pub const end_of_list = 0
+
+// The positions of a descriptor's words, from its start.
+pub const link_word = 0
+pub const transfer_word = 1
+pub const from_word = 2
+pub const until_word = 3
+pub const descriptor_words = 4
 
 pub const frame_nanoseconds = 1_000_000
 
@@ -32,14 +85,14 @@ pub fn Transfer.time(self) -> Int {
 
 // Packs the address into bits 0 to 15, the bytes into 16 to 31, the hubs into 32 to 39 and the
 // speed into 40 and 41.
-pub fn Transfer.word(self) -> u64 {
-  claim Transfer.from_word(result) == self
+pub fn Transfer.pack(self) -> u64 {
+  claim Transfer.unpack(result) == self
 
   u64(@address) | (u64(@bytes) << 16) | (u64(@hubs) << 32) | (u64(Int(@speed)) << 40)
 }
 
 // Returns none for a word that no transfer packs into.
-pub fn Transfer.from_word(word: u64) -> Transfer? {
+pub fn Transfer.unpack(word: u64) -> Transfer? {
   speed: Speed = match word >> 40 {
     0 => :low
     1 => :full

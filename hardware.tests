@@ -15,11 +15,11 @@ test time_of {
 
 test "a transfer's word has the documented layout" {
   transfer = Transfer { address: 0x1234, speed: :high, bytes: 0xabcd, hubs: 0x56 }
-  expect transfer.word() == 0x2_56_abcd_1234
-  expect Transfer.from_word(0x2_56_abcd_1234) == transfer
-  expect Transfer.from_word(0x3_56_abcd_1234) is none
+  expect transfer.pack() == 0x2_56_abcd_1234
+  expect Transfer.unpack(0x2_56_abcd_1234) == transfer
+  expect Transfer.unpack(0x3_56_abcd_1234) is none
 }
 
 test "every transfer survives packing" (transfer: Transfer) {
-  expect Transfer.from_word(transfer.word()) == transfer
+  expect Transfer.unpack(transfer.pack()) == transfer
 }

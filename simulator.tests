@@ -1,0 +1,57 @@
+import ./hardware { no_end }
+
+fn transfer_for(address: u16) -> Transfer { Transfer { address, speed: :high, bytes: 0 } }
+
+// Device 1 has the even frames. It leads on to device 2, which has every frame of version 1.
+fn hand_built() -> Simulator {
+  frame_list = [u64(2), 6]
+  first = [u64(6), transfer_for(1).pack(), 0, no_end]
+  second = [u64(0), transfer_for(2).pack(), 1, 2]
+  var simulator = Simulator.new(10)
+  for at, word in frame_list[..] + first + second { simulator.store(at, word) }
+  simulator.start(2)
+  simulator
+}
+
+fn visits(edit simulator: Simulator, frames: Int) -> List<List<Int>> {
+  var all = List<List<Int>>()
+  for _ in 0..frames {
+    all.push(simulator.run_frame().transfers.map(each => Int(each.address)))
+  }
+
+  all
+}
+
+test "it serves the descriptors that belong to the running version" {
+  var simulator = hand_built()
+  expect visits(edit simulator, 2) == [[1], []]
+  simulator.publish(1, 1)
+  expect visits(edit simulator, 2) == [[1, 2], [2]]
+  simulator.publish(2, 1)
+  expect visits(edit simulator, 2) == [[1], []]
+  expect simulator.frame() == 6
+}
+
+test "a version waits for a frame that's a multiple of its alignment" {
+  var simulator = hand_built()
+  _ = simulator.run_frame()
+  simulator.publish(1, 4)
+  expect visits(edit simulator, 3) == [[], [1], []] and simulator.running_version() == 0
+  expect visits(edit simulator, 1) == [[1, 2]] and simulator.running_version() == 1
+}
+
+test "a frame keeps the version that it began with" {
+  var simulator = hand_built()
+  expect simulator.step() is none and simulator.step() is none
+  expect simulator.cursor() == 2
+  simulator.publish(1, 1)
+  expect visits(edit simulator, 2) == [[1], [2]]
+}
+
+test "a stopped controller reads nothing" {
+  var simulator = hand_built()
+  simulator.stop()
+  for _ in 0..20 {
+    expect simulator.step() is none and simulator.cursor() is none
+  }
+}
