@@ -1,0 +1,108 @@
+// Links descriptors into the tree that the controller walks.
+//
+// Each slot has a chain of descriptors, whose last links to the chain of the nearest ancestor that
+// has any. A frame's walk therefore goes from its longest period to its shortest, and one
+// descriptor serves all of a device's frames. An empty slot takes no descriptor at all.
+//
+// The driver never reads the shared memory. It works from a copy of the chains that's kept here.
+
+import ./hardware { Controller, Period, descriptor_words, end_of_list, link_word }
+import ./slots { Slot, every_frame }
+
+// A descriptor's number, counting from 0.
+pub type Descriptor = u32
+
+type Chain { first: Descriptor, last: Descriptor }
+type Neighbors { previous: Descriptor? = none, next: Descriptor? = none }
+
+pub type Tree { frames: Period, chains: List<Chain?>, neighbors: List<Neighbors> }
+  where chains.size == 2 * frames
+
+// Clears the frame list, so the controller has to be stopped.
+pub fn Tree.new(frames: Period, descriptors: u32) -> Tree {
+  for frame in 0..frames { Controller.store(frame, end_of_list) }
+
+  Tree {
+    frames,
+    chains: List<Chain?>.filled(2 * frames, none),
+    neighbors: List.filled(descriptors, Neighbors {}),
+  }
+}
+
+// Where a descriptor starts in the shared memory.
+pub fn Tree.position(self, descriptor: Descriptor) -> Size {
+  @frames + descriptor_words * Int(descriptor)
+}
+
+// Adds a descriptor to the end of a slot's chain. Its other words have to be written already.
+pub fn Tree.link(edit self, descriptor: Descriptor, slot: Slot) {
+  // This comes first, so that a controller that reaches the descriptor goes on to the ancestors.
+  @store_link(descriptor, @link_after(slot))
+
+  link = u64(@position(descriptor))
+  if edit @chains[slot.index()] is some(chain) {
+    previous = replace(edit chain.last, descriptor)
+    @neighbors[descriptor] = Neighbors { previous }
+    @neighbors[previous].next = descriptor
+    @store_link(previous, link)
+  } else {
+    @chains[slot.index()] = Chain { first: descriptor, last: descriptor }
+    @neighbors[descriptor] = Neighbors {}
+    @redirect(slot, link)
+  }
+}
+
+// Makes every link to a descriptor bypass it. The descriptor itself is left as it is, since the
+// controller may be on it, and will need its link.
+pub fn Tree.unlink(edit self, descriptor: Descriptor, slot: Slot) {
+  Neighbors { previous, next } = @neighbors[descriptor]
+  bypass = if next is some(after) { u64(@position(after)) } else { @link_after(slot) }
+  if previous is some(before) {
+    @neighbors[before].next = next
+    @store_link(before, bypass)
+  } else {
+    @redirect(slot, bypass)
+  }
+
+  if next is some(after) { @neighbors[after].previous = previous }
+
+  chain = @chains[slot.index()] else panic("a linked descriptor is in its slot's chain")
+  first = if previous is none { next } else { chain.first }
+  last = if next is none { previous } else { chain.last }
+  @chains[slot.index()] = if (first, last) is (some(head), some(tail)) {
+    Chain { first: head, last: tail }
+  } else {
+    none
+  }
+}
+
+// Where a walk goes once it has finished a slot's chain.
+fn Tree.link_after(self, start: Slot) -> u64 {
+  var slot = start
+  while slot.period > 1 {
+    slot = slot.parent()
+    if @chains[slot.index()] is some(chain) { return u64(@position(chain.first)) }
+  }
+
+  end_of_list
+}
+
+// Replaces every link that leads into a slot's chain from the longer periods or the frame list.
+fn Tree.redirect(self, slot: Slot, link: u64) {
+  max_depth 16
+
+  if slot.period == @frames { return Controller.store(slot.phase, link) }
+
+  (first, second) = slot.halves()
+  for half in [first, second] {
+    if @chains[half.index()] is some(chain) {
+      @store_link(chain.last, link)
+    } else {
+      @redirect(half, link)
+    }
+  }
+}
+
+fn Tree.store_link(self, descriptor: Descriptor, link: u64) {
+  Controller.store(@position(descriptor) + link_word, link)
+}
