@@ -23,7 +23,7 @@ type Next =
   | read_link(Size)
   | end_frame
 
-pub type Simulator {
+pub shared type Simulator {
   pub readonly memory: List<u64>,
   frames: Period = 1,
   published: Version = 0,

@@ -89,7 +89,7 @@ fn Tree.link_after(self, start: Slot) -> u64 {
 
 // Replaces every link that leads into a slot's chain from the longer periods or the frame list.
 fn Tree.redirect(self, slot: Slot, link: u64) {
-  max_depth 16
+  decreases @frames - slot.period
 
   if slot.period == @frames { return Controller.store(slot.phase, link) }
 

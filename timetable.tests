@@ -1,0 +1,108 @@
+import ./simulator { Simulator }
+
+const small = Config { frames: 8, addresses: 8, descriptors: 8 }
+
+with Controller = Simulator.new(small.memory_words())
+
+// A transfer that takes this many microseconds.
+fn taking(address: Address, microseconds: Int) -> Transfer {
+  Transfer { address, speed: :high, bytes: u16((microseconds - 1) * 50) }
+}
+
+// The addresses that the controller visits in each of its next frames.
+fn visits(frames: Int) -> List<List<Int>> {
+  var all = List<List<Int>>()
+  for _ in 0..frames {
+    all.push(Controller.run_frame().transfers.map(each => Int(each.address)))
+  }
+
+  all
+}
+
+fn full(needed_microseconds: Int, frames: [(Int, Int)]) -> Refusal {
+  :too_full(Shortage {
+    needed: needed_microseconds * 1000,
+    frames: frames.map(((frame, free)) => FullFrame { frame, free: free * 1000 }),
+  })
+}
+
+test "devices are spread over the frames, and visited once in each period" {
+  var bus = Timetable.new(small)
+  expect bus.join(taking(1, 100), 1).phase == 0
+  expect bus.join(taking(2, 300), 2).phase == 0
+  expect bus.join(taking(3, 200), 4).phase == 1
+  last = bus.join(taking(4, 50), 4)
+  expect last == Reservation { transfer: taking(4, 50), period: 4, phase: 3, version: 4 }
+  expect bus.reservation(4) == last and bus.reservation(5) is none and bus.reservation(8) is none
+  expect bus.frame_times().map(time => time / 1000) == [400, 300, 400, 150, 400, 300, 400, 150]
+
+  expect not bus.has_taken_effect(last.version)
+  for _ in 0..4 { expect visits(4) == [[2, 1], [3, 1], [2, 1], [4, 1]] }
+  expect bus.has_taken_effect(last.version)
+}
+
+test "a frame can be filled to its budget, and not a nanosecond more" {
+  var bus = Timetable.new(Config { ..small, budget: 100_000 })
+  expect bus.join(taking(1, 100), 1) succeeds
+
+  bus = Timetable.new(Config { ..small, frames: 1, budget: 99_999 })
+  shortage = Shortage { needed: 100_000, frames: [FullFrame { frame: 0, free: 99_999 }] }
+  expect bus.join(taking(1, 100), 1) fails Refusal.too_full(shortage)
+}
+
+test "a refusal names the frames that are too full, and no others" {
+  var bus = Timetable.new(small)
+  _ = bus.join(taking(1, 800), 8)
+  _ = bus.join(taking(2, 700), 2)
+  _ = bus.join(taking(3, 600), 8)
+  refusal = full(300, [(0, 100), (1, 200), (3, 200), (5, 200), (7, 200)])
+  expect bus.join(taking(4, 300), 2) fails refusal
+  expect bus.reservation(4) is none
+  expect bus.join(taking(4, 300), 4).phase == 2
+}
+
+test "a slow device that fits on its own may not fit behind a hub" {
+  var bus = Timetable.new(Config { ..small, budget: 100_000 })
+  mouse = Transfer { address: 1, speed: :low, bytes: 4 }
+  expect bus.join(Transfer { ..mouse, hubs: 1 }, 8) fails :too_full(Shortage {
+    needed: 109_000,
+    ..,
+  })
+
+  expect bus.join(mouse, 8) succeeds
+}
+
+test "a transfer that's longer than a frame is refused" {
+  var bus = Timetable.new(small)
+  huge = Transfer { address: 1, speed: :low, bytes: 65_535, hubs: 255 }
+  expect bus.join(huge, 8) fails :too_full(Shortage { needed: 414_757_750, .. })
+}
+
+test "a period has to be a power of two that the frame list can hold" {
+  var bus = Timetable.new(small)
+  expect bus.join(
+    taking(1, 1),
+    each(Int.min_value(), -4, 0, 3, 6, 16, Int.max_value()),
+  ) fails :bad_period
+  expect [-1, 0].all(interval => bus.period_for(interval) is none)
+  expect [1, 2, 3, 7, 8, 10, Int.max_value()].filter_map(n => bus.period_for(n))
+    == [1, 2, 2, 4, 8, 8, 8]
+}
+
+test "a device needs an address of its own, and a descriptor" {
+  var bus = Timetable.new(Config { ..small, descriptors: 1 })
+  expect bus.join(taking(8, 1), 1) fails :bad_address
+  _ = bus.join(taking(7, 1), 1)
+  expect bus.join(taking(7, 1), 2) fails :already_joined
+  expect bus.join(taking(0, 1), 1) fails :no_descriptor
+  expect bus.frame_times() == List.filled(8, 1000) and visits(2) == [[7], [7]]
+}
+
+test "a new timetable takes over a controller that's in the middle of a frame" {
+  var bus = Timetable.new(small)
+  _ = bus.join(taking(1, 1), 1)
+  for _ in 0..each(0..8) { _ = Controller.step() }
+  bus = Timetable.new(small)
+  _ = bus.join(taking(2, 1), 2)
+  expect visits(2) == [[2], []]
+}
