@@ -9,7 +9,7 @@ pub module
 
 import ./hardware { Controller, descriptor_words, no_end }
 import ./loads { Loads }
-import ./pool { Pool }
+import ./pool { Pool, Removal }
 import ./slots { Slot }
 import ./tree { Descriptor, Tree }
 
@@ -46,7 +46,15 @@ pub data FullFrame { frame: Size, free: Int }
 // `frames` has every frame of the frame list with less than `needed` nanoseconds free, in order.
 pub data Shortage { needed: Int, frames: List<FullFrame> }
 
-pub type Refusal = too_full(Shortage) | no_descriptor | bad_period | bad_address | already_joined
+pub type Refusal =
+  | too_full(Shortage)
+  | no_descriptor
+  | bad_period
+  | bad_address
+  | already_joined
+  | not_joined
+
+fn Reservation.slot(self) -> Slot { Slot { period: @period, phase: @phase } }
 
 type Device { reservation: Reservation, descriptor: Descriptor }
 
@@ -82,11 +90,29 @@ pub fn Timetable.join(edit self, transfer: Transfer, period: Int) -> Reservation
   if @devices[transfer.address] is not none { fail :already_joined }
 
   slot = @find_room(transfer.time(), @checked_period(period))
-  descriptor = @pool.acquire() else fail :no_descriptor
+  descriptor = @acquire_descriptor()
   reservation = @install(transfer, slot, descriptor)
   @publish()
   reservation
 }
+
+// Removes a device. Its time can be given to another at once. The controller may go on visiting it
+// until the version that's returned has taken effect, so keep its buffers until then.
+pub fn Timetable.leave(edit self, address: Address) -> Version fails Refusal
+    uses hardware.Controller {
+  device = @device(address)
+  @loads.subtract(device.reservation.slot(), device.reservation.transfer.time())
+  @retire(device)
+  @devices[address] = none
+  @publish()
+  @version
+}
+
+// Unlinks removed descriptors, and frees those that the controller can no longer reach. Call it
+// about once a frame. A request that needs a descriptor calls it too.
+pub fn Timetable.reclaim(edit self) uses hardware.Controller { @pool.reclaim(edit @tree) }
+
+pub fn Timetable.free_descriptors(self) -> Size { @pool.free }
 
 // The longest period that's no longer than the interval a device asks for, in frames. It's none if
 // the interval is less than one.
@@ -105,6 +131,11 @@ pub fn Timetable.frame_times(self) -> List<Int> { @loads.by_frame().map(time => 
 // Whether the controller has started on the edit that made this version.
 pub fn Timetable.has_taken_effect(self, version: Version) -> Bool uses hardware.Controller {
   Controller.running_version() >= version
+}
+
+fn Timetable.device(self, address: Address) -> Device fails Refusal {
+  if address >= @devices.size { fail :bad_address }
+  @devices[address] else fail :not_joined
 }
 
 fn Timetable.checked_period(self, period: Int) -> Period fails Refusal {
@@ -128,6 +159,11 @@ fn Timetable.shortage(self, needed: Int) -> Shortage {
   Shortage { needed, frames }
 }
 
+fn Timetable.acquire_descriptor(edit self) -> Descriptor fails Refusal {
+  @reclaim()
+  @pool.acquire() else fail :no_descriptor
+}
+
 // Gives a device its time and its descriptor, as of the next version.
 fn Timetable.install(
   edit self,
@@ -146,6 +182,13 @@ fn Timetable.install(
   reservation = Reservation { transfer, period: slot.period, phase: slot.phase, version }
   @devices[transfer.address] = Device { reservation, descriptor }
   reservation
+}
+
+// Ends a device's descriptor, as of the next version.
+fn Timetable.retire(edit self, device: Device) {
+  until = @version + 1
+  Controller.store(@tree.position(device.descriptor) + hardware.until_word, until)
+  @pool.retire(Removal { descriptor: device.descriptor, slot: device.reservation.slot(), until })
 }
 
 fn Timetable.publish(edit self) {

@@ -106,3 +106,38 @@ test "a new timetable takes over a controller that's in the middle of a frame" {
   _ = bus.join(taking(2, 1), 2)
   expect visits(2) == [[2], []]
 }
+
+test "a device that leaves is no longer visited, and the others go on" {
+  var bus = Timetable.new(small)
+  _ = bus.join(taking(1, 100), 1)
+  _ = bus.join(taking(2, 100), 2)
+  expect visits(2) == [[2, 1], [1]]
+
+  version = bus.leave(1)
+  expect not bus.has_taken_effect(version) and bus.reservation(1) is none
+  expect visits(2) == [[2], []] and bus.has_taken_effect(version)
+  expect bus.leave(1) fails :not_joined
+  expect bus.leave(8) fails :bad_address
+}
+
+test "a device can take over another's time in the middle of a frame, without sharing it" {
+  var bus = Timetable.new(small)
+  _ = bus.join(taking(1, 900), 1)
+  for _ in 0..each(1..7) { _ = Controller.step() }
+  _ = bus.leave(1)
+  _ = bus.join(taking(2, 900), 1)
+  expect visits(3) == [[1], [2], [2]]
+}
+
+test "the last descriptor comes back two frames after its device leaves" {
+  var bus = Timetable.new(Config { ..small, descriptors: 1 })
+  _ = bus.join(taking(1, 1), 1)
+  _ = bus.leave(1)
+  for _ in 0..2 {
+    expect bus.join(taking(2, 1), 1) fails :no_descriptor
+    expect visits(1) == [[]]
+  }
+
+  expect bus.join(taking(2, 1), 1) succeeds
+  expect visits(1) == [[2]]
+}
