@@ -10,7 +10,8 @@ pub module
 import ./hardware { Controller, descriptor_words, no_end }
 import ./loads { Loads }
 import ./pool { Pool, Removal }
-import ./slots { Slot }
+import ./slots { Slot, every_frame }
+import ./versions { Versions }
 import ./tree { Descriptor, Tree }
 
 pub type Address = hardware.Address
@@ -65,7 +66,7 @@ pub unique type Timetable {
   loads: Loads,
   tree: Tree,
   pool: Pool,
-  version: Version = 0,
+  versions: Versions = Versions.new(),
 }
 
 // Restarts the controller with an empty schedule.
@@ -89,10 +90,37 @@ pub fn Timetable.join(edit self, transfer: Transfer, period: Int) -> Reservation
   if transfer.address >= @devices.size { fail :bad_address }
   if @devices[transfer.address] is not none { fail :already_joined }
 
-  slot = @find_room(transfer.time(), @checked_period(period))
+  slot = @find_room(transfer.time(), @checked_period(period), every_frame)
   descriptor = @acquire_descriptor()
   reservation = @install(transfer, slot, descriptor)
-  @publish()
+  _ = @versions.publish()
+  reservation
+}
+
+// Gives the device at the transfer's address a new transfer and period. Its own old time counts as
+// free. If the change is refused, the old reservation goes on as it was.
+//
+// The change takes effect at a frame where an old period ends and a new one begins, so each period
+// has exactly one visit. The device stays in step with its old phase if there's room.
+pub fn Timetable.change(edit self, transfer: Transfer, period: Int) -> Reservation fails Refusal
+    uses hardware.Controller {
+  device = @device(transfer.address)
+  new_period = @checked_period(period)
+  old_slot = device.reservation.slot()
+  old_time = device.reservation.transfer.time()
+  in_step = old_slot.widened_to(min(old_slot.period, new_period))
+
+  @loads.subtract(old_slot, old_time)
+  (slot, descriptor) = {
+    (@find_room(transfer.time(), new_period, in_step), @acquire_descriptor())
+  } catch refusal {
+    @loads.add(old_slot, old_time)
+    fail refusal
+  }
+
+  @retire(device)
+  reservation = @install(transfer, slot, descriptor)
+  _ = @versions.publish(max(old_slot.period, new_period))
   reservation
 }
 
@@ -104,8 +132,7 @@ pub fn Timetable.leave(edit self, address: Address) -> Version fails Refusal
   @loads.subtract(device.reservation.slot(), device.reservation.transfer.time())
   @retire(device)
   @devices[address] = none
-  @publish()
-  @version
+  @versions.publish()
 }
 
 // Unlinks removed descriptors, and frees those that the controller can no longer reach. Call it
@@ -143,10 +170,14 @@ fn Timetable.checked_period(self, period: Int) -> Period fails Refusal {
   Period.of(period) else fail :bad_period
 }
 
-fn Timetable.find_room(self, time: Int, period: Period) -> Slot fails Refusal {
-  lightest = @loads.lightest(period)
-  if lightest.busiest + time > @config.budget { fail :too_full(@shortage(time)) }
-  lightest.slot
+// Picks the lightest slot within the preferred branch, or the lightest of all if that has no room.
+fn Timetable.find_room(self, time: Int, period: Period, preferred: Slot) -> Slot fails Refusal {
+  for branch in [preferred, every_frame] {
+    lightest = @loads.lightest(period, branch)
+    if lightest.busiest + time <= @config.budget { return lightest.slot }
+  }
+
+  fail :too_full(@shortage(time))
 }
 
 fn Timetable.shortage(self, needed: Int) -> Shortage {
@@ -171,7 +202,7 @@ fn Timetable.install(
   slot: Slot,
   descriptor: Descriptor,
 ) -> Reservation {
-  version = @version + 1
+  version = @versions.next()
   at = @tree.position(descriptor)
   Controller.store(at + hardware.transfer_word, transfer.pack())
   Controller.store(at + hardware.from_word, version)
@@ -186,12 +217,7 @@ fn Timetable.install(
 
 // Ends a device's descriptor, as of the next version.
 fn Timetable.retire(edit self, device: Device) {
-  until = @version + 1
+  until = @versions.next()
   Controller.store(@tree.position(device.descriptor) + hardware.until_word, until)
   @pool.retire(Removal { descriptor: device.descriptor, slot: device.reservation.slot(), until })
-}
-
-fn Timetable.publish(edit self) {
-  @version += 1
-  Controller.publish(@version, 1)
 }

@@ -141,3 +141,53 @@ test "the last descriptor comes back two frames after its device leaves" {
   expect bus.join(taking(2, 1), 1) succeeds
   expect visits(1) == [[2]]
 }
+
+test "a rate changes where an old period ends and a new one begins" {
+  var bus = Timetable.new(small)
+  _ = bus.join(taking(1, 100), 4)
+  expect visits(1) == [[1]]
+  _ = bus.change(taking(1, 100), 1)
+  expect visits(6) == [[], [], [], [1], [1], [1]]
+  _ = bus.change(taking(1, 100), 4)
+  expect visits(6) == [[1], [1], [], [], [], [1]]
+}
+
+test "a device's own time counts as free when it changes" {
+  var bus = Timetable.new(small)
+  _ = bus.join(taking(1, 800), 1)
+  expect bus.change(taking(1, 900), 1) succeeds
+  expect bus.frame_times() == List.filled(8, 900_000) and visits(2) == [[1], [1]]
+}
+
+test "a change stays in step with the old phase while there's room, and moves when there isn't" {
+  var bus = Timetable.new(small)
+  _ = bus.join(taking(1, 100), 2)
+  _ = bus.join(taking(2, 200), 2)
+  _ = bus.join(taking(3, 500), 2)
+  expect bus.change(taking(1, 400), 4).phase == 0
+  expect bus.change(taking(1, 401), 4).phase == 1
+}
+
+test "a refused change leaves the old reservation working" {
+  var bus = Timetable.new(Config { ..small, frames: 4, descriptors: 2 })
+  _ = bus.join(taking(1, 700), 4)
+  before = bus.join(taking(2, 300), 2)
+  expect bus.change(taking(2, 300), 1) fails full(300, [(0, 200)])
+  expect bus.change(taking(2, 300), 3) fails :bad_period
+  expect bus.change(taking(2, 100), 1) fails :no_descriptor
+  expect bus.change(taking(3, 100), 1) fails :not_joined
+  expect bus.change(taking(8, 100), 1) fails :bad_address
+  expect bus.reservation(2) == before and bus.frame_times() == [700_000, 300_000, 0, 300_000]
+  for _ in 0..2 { expect visits(4) == [[1], [2], [], [2]] }
+}
+
+test "an edit that follows a change waits with it, and later ones don't" {
+  var bus = Timetable.new(small)
+  _ = bus.join(taking(1, 100), 4)
+  expect visits(1) == [[1]]
+  _ = bus.change(taking(1, 100), 2)
+  _ = bus.join(taking(2, 100), 1)
+  expect visits(4) == [[], [], [], [1, 2]]
+  _ = bus.leave(2)
+  expect visits(2) == [[], [1]]
+}
