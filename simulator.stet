@@ -38,9 +38,9 @@ pub fn Simulator.new(words: Size) -> Simulator {
 }
 
 pub Simulator is Controller {
-  fn stop(edit self) { @next = :stopped }
+  pub fn stop(edit self) { @next = :stopped }
 
-  fn start(edit self, frames: Period) {
+  pub fn start(edit self, frames: Period) {
     @frames = frames
     @published = 0
     @alignment = 1
@@ -48,16 +48,16 @@ pub Simulator is Controller {
     @next = :begin_frame
   }
 
-  fn store(edit self, at: Size, word: u64) { @memory[at] = word }
+  pub fn store(edit self, at: Size, word: u64) { @memory[at] = word }
 
-  fn publish(edit self, version: Version, alignment: Period) {
+  pub fn publish(edit self, version: Version, alignment: Period) {
     @published = version
     @alignment = alignment
   }
 
-  fn running_version(self) -> Version { @current.version }
+  pub fn running_version(self) -> Version { @current.version }
 
-  fn frame(self) -> u64 { u64(@current.number) }
+  pub fn frame(self) -> u64 { u64(@current.number) }
 }
 
 // Runs to the end of the current frame. It panics if the controller is stopped.

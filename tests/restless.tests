@@ -1,0 +1,87 @@
+// A controller that runs on by a random amount before each of the driver's calls, as real hardware
+// does while the driver is busy or interrupted. It panics if the driver reuses a descriptor too
+// soon.
+
+import random
+import ../hardware { Controller, Period, Version }
+import ../simulator { Frame, Simulator }
+
+// How far the controller gets between two calls. A bursty one mostly stays where it is.
+pub type Pace = crawling | steady | bursty
+
+pub shared type Restless {
+  simulator: Simulator,
+  frames: Period,
+  pace: Pace,
+  rng: random.Rng,
+  pub readonly log: List<Frame> = [],
+}
+
+pub fn Restless.new(words: Size, frames: Period, pace: Pace, seed: u64) -> Restless {
+  Restless { simulator: Simulator.new(words), frames, pace, rng: random.new(seed) }
+}
+
+pub Restless is Controller {
+  fn stop(edit self) { @simulator.stop() }
+
+  fn start(edit self, frames: Period) { @simulator.start(frames) }
+
+  fn store(edit self, at: Size, word: u64) {
+    @drift()
+    if at >= @frames { @check_store(at) }
+    @simulator.store(at, word)
+  }
+
+  fn publish(edit self, version: Version, alignment: Period) {
+    @drift()
+    @simulator.publish(version, alignment)
+  }
+
+  fn running_version(edit self) -> Version {
+    @drift()
+    @simulator.running_version()
+  }
+
+  fn frame(edit self) -> u64 {
+    @drift()
+    @simulator.frame()
+  }
+}
+
+fn Restless.drift(edit self) {
+  steps = match @pace {
+    :crawling => @rng.below(2)
+    :steady => @rng.below(12)
+    :bursty => if @rng.below(12) == 0 { @rng.below(120) } else { 0 }
+  }
+
+  for _ in 0..steps {
+    if @simulator.step() is some(frame) { @log.push(frame) }
+  }
+}
+
+pub fn Restless.run_frames(edit self, count: Int) {
+  for _ in 0..count { @log.push(@simulator.run_frame()) }
+}
+
+// A linked descriptor may get a new link or an end. Any other write to one that the controller can
+// reach means that it's being reused.
+fn Restless.check_store(self, at: Size) {
+  word = (at - @frames) % hardware.descriptor_words
+  descriptor = at - word
+  is_linked = @simulator.memory[..@frames].any(link => @leads_to(Size(link), descriptor))
+  is_ahead = @simulator.cursor() is some(cursor) and @leads_to(cursor, descriptor)
+  is_edit = is_linked and (word == hardware.link_word or word == hardware.until_word)
+  if (is_linked or is_ahead) and not is_edit { panic("a descriptor was reused within reach") }
+}
+
+fn Restless.leads_to(self, start: Size, descriptor: Size) -> Bool {
+  var link = start
+  for _ in 0..@simulator.memory.size {
+    if link == hardware.end_of_list { return false }
+    if link == descriptor { return true }
+    link = Size(@simulator.memory[link + hardware.link_word])
+  }
+
+  panic("the links go round in a circle")
+}
