@@ -41,6 +41,8 @@ pub fn Config.memory_words(self) -> Size { @frames + descriptor_words * Int(@des
 // once the controller is running `version`.
 pub data Reservation { transfer: Transfer, period: Period, phase: Size, version: Version }
 
+fn Reservation.slot(self) -> Slot { Slot { period: @period, phase: @phase } }
+
 // `free` is what's left of the frame's budget, in nanoseconds.
 pub data FullFrame { frame: Size, free: Int }
 
@@ -55,7 +57,27 @@ pub type Refusal =
   | already_joined
   | not_joined
 
-fn Reservation.slot(self) -> Slot { Slot { period: @period, phase: @phase } }
+Refusal is Shown {
+  fn text(self) -> Text {
+    match self {
+      :too_full(shortage) => shortage.summary()
+      :no_descriptor =>
+        "no descriptor is free, though removed ones come back as the controller moves on"
+      :bad_period => "the period isn't a power of two from 1 to Config.frames"
+      :bad_address => "the address isn't below Config.addresses"
+      :already_joined => "a device with that address has already joined"
+      :not_joined => "no device with that address has joined"
+    }
+  }
+}
+
+// Names the first few frames, and counts the rest.
+fn Shortage.summary(self) -> Text {
+  named = @frames.first_items(8)
+  numbers = named.map(each => "{each.frame}").join(", ")
+  rest = if @frames.size > named.size { " and {@frames.size - named.size} more" } else { "" }
+  "a turn takes {@needed.with_commas()} ns, and these frames are too full: {numbers}{rest}"
+}
 
 type Device { reservation: Reservation, descriptor: Descriptor }
 

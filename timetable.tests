@@ -191,3 +191,10 @@ test "an edit that follows a change waits with it, and later ones don't" {
   _ = bus.leave(2)
   expect visits(2) == [[], [1]]
 }
+
+test "a refusal's message names the first frames, and counts the rest" {
+  expect "{full(300, [(1, 0), (5, 0)])}"
+    == "a turn takes 300,000 ns, and these frames are too full: 1, 5"
+  expect "{full(2, List.filled_by(10, n => (2 * n, 1)))}"
+    == "a turn takes 2,000 ns, and these frames are too full: 0, 2, 4, 6, 8, 10, 12, 14 and 2 more"
+}
