@@ -34,10 +34,10 @@ pub port Controller {
   // Sets the version and the alignment together, in one register.
   publish(version: Version, alignment: Period)
 
-  running_version() readonly -> Version
+  running_version() -> Version
 
   // The number of frames that the controller has finished.
-  frame() readonly -> u64
+  frame() -> u64
 }
 
 // Each edit of the schedule makes a new version. At a billion edits a second, 64 bits would last
