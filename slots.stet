@@ -39,3 +39,15 @@ pub fn Slot.halves(self) -> (Slot, Slot) {
   period = 2 * @period
   (Slot { period, phase: @phase }, Slot { period, phase: @phase + @period })
 }
+
+// Where a depth-first walk of `branch` goes once it has finished this slot and all that's below it.
+pub fn Slot.next_within(self, branch: Slot) -> Slot? {
+  var slot = self
+  while slot.period > branch.period {
+    (first, second) = slot.parent().halves()
+    if slot == first { return second }
+    slot = slot.parent()
+  }
+
+  none
+}

@@ -7,7 +7,7 @@
 // The driver never reads the shared memory. It works from a copy of the chains that's kept here.
 
 import ./hardware { Controller, Period, descriptor_words, end_of_list, link_word }
-import ./slots { Slot, every_frame }
+import ./slots { Slot }
 
 // A descriptor's number, counting from 0.
 pub type Descriptor = u32
@@ -15,8 +15,13 @@ pub type Descriptor = u32
 type Chain { first: Descriptor, last: Descriptor }
 type Neighbors { previous: Descriptor? = none, next: Descriptor? = none }
 
-pub type Tree { frames: Period, chains: List<Chain?>, neighbors: List<Neighbors> }
-  where chains.size == 2 * frames
+pub type Tree {
+  frames: Period,
+  chains: List<Chain?>,
+  // For each slot, how many of the slots below it have a chain.
+  chains_below: List<i32>,
+  neighbors: List<Neighbors>,
+} where chains.size == 2 * frames and chains_below.size == 2 * frames
 
 // Clears the frame list, so the controller has to be stopped.
 pub fn Tree.new(frames: Period, descriptors: u32) -> Tree {
@@ -25,6 +30,7 @@ pub fn Tree.new(frames: Period, descriptors: u32) -> Tree {
   Tree {
     frames,
     chains: List<Chain?>.filled(2 * frames, none),
+    chains_below: List.filled(2 * frames, i32(0)),
     neighbors: List.filled(descriptors, Neighbors {}),
   }
 }
@@ -48,6 +54,7 @@ pub fn Tree.link(edit self, descriptor: Descriptor, slot: Slot) {
   } else {
     @chains[slot.index()] = Chain { first: descriptor, last: descriptor }
     @neighbors[descriptor] = Neighbors {}
+    @count_chain(slot, 1)
     @redirect(slot, link)
   }
 }
@@ -69,10 +76,20 @@ pub fn Tree.unlink(edit self, descriptor: Descriptor, slot: Slot) {
   chain = @chains[slot.index()] else panic("a linked descriptor is in its slot's chain")
   first = if previous is none { next } else { chain.first }
   last = if next is none { previous } else { chain.last }
-  @chains[slot.index()] = if (first, last) is (some(head), some(tail)) {
-    Chain { first: head, last: tail }
+  if (first, last) is (some(head), some(tail)) {
+    @chains[slot.index()] = Chain { first: head, last: tail }
   } else {
-    none
+    @chains[slot.index()] = none
+    @count_chain(slot, -1)
+  }
+}
+
+// Tells a slot's ancestors that it has gained or lost its chain.
+fn Tree.count_chain(edit self, start: Slot, change: i32) {
+  var slot = start
+  while slot.period > 1 {
+    slot = slot.parent()
+    @chains_below[slot.index()] += change
   }
 }
 
@@ -88,18 +105,20 @@ fn Tree.link_after(self, start: Slot) -> u64 {
 }
 
 // Replaces every link that leads into a slot's chain from the longer periods or the frame list.
-fn Tree.redirect(self, slot: Slot, link: u64) {
-  decreases @frames - slot.period
-
-  if slot.period == @frames { return Controller.store(slot.phase, link) }
-
-  (first, second) = slot.halves()
-  for half in [first, second] {
-    if @chains[half.index()] is some(chain) {
+// It goes through the branch depth first, and turns back wherever there's a chain or nothing below.
+fn Tree.redirect(self, branch: Slot, link: u64) {
+  var slot = branch
+  loop {
+    if slot != branch and @chains[slot.index()] is some(chain) {
       @store_link(chain.last, link)
+    } else if @chains_below[slot.index()] == 0 {
+      for frame in slot.phase..@frames by slot.period { Controller.store(frame, link) }
     } else {
-      @redirect(half, link)
+      slot = slot.halves().0
+      continue
     }
+
+    slot = slot.next_within(branch) else return
   }
 }
 
