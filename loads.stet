@@ -63,6 +63,7 @@ simd fn Loads.update_rows(edit self, changed: Slot) {
 // 0, 1, 2, 3. That leaves whole branches empty for the shorter periods that may come later.
 pub fn Loads.lightest(self, period: Period, branch: Slot = every_frame) -> Candidate {
   require branch.period <= period <= @frames
+  claim result.slot.period == period
 
   lane = level_of(period)
   var slot = branch

@@ -53,6 +53,18 @@ pub fn Pool.retire(edit self, removal: Removal) {
 // Moves each removed descriptor on by a stage, if the controller has got far enough. It never
 // waits.
 pub fn Pool.reclaim(edit self, edit tree: Tree) {
+  // A descriptor is never freed by the call that unlinks it, or in the frame it was unlinked in.
+  claim @free <= old @free + old @unlinked
+  claim if @free != old @free {
+    last Controller.frame returned now and now != old @unlinked_in
+  }
+
+  claim if @unlinked > 0 { last Controller.frame returned now and now == @unlinked_in }
+  claim before Tree.unlink(_, _, _) { Controller.frame never called }
+
+  // None is lost.
+  claim @free + @unlinked + @retired == old (@free + @unlinked + @retired)
+
   unlinked_earlier = @unlinked
   if @retired > 0 { @unlink_ended(edit tree, Controller.running_version()) }
   if @unlinked == 0 { return }

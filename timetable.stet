@@ -126,6 +126,24 @@ pub fn Timetable.join(edit self, transfer: Transfer, period: Int) -> Reservation
 // has exactly one visit. The device stays in step with its old phase if there's room.
 pub fn Timetable.change(edit self, transfer: Transfer, period: Int) -> Reservation fails Refusal
     uses hardware.Controller {
+  claim if succeeds {
+    @has_granted(result, transfer, period)
+  } else {
+    Controller.publish never called
+  }
+
+  claim every address: Address {
+    (succeeds and address == transfer.address)
+      or @reservation(address) == (old self).reservation(address)
+  }
+
+  // The controller is never told that it may switch in the middle of an old period or a new one.
+  claim before Controller.publish(_, alignment) {
+    (old self).reservation(transfer.address) is some(earlier)
+      and alignment >= earlier.period
+      and alignment >= period
+  }
+
   device = @device(transfer.address)
   new_period = @checked_period(period)
   old_slot = device.reservation.slot()
@@ -150,6 +168,13 @@ pub fn Timetable.change(edit self, transfer: Transfer, period: Int) -> Reservati
 // until the version that's returned has taken effect, so keep its buffers until then.
 pub fn Timetable.leave(edit self, address: Address) -> Version fails Refusal
     uses hardware.Controller {
+  claim succeeds == ((old self).reservation(address) is not none)
+  claim if fails { Controller.publish never called }
+  claim @reservation(address) is none
+  claim every other: Address {
+    other == address or @reservation(other) == (old self).reservation(other)
+  }
+
   device = @device(address)
   @loads.subtract(device.reservation.slot(), device.reservation.transfer.time())
   @retire(device)
@@ -194,6 +219,8 @@ fn Timetable.checked_period(self, period: Int) -> Period fails Refusal {
 
 // Picks the lightest slot within the preferred branch, or the lightest of all if that has no room.
 fn Timetable.find_room(self, time: Int, period: Period, preferred: Slot) -> Slot fails Refusal {
+  claim if succeeds { result.period == period }
+
   for branch in [preferred, every_frame] {
     lightest = @loads.lightest(period, branch)
     if lightest.busiest + time <= @config.budget { return lightest.slot }
@@ -242,4 +269,13 @@ fn Timetable.retire(edit self, device: Device) {
   until = @versions.next()
   Controller.store(@tree.position(device.descriptor) + hardware.until_word, until)
   @pool.retire(Removal { descriptor: device.descriptor, slot: device.reservation.slot(), until })
+}
+
+// Whether a reservation is what was asked for, is on record, and has been published as one version.
+spec fn Timetable.has_granted(self, granted: Reservation, transfer: Transfer, period: Int) -> Bool {
+  granted.transfer == transfer
+    and granted.period == period
+    and @reservation(transfer.address) == granted
+    and Controller.publish(granted.version, _) called
+    and Controller.publish.calls.size == 1
 }
