@@ -11,8 +11,8 @@ import ./hardware { Controller, descriptor_words, no_end }
 import ./loads { Loads }
 import ./pool { Pool, Removal }
 import ./slots { Slot, every_frame }
-import ./versions { Versions }
 import ./tree { Descriptor, Tree }
+import ./versions { Versions }
 
 pub type Address = hardware.Address
 pub type FrameTime = hardware.FrameTime
@@ -109,6 +109,17 @@ pub fn Timetable.new(config: Config = Config {}) -> Timetable uses hardware.Cont
 // Admits the device at the transfer's address, in the phase whose busiest frame is lightest.
 pub fn Timetable.join(edit self, transfer: Transfer, period: Int) -> Reservation fails Refusal
     uses hardware.Controller {
+  claim if succeeds {
+    @has_granted(result, transfer, period) and (old self).reservation(transfer.address) is none
+  } else {
+    Controller.publish never called
+  }
+
+  claim every address: Address {
+    (succeeds and address == transfer.address)
+      or @reservation(address) == (old self).reservation(address)
+  }
+
   if transfer.address >= @devices.size { fail :bad_address }
   if @devices[transfer.address] is not none { fail :already_joined }
 
@@ -169,7 +180,8 @@ pub fn Timetable.change(edit self, transfer: Transfer, period: Int) -> Reservati
 pub fn Timetable.leave(edit self, address: Address) -> Version fails Refusal
     uses hardware.Controller {
   claim succeeds == ((old self).reservation(address) is not none)
-  claim if fails { Controller.publish never called }
+  claim Controller.publish.calls.size == if succeeds { 1 } else { 0 }
+  claim if succeeds { Controller.publish(result, _) called }
   claim @reservation(address) is none
   claim every other: Address {
     other == address or @reservation(other) == (old self).reservation(other)
