@@ -13,3 +13,12 @@
 4. A refused request changes no reservation, so a refused rate change leaves the old one working.
 5. A request is refused for time only if none of its phases has room, and the refusal names exactly the frames that are too full.
 6. All of that holds however far the controller gets between any two of the driver's steps.
+
+## Other rules
+- A join or a leave takes effect at the start of the next frame, unless it follows a change that's still waiting. So a device's first period, and its last, may be only part of one, with one visit or none.
+- A rate change keeps the device in step with its old phase if there's room, even if another phase is lighter. If it has to move, that one gap between visits is irregular, though shorter than the two periods together.
+- Of phases that are equally light, a device gets the one that leaves whole branches empty: 0, 4, 2, 6, 1 and so on.
+- A rate change needs a spare descriptor. A request that has the time but no descriptor is refused with `no_descriptor`, and leaving never needs one.
+- A removed descriptor comes back after two calls of `reclaim` in different frames, once its removal has taken effect. None comes back while the controller isn't moving.
+- An address has one reservation. A device that needs two takes two addresses.
+- `Timetable.new` restarts the controller, and drops any schedule that it had. The earlier Timetable mustn't be used again.
