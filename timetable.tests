@@ -198,3 +198,86 @@ test "a refusal's message names the first frames, and counts the rest" {
   expect "{full(2, List.filled_by(10, n => (2 * n, 1)))}"
     == "a turn takes 2,000 ns, and these frames are too full: 0, 2, 4, 6, 8, 10, 12, 14 and 2 more"
 }
+
+test "a version that the controller skipped has taken effect too" {
+  var bus = Timetable.new(small)
+  first = bus.join(taking(1, 100), 1).version
+  second = bus.join(taking(2, 100), 1).version
+  expect not bus.has_taken_effect(first) and not bus.has_taken_effect(second)
+  expect Controller.run_frame().version == second
+  expect bus.has_taken_effect(first) and bus.has_taken_effect(second)
+  expect not bus.has_taken_effect(second + 1)
+}
+
+test "a new timetable stops the controller" {
+  _ = Timetable.new(small)
+  expect Controller.stop.calls.size == 1
+}
+
+// The tests from here on try every length of frame list, up to the longest.
+const longest = Config { ..small, frames: 32_768 }
+
+// The numbers of those of the controller's next frames in which it visits this address.
+fn frames_visiting(address: Address, frames: Int) -> List<Int> {
+  var numbers = List<Int>()
+  for _ in 0..frames {
+    frame = Controller.run_frame()
+    if frame.transfers.any(each => each.address == address) { numbers.push(frame.number) }
+  }
+
+  numbers
+}
+
+type Edit = join | change | leave
+
+test "no edit that follows a change cuts the old period short"
+    with Controller = Simulator.new(longest.memory_words()) {
+  period = 1 << each(1..16)
+  var bus = Timetable.new(Config { ..small, frames: period })
+  _ = bus.join(taking(1, 100), period)
+  _ = bus.join(taking(2, 100), 1)
+  expect frames_visiting(1, 1) == [0]
+  _ = bus.change(taking(1, 100), 1)
+  match each(Edit.all) {
+    :join => _ = bus.join(taking(3, 100), 1)
+    :change => _ = bus.change(taking(2, 200), 1)
+    :leave => _ = bus.leave(2)
+  }
+
+  expect frames_visiting(1, period + 1) == [period, period + 1]
+}
+
+test "an edit doesn't wait behind a change that has just taken effect"
+    with Controller = Simulator.new(longest.memory_words()) {
+  period = 1 << each(1..16)
+  var bus = Timetable.new(Config { ..small, frames: period })
+  _ = bus.join(taking(1, 100), 1)
+  changed = bus.change(taking(1, 100), period)
+  expect Controller.run_frame().version == changed.version
+  _ = bus.join(taking(2, 100), 1)
+  expect frames_visiting(2, 1) == [1]
+}
+
+test "a refused change keeps its old time from being given to another"
+    with Controller = Simulator.new(longest.memory_words()) {
+  period = 1 << each(0..16)
+  var bus = Timetable.new(Config { ..small, frames: period, descriptors: 1 })
+  _ = bus.join(taking(1, 600), period)
+  before = bus.frame_times()
+  expect bus.change(taking(1, 901), period) fails :too_full(_)
+  expect bus.frame_times() == before
+  expect bus.change(taking(1, 100), period) fails :no_descriptor
+  expect bus.frame_times() == before
+  expect bus.join(taking(2, 600), 1) fails full(600, [(0, 300)])
+  expect frames_visiting(1, period + 1) == [0, period]
+}
+
+test "a refusal names every full frame, however many there are"
+    with Controller = Simulator.new(longest.memory_words()) {
+  frames = 1 << each(1..16)
+  var bus = Timetable.new(Config { ..small, frames })
+  _ = bus.join(taking(1, 100), 2)
+  _ = bus.join(taking(2, 600), 2)
+  odd_frames = List.filled_by(frames / 2, n => (2 * n + 1, 300))
+  expect bus.join(taking(3, 600), 1) fails full(600, odd_frames)
+}
