@@ -12,8 +12,16 @@ import ./restless { Pace, Restless }
 // `admission` tells a device from one that had the same address earlier.
 data Admitted { admission: Int, reservation: Reservation }
 
-// The plain model is a list of the devices. It keeps the list that each version had.
-type Model { config: Config, devices: List<Admitted> = [], history: List<List<Admitted>> = [[]] }
+// An edit may wait for a multiple of `alignment`, and has to be running by the frame `deadline`.
+data Wait { alignment: Int, deadline: Int = 0 }
+
+// The plain model is a list of the devices. It keeps the list and the wait that each version had.
+type Model {
+  config: Config,
+  devices: List<Admitted> = [],
+  history: List<List<Admitted>> = [[]],
+  waits: List<Wait> = [Wait { alignment: 1 }],
+}
 
 fn is_due(reservation: Reservation, frame: Int) -> Bool {
   frame % reservation.period == reservation.phase
@@ -34,10 +42,7 @@ fn Model.times_without(self, address: u16?) -> List<Int> {
 
 fn busiest(times: [Int], period: Int, phase: Int) -> Int {
   var most = 0
-  for frame, time in times {
-    if frame % period == phase { most = max(most, time) }
-  }
-
+  for frame in phase..times.size by period { most = max(most, times[frame]) }
   most
 }
 
@@ -68,9 +73,17 @@ fn Model.shortage(self, transfer: Transfer) -> Shortage {
   Shortage { needed: transfer.time(), frames }
 }
 
-fn Model.record(edit self, version: Version) {
+fn Model.record(edit self, version: Version, alignment: Int = 1) {
   expect Int(version) == @history.size
   @history.push(@devices)
+  @waits.push(Wait { alignment })
+}
+
+// The edits after the `running` version all wait together, and no earlier one may hold them up.
+fn Model.set_deadlines(edit self, running: Version, frame: Int) {
+  edit waiting = @waits[Int(running) + 1..]
+  longest = waiting.map(wait => wait.alignment).max() else 1
+  for edit wait in waiting { wait.deadline = (frame + 1).round_up(longest) }
 }
 
 // Has the device join, or change if it has joined already.
@@ -92,12 +105,12 @@ fn request(edit bus: Timetable, edit model: Model, transfer: Transfer, period: I
   expect reservation.transfer == transfer and reservation.period == period
   expect phases.has(reservation.phase)
   if known is some(at) {
-    model.devices[at].reservation = reservation
+    earlier = replace(edit model.devices[at].reservation, reservation)
+    model.record(reservation.version, max(earlier.period, period))
   } else {
     model.devices.push(Admitted { admission: model.history.size, reservation })
+    model.record(reservation.version)
   }
-
-  model.record(reservation.version)
 }
 
 fn leave(edit bus: Timetable, edit model: Model, address: u16) {
@@ -123,6 +136,10 @@ fn expect_same_books(bus: Timetable, model: Model) {
   for address in u16(0)..u16(model.config.addresses) {
     expect bus.reservation(address) == model.find(address).map(at => model.devices[at].reservation)
   }
+}
+
+fn expect_no_needless_wait(log: [simulator.Frame], model: Model) {
+  for version, wait in model.waits { expect log[wait.deadline].version >= u64(version) }
 }
 
 // Each frame keeps to its budget, and visits just the devices that are due in its version.
@@ -164,27 +181,21 @@ fn expect_one_visit_a_period(log: [simulator.Frame], model: Model) {
   }
 }
 
-type Level = Int where 0 <= it <= 4
-type Addresses = Int where 1 <= it <= 8
-type Spares = Int where 0 <= it <= 5
-
-test "the rules hold while devices join, change and leave during traffic" (
-  seed: u64,
-  level: Level,
-  addresses: Addresses,
-  spares: Spares,
-  pace: Pace,
-) {
+// Makes this many random moves on a bus with 2^level frames, and checks all that comes of them.
+fn run_traffic(level: Int, addresses: Int, spares: Int, pace: Pace, moves: Int, seed: u64) {
   config = Config { frames: 1 << level, addresses, descriptors: u32(addresses + spares) }
   var controller = Restless.new(config.memory_words(), config.frames, pace, seed)
   var model = Model { config }, rng = random.new(~seed)
   with Controller = edit controller {
     var bus = Timetable.new(config)
-    for _ in 0..200 {
+    for _ in 0..moves {
       address = u16(rng.below(addresses))
-      match rng.below(8) {
+      (running, versions) = (Controller.version(), model.history.size)
+      match rng.below(9) {
         0 | 1 => leave(edit bus, edit model, address)
         2 => bus.reclaim()
+        // Without a pause, a change of a long period would never take effect.
+        3 => Controller.run_frames(rng.below(2 << rng.below(level + 1)))
         else => request(
           edit bus,
           edit model,
@@ -193,7 +204,12 @@ test "the rules hold while devices join, change and leave during traffic" (
         )
       }
 
+      if model.history.size > versions { model.set_deadlines(running, Controller.log.size) }
       expect_same_books(bus, model)
+
+      version = u64(rng.below(versions + 1))
+      answer = bus.has_taken_effect(version)
+      expect answer == (version <= Controller.version())
     }
 
     // Everything takes effect within one pass of the frame list, and no descriptor is lost.
@@ -209,4 +225,26 @@ test "the rules hold while devices join, change and leave during traffic" (
 
   expect_sound_frames(controller.log, model)
   expect_one_visit_a_period(controller.log, model)
+  expect_no_needless_wait(controller.log, model)
+}
+
+type Level = Int where 0 <= it <= 4
+type Addresses = Int where 1 <= it <= 8
+type Spares = Int where 0 <= it <= 5
+
+test "the rules hold while devices join, change and leave during traffic" (
+  seed: u64,
+  level: Level,
+  addresses: Addresses,
+  spares: Spares,
+  pace: Pace,
+) {
+  run_traffic(level, addresses, spares, pace, 225, seed)
+}
+
+// These runs are too slow for there to be many of them.
+test "the rules hold during traffic on each longer frame list" {
+  set_time_limit(120s)
+  level = each(5..16)
+  run_traffic(level, 8, each(2, 24), each(Pace.all), 225, u64(level))
 }

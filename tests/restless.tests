@@ -60,6 +60,9 @@ fn Restless.drift(edit self) {
   }
 }
 
+// The running version, for a test to read without the controller moving on.
+pub fn Restless.version(self) -> Version { @simulator.running_version() }
+
 pub fn Restless.run_frames(edit self, count: Int) {
   for _ in 0..count { @log.push(@simulator.run_frame()) }
 }
