@@ -2,6 +2,7 @@
 
 ## Open questions about the spec
 - **What is "once per period" while a rate changes?** Here a device's periods start at the frames that are multiples of its period. A change waits for a frame where an old period ends and a new one starts, so no period is cut short. Edits take effect in order, so those made after it wait with it, for at most the longest period among the waiting changes.
+- **May a change hold up an earlier edit?** Here it does, if that edit hasn't taken effect yet, as when a join and another device's change are made in the same frame. The controller has one register for the waiting version, so the two start together. To avoid that, wait for `has_taken_effect` before making the change.
 - **Which periods are there?** Only powers of two, up to the length of the frame list, since those are what a tree can share. Any other is refused, and not rounded without the caller knowing.
 - **Does a hub have a budget of its own?** Not here. A slow device holds the whole bus for its turn, and each hub on the way adds to that turn.
 - **May others be moved to make room?** Not here. A request is refused if none of its phases has room as things stand.
@@ -15,7 +16,7 @@
 6. All of that holds however far the controller gets between any two of the driver's steps.
 
 ## Other rules
-- A join or a leave takes effect at the start of the next frame, unless it follows a change that's still waiting. So a device's first period, and its last, may be only part of one, with one visit or none.
+- A join or a leave takes effect at the start of the next frame, unless it follows a change that's still waiting, or a change follows it before then. So a device's first period, and its last, may be only part of one, with one visit or none.
 - A rate change keeps the device in step with its old phase if there's room, even if another phase is lighter. If it has to move, that one gap between visits is irregular, though shorter than the two periods together.
 - Of phases that are equally light, a device gets the one that leaves whole branches empty: 0, 4, 2, 6, 1 and so on.
 - A rate change needs a spare descriptor. A request that has the time but no descriptor is refused with `no_descriptor`, and leaving never needs one.

@@ -192,6 +192,16 @@ test "an edit that follows a change waits with it, and later ones don't" {
   expect visits(2) == [[], [1]]
 }
 
+test "an edit that hasn't taken effect yet waits with a change that follows it" {
+  var bus = Timetable.new(small)
+  _ = bus.join(taking(1, 100), 4)
+  expect visits(1) == [[1]]
+  joined = bus.join(taking(2, 100), 1)
+  _ = bus.change(taking(1, 100), 2)
+  expect visits(3) == [[], [], []] and not bus.has_taken_effect(joined.version)
+  expect visits(1) == [[1, 2]] and bus.has_taken_effect(joined.version)
+}
+
 test "a refusal's message names the first frames, and counts the rest" {
   expect "{full(300, [(1, 0), (5, 0)])}"
     == "a turn takes 300,000 ns, and these frames are too full: 1, 5"
