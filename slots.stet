@@ -15,7 +15,11 @@ pub data Slot { period: Period, phase: Size } where phase < period
 
 pub const every_frame = Slot { period: 1, phase: 0 }
 
-pub fn level_of(period: Period) -> Level { u32(period).trailing_zeros() }
+pub fn level_of(period: Period) -> Level {
+  claim 1 << result == period
+
+  u32(period).trailing_zeros()
+}
 
 // The slot's place in a table of the whole tree. If the longest period is n, the places are 1..2n.
 pub fn Slot.index(self) -> Size { @period + @phase }

@@ -93,6 +93,19 @@ pub unique type Timetable {
 
 // Restarts the controller with an empty schedule.
 pub fn Timetable.new(config: Config = Config {}) -> Timetable uses hardware.Controller {
+  // The memory is only written while the controller is stopped, and it starts on an empty list.
+  claim before Controller.store(_, word) {
+    Controller.stop called and Controller.start never called and word == hardware.end_of_list
+  }
+
+  claim before Controller.start(frames) {
+    every frame in 0..frames { Controller.store(frame, _) called }
+  }
+
+  claim before Controller.stop() { Controller.start never called }
+  claim Controller.start(config.frames) called and Controller.start.calls.size == 1
+  claim result.config == config and every address: Address { result.reservation(address) is none }
+
   Controller.stop()
   tree = Tree.new(config.frames, config.descriptors)
   Controller.start(config.frames)
@@ -216,6 +229,8 @@ pub fn Timetable.frame_times(self) -> List<Int> { @loads.by_frame().map(time => 
 
 // Whether the controller has started on the edit that made this version.
 pub fn Timetable.has_taken_effect(self, version: Version) -> Bool uses hardware.Controller {
+  claim result == versions.is_running(version) and Controller.running_version called
+
   Controller.running_version() >= version
 }
 
