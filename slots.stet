@@ -3,6 +3,8 @@
 // The root is every frame. A slot's two halves have twice its period and take its frames in turn,
 // so any two slots either share no frame or one lies within the other.
 
+part proofs/slots
+
 // The longest interval that a USB device can ask for.
 pub const longest_period = 1 << 15
 
@@ -14,6 +16,17 @@ pub type Period = Int where 1 <= it <= longest_period and it.is_power_of_two()
 pub data Slot { period: Period, phase: Size } where phase < period
 
 pub const every_frame = Slot { period: 1, phase: 0 }
+
+pub spec fn Slot.has(self, frame: Int) -> Bool {
+  opaque
+  frame >= 0 and frame % @period == @phase
+}
+
+// Whether all of this slot's frames are in `outer`.
+pub spec fn Slot.is_within(self, outer: Slot) -> Bool {
+  opaque
+  outer.period <= @period and outer.has(@phase)
+}
 
 pub fn level_of(period: Period) -> Level {
   claim 1 << result == period
@@ -27,18 +40,23 @@ pub fn Slot.index(self) -> Size { @period + @phase }
 // The slot with the given period that has all of this one's frames.
 pub fn Slot.widened_to(self, period: Period) -> Slot {
   require period <= @period
+  claim result.period == period and @is_within(result)
 
   Slot { period, phase: @phase & (period - 1) }
 }
 
 pub fn Slot.parent(self) -> Slot {
   require @period > 1
+  claim never panics
+  claim 2 * result.period == @period
+  claim @phase == result.phase or @phase == result.phase + result.period
 
   @widened_to(@period / 2)
 }
 
 pub fn Slot.halves(self) -> (Slot, Slot) {
   require @period < longest_period
+  claim never panics
 
   period = 2 * @period
   (Slot { period, phase: @phase }, Slot { period, phase: @phase + @period })

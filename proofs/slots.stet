@@ -1,0 +1,53 @@
+// The arithmetic of slots, so that other proofs can treat them as a tree.
+
+part of slots
+
+pub proof fn periods_double(shorter: Period, longer: Period) {
+  claim if shorter < longer { 2 * shorter <= longer }
+}
+
+pub proof fn indexes_differ(slot: Slot) {
+  claim every other: Slot { other == slot or other.index() != slot.index() } by {
+    periods_double(slot.period, other.period)
+    periods_double(other.period, slot.period)
+  }
+}
+
+// Each of a slot's frames is in just one of its halves.
+pub proof fn halves_share(slot: Slot, frame: Int) {
+  require slot.period < longest_period
+  claim slot.has(frame) == (slot.halves().0.has(frame) or slot.halves().1.has(frame))
+  claim not (slot.halves().0.has(frame) and slot.halves().1.has(frame))
+
+  if frame >= 0 { remainders_nest(frame, slot.period, 2 * slot.period) }
+}
+
+pub proof fn remainders_nest(frame: Int, shorter: Period, longer: Period) {
+  require frame >= 0, shorter <= longer
+  claim frame % longer % shorter == frame % shorter
+
+  cases level_of(shorter), level_of(longer)
+}
+
+// Two slots that share a frame lie one within the other, and share all of the inner one's frames.
+pub proof fn slots_nest(inner: Slot, outer: Slot, frame: Int) {
+  require inner.has(frame)
+  claim inner.is_within(outer) == (outer.period <= inner.period and outer.has(frame))
+
+  if outer.period <= inner.period { remainders_nest(frame, outer.period, inner.period) }
+}
+
+pub proof fn halves_are_within(slot: Slot, outer: Slot) {
+  require slot.period < longest_period, slot.is_within(outer)
+  claim slot.halves().0.is_within(outer) and slot.halves().1.is_within(outer)
+
+  slots_nest(slot, outer, slot.phase + slot.period)
+}
+
+pub proof fn parent_is_within(slot: Slot, outer: Slot) {
+  require slot != outer
+  claim slot.is_within(outer) == (slot.period > 1 and slot.parent().is_within(outer))
+
+  periods_double(outer.period, slot.period)
+  if slot.period > 1 { slots_nest(slot.parent(), outer, slot.phase) }
+}
