@@ -136,11 +136,12 @@ pub fn Timetable.join(edit self, transfer: Transfer, period: Int) -> Reservation
   if transfer.address >= @devices.size { fail :bad_address }
   if @devices[transfer.address] is not none { fail :already_joined }
 
-  slot = @find_room(transfer.time(), @checked_period(period), every_frame)
-  descriptor = @acquire_descriptor()
-  reservation = @install(transfer, slot, descriptor)
+  slot = find_room(@loads, @config.budget, transfer.time(), @checked_period(period), every_frame)
+  descriptor = acquire_descriptor(edit @pool, edit @tree)
+  joined = install(edit @tree, edit @loads, transfer, slot, descriptor, @versions.next())
+  @devices[transfer.address] = joined
   _ = @versions.publish()
-  reservation
+  joined.reservation
 }
 
 // Gives the device at the transfer's address a new transfer and period. Its own old time counts as
@@ -176,16 +177,18 @@ pub fn Timetable.change(edit self, transfer: Transfer, period: Int) -> Reservati
 
   @loads.subtract(old_slot, old_time)
   (slot, descriptor) = {
-    (@find_room(transfer.time(), new_period, in_step), @acquire_descriptor())
+    room = find_room(@loads, @config.budget, transfer.time(), new_period, in_step)
+    (room, acquire_descriptor(edit @pool, edit @tree))
   } catch refusal {
     @loads.add(old_slot, old_time)
     fail refusal
   }
 
-  @retire(device)
-  reservation = @install(transfer, slot, descriptor)
+  retire(edit @pool, @tree, device, @versions.next())
+  changed = install(edit @tree, edit @loads, transfer, slot, descriptor, @versions.next())
+  @devices[transfer.address] = changed
   _ = @versions.publish(max(old_slot.period, new_period))
-  reservation
+  changed.reservation
 }
 
 // Removes a device. Its time can be given to another at once. The controller may go on visiting it
@@ -202,7 +205,7 @@ pub fn Timetable.leave(edit self, address: Address) -> Version fails Refusal
 
   device = @device(address)
   @loads.subtract(device.reservation.slot(), device.reservation.transfer.time())
-  @retire(device)
+  retire(edit @pool, @tree, device, @versions.next())
   @devices[address] = none
   @versions.publish()
 }
@@ -245,57 +248,57 @@ fn Timetable.checked_period(self, period: Int) -> Period fails Refusal {
 }
 
 // Picks the lightest slot within the preferred branch, or the lightest of all if that has no room.
-fn Timetable.find_room(self, time: Int, period: Period, preferred: Slot) -> Slot fails Refusal {
+fn find_room(loads: Loads, budget: FrameTime, time: Int, period: Period, preferred: Slot) -> Slot
+    fails Refusal {
   claim if succeeds { result.period == period }
 
   for branch in [preferred, every_frame] {
-    lightest = @loads.lightest(period, branch)
-    if lightest.busiest + time <= @config.budget { return lightest.slot }
+    lightest = loads.lightest(period, branch)
+    if lightest.busiest + time <= budget { return lightest.slot }
   }
 
-  fail :too_full(@shortage(time))
+  fail :too_full(shortage_of(loads, budget, time))
 }
 
-fn Timetable.shortage(self, needed: Int) -> Shortage {
+fn shortage_of(loads: Loads, budget: FrameTime, needed: Int) -> Shortage {
   var frames = List<FullFrame>()
-  for frame, reserved in @loads.by_frame() {
-    free = @config.budget - Int(reserved)
+  for frame, reserved in loads.by_frame() {
+    free = budget - Int(reserved)
     if free < needed { frames.push(FullFrame { frame, free }) }
   }
 
   Shortage { needed, frames }
 }
 
-fn Timetable.acquire_descriptor(edit self) -> Descriptor fails Refusal {
-  @reclaim()
-  @pool.acquire() else fail :no_descriptor
+fn acquire_descriptor(edit pool: Pool, edit tree: Tree) -> Descriptor fails Refusal {
+  pool.reclaim(edit tree)
+  pool.acquire() else fail :no_descriptor
 }
 
-// Gives a device its time and its descriptor, as of the next version.
-fn Timetable.install(
-  edit self,
+// Gives a device its time and its descriptor, as of `version`.
+fn install(
+  edit tree: Tree,
+  edit loads: Loads,
   transfer: Transfer,
   slot: Slot,
   descriptor: Descriptor,
-) -> Reservation {
-  version = @versions.next()
-  at = @tree.position(descriptor)
+  version: Version,
+) -> Device {
+  at = tree.position(descriptor)
   Controller.store(at + hardware.transfer_word, transfer.pack())
   Controller.store(at + hardware.from_word, version)
   Controller.store(at + hardware.until_word, no_end)
-  @tree.link(descriptor, slot)
-  @loads.add(slot, transfer.time())
+  tree.link(descriptor, slot)
+  loads.add(slot, transfer.time())
 
   reservation = Reservation { transfer, period: slot.period, phase: slot.phase, version }
-  @devices[transfer.address] = Device { reservation, descriptor }
-  reservation
+  Device { reservation, descriptor }
 }
 
-// Ends a device's descriptor, as of the next version.
-fn Timetable.retire(edit self, device: Device) {
-  until = @versions.next()
-  Controller.store(@tree.position(device.descriptor) + hardware.until_word, until)
-  @pool.retire(Removal { descriptor: device.descriptor, slot: device.reservation.slot(), until })
+// Ends a device's descriptor, as of the version `until`.
+fn retire(edit pool: Pool, tree: Tree, device: Device, until: Version) {
+  Controller.store(tree.position(device.descriptor) + hardware.until_word, until)
+  pool.retire(Removal { descriptor: device.descriptor, slot: device.reservation.slot(), until })
 }
 
 // Whether a reservation is what was asked for, is on record, and has been published as one version.
