@@ -39,10 +39,18 @@ pub fn Loads.new(frames: Period) -> Loads {
 }
 
 pub fn Loads.add(edit self, slot: Slot, time: FrameTime) {
+  claim every frame in 0..@frames {
+    @time_in(frame) == (old self).time_in(frame) + if slot.has(frame) { time } else { 0 }
+  }
+
   @set_own(slot, @own[slot.index()] + u32(time))
 }
 
 pub fn Loads.subtract(edit self, slot: Slot, time: FrameTime) {
+  claim every frame in 0..@frames {
+    @time_in(frame) == (old self).time_in(frame) - if slot.has(frame) { time } else { 0 }
+  }
+
   @set_own(slot, @own[slot.index()] - u32(time))
 }
 

@@ -25,6 +25,9 @@ pub spec fn Slot.has(self, frame: Int) -> Bool {
 // Whether all of this slot's frames are in `outer`.
 pub spec fn Slot.is_within(self, outer: Slot) -> Bool {
   opaque
+
+  claim if outer == self or outer == every_frame { result }
+
   outer.period <= @period and outer.has(@phase)
 }
 

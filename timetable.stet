@@ -14,6 +14,8 @@ import ./slots { Slot, every_frame }
 import ./tree { Descriptor, Tree }
 import ./versions { Versions }
 
+part rules
+
 pub type Address = hardware.Address
 pub type FrameTime = hardware.FrameTime
 pub type Period = hardware.Period
@@ -90,6 +92,11 @@ pub unique type Timetable {
   pool: Pool,
   versions: Versions = Versions.new(),
 }
+  claim @devices.size == @config.addresses and @loads.frames == @config.frames
+  // The loads are just what the devices have reserved, so no time is lost or given out twice.
+  claim every frame in 0..@config.frames { @loads.time_in(frame) == time_reserved(@devices, frame) }
+  // No frame is reserved beyond its budget.
+  claim every frame in 0..@config.frames { time_reserved(@devices, frame) <= @config.budget }
 
 // Restarts the controller with an empty schedule.
 pub fn Timetable.new(config: Config = Config {}) -> Timetable uses hardware.Controller {
@@ -133,6 +140,12 @@ pub fn Timetable.join(edit self, transfer: Transfer, period: Int) -> Reservation
       or @reservation(address) == (old self).reservation(address)
   }
 
+  claim if fails refusal {
+    refusal is not :not_joined and @is_fair(refusal, transfer, period)
+  }
+
+  claim if succeeds { (old self).is_lightest(result) }
+
   if transfer.address >= @devices.size { fail :bad_address }
   if @devices[transfer.address] is not none { fail :already_joined }
 
@@ -160,6 +173,10 @@ pub fn Timetable.change(edit self, transfer: Transfer, period: Int) -> Reservati
   claim every address: Address {
     (succeeds and address == transfer.address)
       or @reservation(address) == (old self).reservation(address)
+  }
+
+  claim if fails refusal {
+    refusal is not :already_joined and @is_fair(refusal, transfer, period)
   }
 
   // The controller is never told that it may switch in the middle of an old period or a new one.
@@ -219,6 +236,9 @@ pub fn Timetable.free_descriptors(self) -> Size { @pool.free }
 // The longest period that's no longer than the interval a device asks for, in frames. It's none if
 // the interval is less than one.
 pub fn Timetable.period_for(self, interval: Int) -> Period? {
+  claim (result is none) == (interval < 1)
+  claim if result is some(period) { period <= min(interval, @config.frames) < 2 * period }
+
   if interval < 1 { return none }
   Period(1 << (u32(min(interval, @config.frames)).bit_width() - 1))
 }
@@ -228,7 +248,12 @@ pub fn Timetable.reservation(self, address: Address) -> Reservation? {
 }
 
 // The time that's reserved in each frame of the frame list, in nanoseconds.
-pub fn Timetable.frame_times(self) -> List<Int> { @loads.by_frame().map(time => Int(time)) }
+pub fn Timetable.frame_times(self) -> List<Int> {
+  claim result.size == @config.frames
+  claim every frame, time in result { time == time_reserved(@devices, frame) }
+
+  @loads.by_frame().map(time => Int(time))
+}
 
 // Whether the controller has started on the edit that made this version.
 pub fn Timetable.has_taken_effect(self, version: Version) -> Bool uses hardware.Controller {
@@ -250,7 +275,33 @@ fn Timetable.checked_period(self, period: Int) -> Period fails Refusal {
 // Picks the lightest slot within the preferred branch, or the lightest of all if that has no room.
 fn find_room(loads: Loads, budget: FrameTime, time: Int, period: Period, preferred: Slot) -> Slot
     fails Refusal {
-  claim if succeeds { result.period == period }
+  claim if succeeds {
+    result.period == period and loads.is_under(result, budget - time)
+  }
+
+  claim if succeeds {
+    every other: Slot {
+      every limit: Int {
+        if other.period == period and other.is_within(preferred) and loads.is_under(other, limit) {
+          loads.is_under(result, limit)
+        }
+      }
+    }
+  }
+
+  claim if fails refusal {
+    refusal is :too_full(shortage)
+      and shortage.needed == time
+      and names_full_frames(
+        shortage.frames,
+        time,
+        loads.frames,
+        each => budget - loads.time_in(each),
+      )
+      and every slot: Slot {
+        slot.period != period or not loads.is_under(slot, budget - time)
+      }
+  }
 
   for branch in [preferred, every_frame] {
     lightest = loads.lightest(period, branch)
@@ -261,8 +312,13 @@ fn find_room(loads: Loads, budget: FrameTime, time: Int, period: Period, preferr
 }
 
 fn shortage_of(loads: Loads, budget: FrameTime, needed: Int) -> Shortage {
+  claim result.needed == needed
+    and names_full_frames(result.frames, needed, loads.frames, each => budget - loads.time_in(each))
+
   var frames = List<FullFrame>()
   for frame, reserved in loads.by_frame() {
+    invariant names_full_frames(frames, needed, frame, each => budget - loads.time_in(each))
+
     free = budget - Int(reserved)
     if free < needed { frames.push(FullFrame { frame, free }) }
   }
@@ -271,6 +327,8 @@ fn shortage_of(loads: Loads, budget: FrameTime, needed: Int) -> Shortage {
 }
 
 fn acquire_descriptor(edit pool: Pool, edit tree: Tree) -> Descriptor fails Refusal {
+  claim if fails refusal { refusal is :no_descriptor and pool.free == 0 }
+
   pool.reclaim(edit tree)
   pool.acquire() else fail :no_descriptor
 }
@@ -284,6 +342,12 @@ fn install(
   descriptor: Descriptor,
   version: Version,
 ) -> Device {
+  claim result.reservation
+    == Reservation { transfer, period: slot.period, phase: slot.phase, version }
+  claim every frame in 0..loads.frames {
+    loads.time_in(frame) == (old loads).time_in(frame) + time_taken(result, frame)
+  }
+
   at = tree.position(descriptor)
   Controller.store(at + hardware.transfer_word, transfer.pack())
   Controller.store(at + hardware.from_word, version)
@@ -299,13 +363,4 @@ fn install(
 fn retire(edit pool: Pool, tree: Tree, device: Device, until: Version) {
   Controller.store(tree.position(device.descriptor) + hardware.until_word, until)
   pool.retire(Removal { descriptor: device.descriptor, slot: device.reservation.slot(), until })
-}
-
-// Whether a reservation is what was asked for, is on record, and has been published as one version.
-spec fn Timetable.has_granted(self, granted: Reservation, transfer: Transfer, period: Int) -> Bool {
-  granted.transfer == transfer
-    and granted.period == period
-    and @reservation(transfer.address) == granted
-    and Controller.publish(granted.version, _) called
-    and Controller.publish.calls.size == 1
 }

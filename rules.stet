@@ -1,0 +1,81 @@
+// The terms that the timetable's claims are written in. None of this is compiled.
+
+part of timetable
+
+spec fn Reservation.is_due(self, frame: Int) -> Bool {
+  @phase < @period and Slot { period: @period, phase: @phase }.has(frame)
+}
+
+spec fn time_taken(device: Device?, frame: Int) -> Int {
+  Device { reservation, .. } = device else return 0
+  if reservation.is_due(frame) { reservation.transfer.time() } else { 0 }
+}
+
+spec fn time_reserved(devices: [Device?], frame: Int) -> Int {
+  devices.sum(device => time_taken(device, frame))
+}
+
+// What's left of a frame's budget for the device at this address, whose own time counts as free.
+spec fn Timetable.time_free(self, address: Address, frame: Int) -> Int {
+  own = if address < @devices.size { time_taken(@devices[address], frame) } else { 0 }
+  @config.budget - time_reserved(@devices, frame) + own
+}
+
+spec fn Timetable.has_room(self, address: Address, slot: Slot, time: Int) -> Bool {
+  every frame in 0..@config.frames { not slot.has(frame) or time <= @time_free(address, frame) }
+}
+
+// Whether no other phase has room for more than the one that was granted.
+spec fn Timetable.is_lightest(self, granted: Reservation) -> Bool {
+  address = granted.transfer.address
+  granted.phase < granted.period and every other: Slot {
+    every time: FrameTime {
+      if other.period == granted.period and @has_room(address, other, time) {
+        @has_room(address, granted.slot(), time)
+      }
+    }
+  }
+}
+
+// Whether the reason that a refusal gives is true.
+spec fn Timetable.is_fair(self, refusal: Refusal, transfer: Transfer, period: Int) -> Bool {
+  address = transfer.address
+  match refusal {
+    :too_full(shortage) => shortage.needed == transfer.time()
+      and names_full_frames(
+        shortage.frames,
+        transfer.time(),
+        @config.frames,
+        frame => @time_free(address, frame),
+      )
+      and every slot: Slot {
+        slot.period != period or not @has_room(address, slot, transfer.time())
+      }
+    :no_descriptor => @free_descriptors() == 0
+    :bad_period => not (1 <= period <= @config.frames and period.is_power_of_two())
+    :bad_address => address >= @config.addresses
+    :already_joined => @reservation(address) is not none
+    :not_joined => @reservation(address) is none
+  }
+}
+
+// Whether these are just the frames below `end` that are too full, in order, with what each has
+// left.
+spec fn names_full_frames(named: [FullFrame], needed: Int, end: Int, free: fn(Int) -> Int) -> Bool {
+  (every i in 1..named.size { named[i - 1].frame < named[i].frame })
+    and (every each in named {
+      each.frame < end and each.free == free(each.frame) and each.free < needed
+    })
+    and every frame in 0..end {
+      free(frame) >= needed or any each in named { each.frame == frame }
+    }
+}
+
+// Whether a reservation is what was asked for, is on record, and has been published as one version.
+spec fn Timetable.has_granted(self, granted: Reservation, transfer: Transfer, period: Int) -> Bool {
+  granted.transfer == transfer
+    and granted.period == period
+    and @reservation(transfer.address) == granted
+    and Controller.publish(granted.version, _) called
+    and Controller.publish.calls.size == 1
+}
