@@ -25,13 +25,13 @@ spec fn Timetable.has_room(self, address: Address, slot: Slot, time: Int) -> Boo
   every frame in 0..@config.frames { not slot.has(frame) or time <= @time_free(address, frame) }
 }
 
-// Whether no other phase has room for more than the one that was granted.
-spec fn Timetable.is_lightest(self, granted: Reservation) -> Bool {
-  address = granted.transfer.address
-  granted.phase < granted.period and every other: Slot {
+// Whether no other phase has room for a longer turn than this slot has.
+spec fn Timetable.is_lightest(self, address: Address, slot: Slot) -> Bool {
+  opaque
+  every other: Slot {
     every time: FrameTime {
-      if other.period == granted.period and @has_room(address, other, time) {
-        @has_room(address, granted.slot(), time)
+      if other.period == slot.period and @has_room(address, other, time) {
+        @has_room(address, slot, time)
       }
     }
   }

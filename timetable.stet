@@ -9,12 +9,16 @@ pub module
 
 import ./hardware { Controller, descriptor_words, no_end }
 import ./loads { Loads }
+import ./memory { Memory }
 import ./pool { Pool, Removal }
 import ./slots { Slot, every_frame }
 import ./tree { Descriptor, Tree }
 import ./versions { Versions }
 
 part rules
+
+// The proofs' record of the memory misses no store.
+claim never uses Controller.store except [Memory.store]
 
 pub type Address = hardware.Address
 pub type FrameTime = hardware.FrameTime
@@ -144,12 +148,13 @@ pub fn Timetable.join(edit self, transfer: Transfer, period: Int) -> Reservation
     refusal is not :not_joined and @is_fair(refusal, transfer, period)
   }
 
-  claim if succeeds { (old self).is_lightest(result) }
+  claim if succeeds { (old self).is_lightest(transfer.address, result.slot()) }
 
   if transfer.address >= @devices.size { fail :bad_address }
   if @devices[transfer.address] is not none { fail :already_joined }
 
   slot = find_room(@loads, @config.budget, transfer.time(), @checked_period(period), every_frame)
+  prove @is_lightest(transfer.address, slot)
   descriptor = acquire_descriptor(edit @pool, edit @tree)
   joined = install(edit @tree, edit @loads, transfer, slot, descriptor, @versions.next())
   @devices[transfer.address] = joined
@@ -201,7 +206,7 @@ pub fn Timetable.change(edit self, transfer: Transfer, period: Int) -> Reservati
     fail refusal
   }
 
-  retire(edit @pool, @tree, device, @versions.next())
+  retire(edit @pool, edit @tree, device, @versions.next())
   changed = install(edit @tree, edit @loads, transfer, slot, descriptor, @versions.next())
   @devices[transfer.address] = changed
   _ = @versions.publish(max(old_slot.period, new_period))
@@ -222,7 +227,7 @@ pub fn Timetable.leave(edit self, address: Address) -> Version fails Refusal
 
   device = @device(address)
   @loads.subtract(device.reservation.slot(), device.reservation.transfer.time())
-  retire(edit @pool, @tree, device, @versions.next())
+  retire(edit @pool, edit @tree, device, @versions.next())
   @devices[address] = none
   @versions.publish()
 }
@@ -348,11 +353,7 @@ fn install(
     loads.time_in(frame) == (old loads).time_in(frame) + time_taken(result, frame)
   }
 
-  at = tree.position(descriptor)
-  Controller.store(at + hardware.transfer_word, transfer.pack())
-  Controller.store(at + hardware.from_word, version)
-  Controller.store(at + hardware.until_word, no_end)
-  tree.link(descriptor, slot)
+  tree.install(descriptor, slot, transfer, version)
   loads.add(slot, transfer.time())
 
   reservation = Reservation { transfer, period: slot.period, phase: slot.phase, version }
@@ -360,7 +361,7 @@ fn install(
 }
 
 // Ends a device's descriptor, as of the version `until`.
-fn retire(edit pool: Pool, tree: Tree, device: Device, until: Version) {
-  Controller.store(tree.position(device.descriptor) + hardware.until_word, until)
+fn retire(edit pool: Pool, edit tree: Tree, device: Device, until: Version) {
+  tree.end(device.descriptor, until)
   pool.retire(Removal { descriptor: device.descriptor, slot: device.reservation.slot(), until })
 }

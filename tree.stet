@@ -6,7 +6,11 @@
 //
 // The driver never reads the shared memory. It works from a copy of the chains that's kept here.
 
-import ./hardware { Controller, Period, descriptor_words, end_of_list, link_word }
+import ./hardware {
+  Controller, Period, Transfer, Version, descriptor_words, end_of_list, from_word, link_word,
+  no_end, transfer_word, until_word,
+}
+import ./memory { Memory }
 import ./slots { Slot }
 
 // A descriptor's number, counting from 0.
@@ -17,6 +21,7 @@ type Neighbors { previous: Descriptor? = none, next: Descriptor? = none }
 
 pub type Tree {
   frames: Period,
+  memory: Memory,
   chains: List<Chain?>,
   // For each slot, how many of the slots below it have a chain.
   chains_below: List<i32>,
@@ -25,10 +30,12 @@ pub type Tree {
 
 // Clears the frame list, so the controller has to be stopped.
 pub fn Tree.new(frames: Period, descriptors: u32) -> Tree {
-  for frame in 0..frames { Controller.store(frame, end_of_list) }
+  var cleared = Memory.new()
+  for frame in 0..frames { cleared.store(frame, end_of_list) }
 
   Tree {
     frames,
+    memory: cleared,
     chains: List<Chain?>.filled(2 * frames, none),
     chains_below: List.filled(2 * frames, i32(0)),
     neighbors: List.filled(descriptors, Neighbors {}),
@@ -38,6 +45,26 @@ pub fn Tree.new(frames: Period, descriptors: u32) -> Tree {
 // Where a descriptor starts in the shared memory.
 pub fn Tree.position(self, descriptor: Descriptor) -> Size {
   @frames + descriptor_words * Int(descriptor)
+}
+
+// Writes a descriptor that's part of every version from `from` on, and links it.
+pub fn Tree.install(
+  edit self,
+  descriptor: Descriptor,
+  slot: Slot,
+  transfer: Transfer,
+  from: Version,
+) {
+  at = @position(descriptor)
+  @memory.store(at + transfer_word, transfer.pack())
+  @memory.store(at + from_word, from)
+  @memory.store(at + until_word, no_end)
+  @link(descriptor, slot)
+}
+
+// Leaves a descriptor out of every version from `until` on. It stays linked for the earlier ones.
+pub fn Tree.end(edit self, descriptor: Descriptor, until: Version) {
+  @memory.store(@position(descriptor) + until_word, until)
 }
 
 // Adds a descriptor to the end of a slot's chain. Its other words have to be written already.
@@ -106,13 +133,13 @@ fn Tree.link_after(self, start: Slot) -> u64 {
 
 // Replaces every link that leads into a slot's chain from the longer periods or the frame list.
 // It goes through the branch depth first, and turns back wherever there's a chain or nothing below.
-fn Tree.redirect(self, branch: Slot, link: u64) {
+fn Tree.redirect(edit self, branch: Slot, link: u64) {
   var slot = branch
   loop {
     if slot != branch and @chains[slot.index()] is some(chain) {
       @store_link(chain.last, link)
     } else if @chains_below[slot.index()] == 0 {
-      for frame in slot.phase..@frames by slot.period { Controller.store(frame, link) }
+      for frame in slot.phase..@frames by slot.period { @memory.store(frame, link) }
     } else {
       slot = slot.halves().0
       continue
@@ -122,6 +149,6 @@ fn Tree.redirect(self, branch: Slot, link: u64) {
   }
 }
 
-fn Tree.store_link(self, descriptor: Descriptor, link: u64) {
-  Controller.store(@position(descriptor) + link_word, link)
+fn Tree.store_link(edit self, descriptor: Descriptor, link: u64) {
+  @memory.store(@position(descriptor) + link_word, link)
 }
