@@ -71,6 +71,16 @@ spec fn names_full_frames(named: [FullFrame], needed: Int, end: Int, free: fn(In
     }
 }
 
+// Whether a device's descriptor is linked in its slot, and has its transfer and no end.
+spec fn Device.is_in(self, links: Tree) -> Bool {
+  Reservation { transfer, period, phase, version } = @reservation
+  links.home(@descriptor) is some(slot)
+    and slot.period == period
+    and slot.phase == phase
+    and links.contents(@descriptor)
+      == tree.Contents { transfer: transfer.pack(), from: version, until: no_end }
+}
+
 // Whether a reservation is what was asked for, is on record, and has been published as one version.
 spec fn Timetable.has_granted(self, granted: Reservation, transfer: Transfer, period: Int) -> Bool {
   granted.transfer == transfer

@@ -67,12 +67,36 @@ pub fn Slot.halves(self) -> (Slot, Slot) {
 
 // Where a depth-first walk of `branch` goes once it has finished this slot and all that's below it.
 pub fn Slot.next_within(self, branch: Slot) -> Slot? {
+  claim if result is some(next) {
+    next.period > branch.period and next.period <= @period and @is_within(next.parent())
+  }
+
+  claim every frame: Size {
+    @leaves_for_later(frame, branch)
+      == (result is some(next) and (next.has(frame) or next.leaves_for_later(frame, branch)))
+  }
+
   var slot = self
   while slot.period > branch.period {
+    invariant @is_within(slot)
+    invariant every frame: Size {
+      @leaves_for_later(frame, branch) == slot.leaves_for_later(frame, branch)
+    }
+
+    proof halves_share(slot.parent(), @phase)
     (first, second) = slot.parent().halves()
     if slot == first { return second }
     slot = slot.parent()
   }
 
   none
+}
+
+// Whether that walk comes to the frame after it has finished this slot.
+pub spec fn Slot.leaves_for_later(self, frame: Int, branch: Slot) -> Bool {
+  decreases @period
+
+  if @period <= branch.period { return false }
+  (first, second) = @parent().halves()
+  (self == first and second.has(frame)) or @parent().leaves_for_later(frame, branch)
 }

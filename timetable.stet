@@ -101,6 +101,13 @@ pub unique type Timetable {
   claim every frame in 0..@config.frames { @loads.time_in(frame) == time_reserved(@devices, frame) }
   // No frame is reserved beyond its budget.
   claim every frame in 0..@config.frames { time_reserved(@devices, frame) <= @config.budget }
+  // The links are right, each device's descriptor is linked, and no free descriptor is.
+  claim @tree.frames == @config.frames and @tree.is_sound() and @pool.agrees_with(@tree)
+  claim every address, entry in @devices {
+    if entry is some(device) {
+      device.reservation.transfer.address == address and device.is_in(@tree)
+    }
+  }
 
 // Restarts the controller with an empty schedule.
 pub fn Timetable.new(config: Config = Config {}) -> Timetable uses hardware.Controller {
@@ -207,6 +214,7 @@ pub fn Timetable.change(edit self, transfer: Transfer, period: Int) -> Reservati
   }
 
   retire(edit @pool, edit @tree, device, @versions.next())
+  prove not @pool.has(descriptor)
   changed = install(edit @tree, edit @loads, transfer, slot, descriptor, @versions.next())
   @devices[transfer.address] = changed
   _ = @versions.publish(max(old_slot.period, new_period))
@@ -332,6 +340,9 @@ fn shortage_of(loads: Loads, budget: FrameTime, needed: Int) -> Shortage {
 }
 
 fn acquire_descriptor(edit pool: Pool, edit tree: Tree) -> Descriptor fails Refusal {
+  proved require tree.is_sound() and pool.agrees_with(tree)
+  claim tree.is_sound() and pool.agrees_with(tree) and tree.has_only_unlinked(old tree)
+  claim if succeeds { tree.home(result) is none and not pool.has(result) }
   claim if fails refusal { refusal is :no_descriptor and pool.free == 0 }
 
   pool.reclaim(edit tree)
@@ -347,6 +358,9 @@ fn install(
   descriptor: Descriptor,
   version: Version,
 ) -> Device {
+  proved require tree.is_sound() and tree.home(descriptor) is none
+  claim tree.is_sound() and tree.keeps_all_but(old tree, descriptor)
+  claim result.descriptor == descriptor and result.is_in(tree)
   claim result.reservation
     == Reservation { transfer, period: slot.period, phase: slot.phase, version }
   claim every frame in 0..loads.frames {
@@ -362,6 +376,16 @@ fn install(
 
 // Ends a device's descriptor, as of the version `until`.
 fn retire(edit pool: Pool, edit tree: Tree, device: Device, until: Version) {
+  proved require tree.is_sound()
+    and pool.agrees_with(tree)
+    and device.is_in(tree)
+    and until < no_end
+  claim tree.is_sound() and pool.agrees_with(tree)
+  claim tree.keeps_all_but(old tree, device.descriptor)
+  claim pool.held
+    == old pool.held
+      + [Removal { descriptor: device.descriptor, slot: device.reservation.slot(), until }]
+
   tree.end(device.descriptor, until)
   pool.retire(Removal { descriptor: device.descriptor, slot: device.reservation.slot(), until })
 }

@@ -4,7 +4,7 @@
 // waiting. The new one includes the waiting one's edits, so it has to keep that one's alignment
 // too.
 
-import ./hardware { Controller, Period, Version }
+import ./hardware { Controller, Period, Version, no_end }
 import ./slots { Level, level_of }
 
 pub type Versions {
@@ -27,8 +27,12 @@ pub type Versions {
 
 pub fn Versions.new() -> Versions { Versions {} }
 
-// The version that's being prepared.
-pub fn Versions.next(self) -> Version { @latest + 1 }
+// The version that's being prepared. It can't be `no_end`, at which every descriptor would end.
+pub fn Versions.next(self) -> Version {
+  require @latest + 1 < no_end
+
+  @latest + 1
+}
 
 // Publishes the next version, to start at a frame that's a multiple of `alignment`.
 pub fn Versions.publish(edit self, alignment: Period = 1) -> Version {

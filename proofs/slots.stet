@@ -51,3 +51,24 @@ pub proof fn parent_is_within(slot: Slot, outer: Slot) {
   periods_double(outer.period, slot.period)
   if slot.period > 1 { slots_nest(slot.parent(), outer, slot.phase) }
 }
+
+// Any other slot that's within this one is within just one of its halves.
+pub proof fn within_one_half(inner: Slot, slot: Slot) {
+  require slot.period < longest_period
+
+  spec in_first = inner.is_within(slot.halves().0)
+  spec in_second = inner.is_within(slot.halves().1)
+  claim (inner != slot and inner.is_within(slot)) == (in_first or in_second)
+  claim not (in_first and in_second)
+
+  periods_double(slot.period, inner.period)
+  halves_share(slot, inner.phase)
+}
+
+pub proof fn turns_are_a_period_apart(slot: Slot, frame: Int) {
+  require slot.has(frame)
+  claim slot.has(frame + slot.period)
+  claim every between in frame + 1..frame + slot.period { not slot.has(between) }
+
+  cases level_of(slot.period)
+}
