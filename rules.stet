@@ -1,6 +1,49 @@
-// The terms that the timetable's claims are written in. None of this is compiled.
+// What the schedule in memory guarantees, and the terms that the timetable's claims are written in.
+// None of this is compiled.
 
 part of timetable
+
+// What a controller finds if it walks a frame between two of the driver's calls, and runs the
+// latest version.
+pub proof fn each_frame_keeps_the_rules(bus: Timetable, frame: Size) {
+  spec route = bus.tree.route(frame)
+  claim bus.tree.is_route(frame, route)
+
+  // It visits each device that's due once, with the transfer that was granted, and no other.
+  claim every address: Address {
+    is_due = bus.reservation(address) is some(granted) and frame % granted.period == granted.phase
+    route.count(each => bus.transfer_at(each)?.address == address) == if is_due { 1 } else { 0 }
+  } by {
+    visits_once(bus, bus.devices, route, frame, address)
+  }
+
+  claim every each in route {
+    if bus.transfer_at(each) is some(transfer) {
+      bus.reservation(transfer.address)?.transfer == transfer
+    }
+  }
+
+  // That takes no more than the budget.
+  claim route.sum(each => bus.time_at(each)) <= bus.config.budget
+
+  tree.route_is_right(bus.tree, frame)
+  route_serves_devices(bus, frame)
+  takes_reserved_time(bus, bus.devices, route, frame)
+  frames_repeat(bus, frame)
+}
+
+spec fn Timetable.transfer_at(self, descriptor: Descriptor) -> Transfer? {
+  opaque
+  @tree.contents(descriptor).transfer_in(@versions.latest)
+}
+
+spec fn Timetable.time_at(self, descriptor: Descriptor) -> Int {
+  if @transfer_at(descriptor) is some(transfer) { transfer.time() } else { 0 }
+}
+
+spec fn is_held(devices: [Device?], descriptor: Descriptor) -> Bool {
+  any device in devices { device?.descriptor == descriptor }
+}
 
 spec fn Reservation.is_due(self, frame: Int) -> Bool {
   @phase < @period and Slot { period: @period, phase: @phase }.has(frame)

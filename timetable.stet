@@ -15,7 +15,7 @@ import ./slots { Slot, every_frame }
 import ./tree { Descriptor, Tree }
 import ./versions { Versions }
 
-part rules
+part rules, proofs/timetable
 
 // The proofs' record of the memory misses no store.
 claim never uses Controller.store except [Memory.store]
@@ -105,8 +105,16 @@ pub unique type Timetable {
   claim @tree.frames == @config.frames and @tree.is_sound() and @pool.agrees_with(@tree)
   claim every address, entry in @devices {
     if entry is some(device) {
-      device.reservation.transfer.address == address and device.is_in(@tree)
+      device.reservation.transfer.address == address
+        and device.reservation.version <= @versions.latest
+        and device.is_in(@tree)
     }
+  }
+  // Any other descriptor that's linked has ended.
+  claim every each: Descriptor {
+    @tree.home(each) is none
+      or is_held(@devices, each)
+      or (@tree.contents(each).until is some(until) and until <= @versions.latest)
   }
 
 // Restarts the controller with an empty schedule.
@@ -382,6 +390,7 @@ fn retire(edit pool: Pool, edit tree: Tree, device: Device, until: Version) {
     and until < no_end
   claim tree.is_sound() and pool.agrees_with(tree)
   claim tree.keeps_all_but(old tree, device.descriptor)
+  claim tree.contents(device.descriptor).until == until
   claim pool.held
     == old pool.held
       + [Removal { descriptor: device.descriptor, slot: device.reservation.slot(), until }]

@@ -13,7 +13,7 @@ import ./hardware {
 import ./memory { Memory }
 import ./slots { Slot }
 
-part proofs/tree
+part proofs/routes, proofs/tree
 
 // A descriptor's number, counting from 0.
 pub type Descriptor = u32
@@ -46,6 +46,24 @@ pub spec fn Tree.link_of(self, descriptor: Descriptor) -> u64? {
 
 // The slot whose chain has the descriptor. It's none if the descriptor isn't linked.
 pub spec fn Tree.home(self, descriptor: Descriptor) -> Slot? { @homes.get(descriptor) }
+
+// What the controller carries out when it comes to a descriptor, if it's running this version.
+pub spec fn Contents.transfer_in(self, version: Version) -> Transfer? {
+  if (try @from) <= version < (try @until) { Transfer.unpack(try @transfer) } else { none }
+}
+
+// Whether a frame's links in the shared memory lead through just these descriptors, and then end.
+pub spec fn Tree.is_route(self, frame: Size, route: [Descriptor]) -> Bool {
+  holds(@memory.word(frame % @frames), @link_to(route.first())) and @is_linked_up(route)
+}
+
+spec fn Tree.is_linked_up(self, route: [Descriptor]) -> Bool {
+  every i, each in route { holds(@link_of(each), @link_to(route.get(i + 1))) }
+}
+
+spec fn Tree.link_to(self, descriptor: Descriptor?) -> Int {
+  if descriptor is some(next) { @position(next) } else { end_of_list }
+}
 
 // Whether the driver's copy of the chains is in order, and the shared memory's links match it.
 pub spec fn Tree.is_sound(self) -> Bool {

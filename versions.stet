@@ -18,7 +18,7 @@ pub type Versions {
   // The latest version that the controller has said it was running.
   pub readonly started: ProofOnly<Version> = proof_only(0),
 }
-  claim @asked.size == @latest + 1
+  claim @asked.size == @latest + 1 and @latest < no_end
   claim every k, version in @aligned {
     version <= @latest and (version == 0 or @asked[version] == 1 << k)
   }

@@ -1,0 +1,98 @@
+// Why the descriptors on a frame's route carry out just the turns that are reserved in that frame.
+
+part of timetable
+
+// Whether the route's transfers are those of the devices that are due, each at its own descriptor.
+spec fn serves(bus: Timetable, devices: [Device?], route: [Descriptor], frame: Int) -> Bool {
+  tree.has_no_repeats(route)
+    and (every each in route {
+      if bus.transfer_at(each) is some(transfer) {
+        transfer.address < devices.size
+          and devices[transfer.address] is some(device)
+          and device.descriptor == each
+          and device.reservation.transfer == transfer
+          and device.reservation.is_due(frame)
+      }
+    })
+    and every address, entry in devices {
+      if entry is some(device) and device.reservation.is_due(frame) {
+        route.has(device.descriptor)
+          and bus.transfer_at(device.descriptor) is some(transfer)
+          and transfer.address == address
+      }
+    }
+}
+
+proof fn route_serves_devices(bus: Timetable, frame: Size) {
+  claim serves(bus, bus.devices, bus.tree.route(frame), frame)
+
+  tree.route_is_right(bus.tree, frame)
+  prove every entry in bus.devices {
+    if entry is some(device) {
+      bus.transfer_at(device.descriptor) == device.reservation.transfer
+    }
+  }
+
+  prove every each in bus.tree.route(frame) {
+    bus.transfer_at(each) is none or is_held(bus.devices, each)
+  }
+}
+
+// The devices that are left for the rest of a route, without the one that this descriptor serves.
+spec fn others(bus: Timetable, devices: [Device?], descriptor: Descriptor) -> [Device?] {
+  transfer = bus.transfer_at(descriptor) else return devices
+  if transfer.address < devices.size {
+    devices.with_item_at(transfer.address, none)
+  } else {
+    devices
+  }
+}
+
+proof fn rest_serves_others(bus: Timetable, devices: [Device?], route: [Descriptor], frame: Int) {
+  require serves(bus, devices, route, frame), route.size > 0
+  claim serves(bus, others(bus, devices, route[route.size - 1]), route[..route.size - 1], frame)
+}
+
+proof fn visits_once(
+  bus: Timetable,
+  devices: [Device?],
+  route: [Descriptor],
+  frame: Int,
+  address: Address,
+) {
+  require serves(bus, devices, route, frame)
+  decreases route.size
+
+  spec is_due =
+    address < devices.size and devices[address] is some(device) and device.reservation.is_due(frame)
+  claim route.count(each => bus.transfer_at(each)?.address == address) == if is_due { 1 } else { 0 }
+
+  if route.last() is some(last) {
+    rest_serves_others(bus, devices, route, frame)
+    visits_once(bus, others(bus, devices, last), route[..route.size - 1], frame, address)
+  }
+}
+
+proof fn takes_reserved_time(bus: Timetable, devices: [Device?], route: [Descriptor], frame: Int) {
+  require serves(bus, devices, route, frame)
+  decreases route.size
+  claim route.sum(each => bus.time_at(each)) == time_reserved(devices, frame)
+
+  if route.last() is some(last) {
+    rest_serves_others(bus, devices, route, frame)
+    takes_reserved_time(bus, others(bus, devices, last), route[..route.size - 1], frame)
+  }
+}
+
+proof fn frames_repeat(bus: Timetable, frame: Size) {
+  claim time_reserved(bus.devices, frame) == time_reserved(bus.devices, frame % bus.config.frames)
+
+  tree.homes_fit(bus.tree)
+  prove every device in bus.devices {
+    time_taken(device, frame) == time_taken(device, frame % bus.config.frames)
+  } by {
+    if device is some(each) {
+      slots.remainders_nest(frame, each.reservation.period, bus.config.frames)
+    }
+  }
+}
