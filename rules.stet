@@ -121,14 +121,35 @@ spec fn Device.is_in(self, links: Tree) -> Bool {
     and slot.period == period
     and slot.phase == phase
     and links.contents(@descriptor)
-      == tree.Contents { transfer: transfer.pack(), from: version, until: no_end }
+      == Contents { transfer: transfer.pack(), from: version, until: no_end }
 }
 
-// Whether a reservation is what was asked for, is on record, and has been published as one version.
+// Whether a reservation is what was asked for, is on record, and belongs to the latest version.
 spec fn Timetable.has_granted(self, granted: Reservation, transfer: Transfer, period: Int) -> Bool {
   granted.transfer == transfer
     and granted.period == period
     and @reservation(transfer.address) == granted
-    and Controller.publish(granted.version, _) called
+    and granted.version == @versions.latest
+}
+
+// Whether just one version has been published, and has to start at a multiple of `alignment`.
+spec fn Timetable.has_published(self, earlier: Timetable, alignment: Period) -> Bool {
+  @versions.asked == earlier.versions.asked + [alignment]
+    and Controller.publish(@versions.latest, _) called
     and Controller.publish.calls.size == 1
+}
+
+// The frames in which a descriptor is carried out under a version, and its transfer.
+spec fn Timetable.turn(self, descriptor: Descriptor, version: Version) -> (Slot, Transfer)? {
+  (try @tree.home(descriptor), try @tree.contents(descriptor).transfer_in(version))
+}
+
+// Whether each of the earlier versions still has the same turns, unless the controller has said
+// that it's running a later one.
+spec fn Timetable.keeps_versions_of(self, earlier: Timetable) -> Bool {
+  every version: Version {
+    version > earlier.versions.latest
+      or versions.is_running(version + 1)
+      or every each: Descriptor { @turn(each, version) == earlier.turn(each, version) }
+  }
 }

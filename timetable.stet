@@ -12,13 +12,16 @@ import ./loads { Loads }
 import ./memory { Memory }
 import ./pool { Pool, Removal }
 import ./slots { Slot, every_frame }
-import ./tree { Descriptor, Tree }
+import ./tree { Contents, Descriptor, Tree }
 import ./versions { Versions }
 
 part rules, proofs/timetable
 
 // The proofs' record of the memory misses no store.
 claim never uses Controller.store except [Memory.store]
+
+// Nothing goes around the rules on when a version may start.
+claim never uses Controller.publish except [Versions.publish]
 
 pub type Address = hardware.Address
 pub type FrameTime = hardware.FrameTime
@@ -116,6 +119,14 @@ pub unique type Timetable {
       or is_held(@devices, each)
       or (@tree.contents(each).until is some(until) and until <= @versions.latest)
   }
+  // No call alters a version that the controller may still run, or stops the controller.
+  claim every pub method { @keeps_versions_of(old self) }
+  claim every pub method {
+    Controller.stop never called and Controller.start never called
+  }
+  claim every pub method {
+    @versions.started == old @versions.started or versions.is_running(@versions.started)
+  }
 
 // Restarts the controller with an empty schedule.
 pub fn Timetable.new(config: Config = Config {}) -> Timetable uses hardware.Controller {
@@ -149,9 +160,11 @@ pub fn Timetable.new(config: Config = Config {}) -> Timetable uses hardware.Cont
 pub fn Timetable.join(edit self, transfer: Transfer, period: Int) -> Reservation fails Refusal
     uses hardware.Controller {
   claim if succeeds {
-    @has_granted(result, transfer, period) and (old self).reservation(transfer.address) is none
+    @has_granted(result, transfer, period)
+      and @has_published(old self, 1)
+      and (old self).reservation(transfer.address) is none
   } else {
-    Controller.publish never called
+    Controller.publish never called and identical(@versions, old @versions)
   }
 
   claim every address: Address {
@@ -186,8 +199,10 @@ pub fn Timetable.change(edit self, transfer: Transfer, period: Int) -> Reservati
     uses hardware.Controller {
   claim if succeeds {
     @has_granted(result, transfer, period)
+      and (old self).reservation(transfer.address) is some(earlier)
+      and @has_published(old self, max(earlier.period, result.period))
   } else {
-    Controller.publish never called
+    Controller.publish never called and identical(@versions, old @versions)
   }
 
   claim every address: Address {
@@ -235,7 +250,7 @@ pub fn Timetable.leave(edit self, address: Address) -> Version fails Refusal
     uses hardware.Controller {
   claim succeeds == ((old self).reservation(address) is not none)
   claim Controller.publish.calls.size == if succeeds { 1 } else { 0 }
-  claim if succeeds { Controller.publish(result, _) called }
+  claim if succeeds { result == @versions.latest and @has_published(old self, 1) }
   claim @reservation(address) is none
   claim every other: Address {
     other == address or @reservation(other) == (old self).reservation(other)
@@ -390,7 +405,9 @@ fn retire(edit pool: Pool, edit tree: Tree, device: Device, until: Version) {
     and until < no_end
   claim tree.is_sound() and pool.agrees_with(tree)
   claim tree.keeps_all_but(old tree, device.descriptor)
-  claim tree.contents(device.descriptor).until == until
+  claim tree.home(device.descriptor) == (old tree).home(device.descriptor)
+  claim tree.contents(device.descriptor)
+    == Contents { ..(old tree).contents(device.descriptor), until }
   claim pool.held
     == old pool.held
       + [Removal { descriptor: device.descriptor, slot: device.reservation.slot(), until }]
