@@ -43,6 +43,25 @@ pub spec fn Pool.has(self, descriptor: Descriptor) -> Bool {
   any removal in @held { removal.descriptor == descriptor }
 }
 
+pub spec fn Pool.is_free(self, descriptor: Descriptor) -> Bool {
+  any i in 0..@free { @held[i].descriptor == descriptor }
+}
+
+// Whether a descriptor is free, or is unlinked and the controller has said, during this call, that
+// it's in another frame.
+pub spec fn Pool.is_out_of_reach(self, descriptor: Descriptor) -> Bool {
+  has_moved_on = any Controller.frame() returned now { now != @unlinked_in }
+  @is_free(descriptor)
+    or (has_moved_on and any i in 0..@free + @unlinked { @held[i].descriptor == descriptor })
+}
+
+// Whether the unlinked descriptors' frame was read from the controller, if they have changed.
+pub spec fn Pool.has_noted_frame(self, earlier: Pool) -> Bool {
+  @unlinked == 0
+    or (Tree.unlink never called and @unlinked_in == earlier.unlinked_in)
+    or (last Controller.frame returned now and now == @unlinked_in)
+}
+
 // Whether the retired descriptors are linked and have their ends, and the others aren't linked.
 pub spec fn Pool.agrees_with(self, tree: Tree) -> Bool {
   every i, removal in @held {

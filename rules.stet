@@ -153,3 +153,18 @@ spec fn Timetable.keeps_versions_of(self, earlier: Timetable) -> Bool {
       or every each: Descriptor { @turn(each, version) == earlier.turn(each, version) }
   }
 }
+
+// Whether each descriptor that the controller could still reach is neither free nor written over.
+// One that was linked may have a new link or an end, and one that wasn't is just as it was.
+spec fn Timetable.spares_descriptors_of(self, earlier: Timetable) -> Bool {
+  every each: Descriptor {
+    (was, now) = (earlier.tree.contents(each), @tree.contents(each))
+    is_intact = if earlier.tree.home(each) is none {
+      now == was and @tree.link_of(each) == earlier.tree.link_of(each)
+    } else {
+      now.transfer == was.transfer and now.from == was.from
+    }
+
+    earlier.pool.is_out_of_reach(each) or (is_intact and not @pool.is_free(each))
+  }
+}

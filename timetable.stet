@@ -119,6 +119,14 @@ pub unique type Timetable {
       or is_held(@devices, each)
       or (@tree.contents(each).until is some(until) and until <= @versions.latest)
   }
+  // No descriptor is lost, or reused within the controller's reach.
+  claim @pool.held.size + @devices.count(device => device is not none) == @config.descriptors
+  claim every pub method {
+    @spares_descriptors_of(old self) and @pool.has_noted_frame(old @pool)
+  }
+  claim every pub method {
+    before Tree.unlink(_, _, _) { Controller.frame never called }
+  }
   // No call alters a version that the controller may still run, or stops the controller.
   claim every pub method { @keeps_versions_of(old self) }
   claim every pub method {
@@ -366,6 +374,8 @@ fn acquire_descriptor(edit pool: Pool, edit tree: Tree) -> Descriptor fails Refu
   proved require tree.is_sound() and pool.agrees_with(tree)
   claim tree.is_sound() and pool.agrees_with(tree) and tree.has_only_unlinked(old tree)
   claim if succeeds { tree.home(result) is none and not pool.has(result) }
+  claim if succeeds { (old pool).is_out_of_reach(result) }
+  claim every each: Descriptor { not pool.is_free(each) or (old pool).is_out_of_reach(each) }
   claim if fails refusal { refusal is :no_descriptor and pool.free == 0 }
 
   pool.reclaim(edit tree)
