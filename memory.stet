@@ -17,6 +17,12 @@ pub spec fn Memory.word(self, at: Int) -> u64? {
   @words.get(at)
 }
 
+// Whether each store of this call wrote what its word still holds. A controller that reads a word
+// during such a call gets either its old value or its new one, and nothing in between.
+pub spec fn Memory.keeps_each_store(self) -> Bool {
+  every Controller.store(at, word) returned _ { @word(at) == word }
+}
+
 pub fn Memory.store(edit self, at: Size, word: u64) {
   claim Controller.store(at, word) called and Controller.store.calls.size == 1
   claim @word(at) == word

@@ -127,6 +127,10 @@ pub unique type Timetable {
   claim every pub method {
     before Tree.unlink(_, _, _) { Controller.frame never called }
   }
+  // A version is whole before it's published.
+  claim every pub method {
+    before Controller.store(_, _) { Controller.publish never called }
+  }
   // No call alters a version that the controller may still run, or stops the controller.
   claim every pub method { @keeps_versions_of(old self) }
   claim every pub method {

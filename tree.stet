@@ -131,6 +131,13 @@ pub fn Tree.install(
   claim @contents(descriptor) == Contents { transfer: transfer.pack(), from, until: no_end }
   claim @keeps_all_but(old self, descriptor)
 
+  // No link leads to the descriptor until all of its words are written.
+  spec start = (old self).position(descriptor)
+  claim before Controller.store(target, _) {
+    start <= target < start + descriptor_words
+      or every offset in 0..descriptor_words { Controller.store(start + offset, _) called }
+  }
+
   at = @position(descriptor)
   @memory.store(at + transfer_word, transfer.pack())
   @memory.store(at + from_word, from)
@@ -143,6 +150,7 @@ pub fn Tree.end(edit self, descriptor: Descriptor, until: Version) {
   claim if (old self).is_sound() { @is_sound() }
   claim @contents(descriptor) == Contents { ..(old self).contents(descriptor), until }
   claim @keeps_all_but(old self, descriptor)
+  claim @memory.keeps_each_store()
   claim @link_of(descriptor) == (old self).link_of(descriptor)
 
   @memory.store(@position(descriptor) + until_word, until)
@@ -154,6 +162,7 @@ pub fn Tree.link(edit self, descriptor: Descriptor, slot: Slot) {
   claim @is_sound() and @home(descriptor) == slot
   claim @contents(descriptor) == (old self).contents(descriptor)
   claim @keeps_all_but(old self, descriptor)
+  claim @memory.keeps_each_store()
 
   spec earlier = self
   proof chain_ends(earlier)
@@ -177,6 +186,10 @@ pub fn Tree.link(edit self, descriptor: Descriptor, slot: Slot) {
     @redirect(slot, link)
   }
 
+  prove @link_of(descriptor) == earlier.link_after(slot)
+  prove @memory.word(@position(descriptor) + link_word) == earlier.link_after(slot)
+  prove @memory.keeps_each_store()
+
   @order = proof_only(with_members(@order, slot, members(@order, slot) + [descriptor]))
   proof chains_after_link(earlier, self, descriptor, slot)
   proof counts_follow(earlier, self, slot)
@@ -192,6 +205,7 @@ pub fn Tree.unlink(edit self, descriptor: Descriptor, slot: Slot) {
   claim @contents(descriptor) == (old self).contents(descriptor)
   claim @link_of(descriptor) == (old self).link_of(descriptor)
   claim @keeps_all_but(old self, descriptor)
+  claim @memory.keeps_each_store()
 
   spec earlier = self
   proof chain_ends(earlier)
@@ -205,6 +219,7 @@ pub fn Tree.unlink(edit self, descriptor: Descriptor, slot: Slot) {
     @redirect(slot, bypass)
   }
 
+  prove @memory.keeps_each_store()
   if next is some(after) { @neighbors[after].previous = previous }
 
   chain = @chains[slot.index()] else panic("a linked descriptor is in its slot's chain")
@@ -287,6 +302,8 @@ fn Tree.redirect(edit self, branch: Slot, link: u64) {
 
   claim every each: Descriptor { @contents(each) == (old self).contents(each) }
 
+  claim @has_only_stored(link)
+
   proof feeders_are_within(@chains, branch)
   var slot = branch
   loop {
@@ -309,6 +326,8 @@ fn Tree.redirect(edit self, branch: Slot, link: u64) {
 
     invariant every each: Descriptor { @contents(each) == (old self).contents(each) }
 
+    invariant @has_only_stored(link)
+
     proof feeders_in_slot(self, slot, branch)
     if slot != branch and @chains[slot.index()] is some(chain) {
       @store_link(chain.last, link)
@@ -330,6 +349,10 @@ fn Tree.store_frames(edit self, slot: Slot, link: u64) {
     @memory.word(at) == if at < @frames and slot.has(at) { link } else { (old @memory).word(at) }
   }
 
+  claim every Controller.store(at, word) returned _ {
+    word == link and at < @frames and slot.has(at)
+  }
+
   for frame in slot.phase..@frames by slot.period {
     invariant slot.has(frame)
     invariant every at: Int {
@@ -347,6 +370,9 @@ fn Tree.store_link(edit self, descriptor: Descriptor, link: u64) {
   claim every each: Descriptor {
     @link_of(each) == if each == descriptor { link } else { (old self).link_of(each) }
   }
+
+  claim every Controller.store(at, _) returned _ { at == @position(descriptor) + link_word }
+  claim @has_only_stored(link)
 
   @memory.store(@position(descriptor) + link_word, link)
 }

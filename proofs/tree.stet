@@ -151,6 +151,11 @@ spec fn Tree.descriptor_feeds(self, descriptor: Descriptor, branch: Slot) -> Boo
     and exits_into(@chains, slot, branch)
 }
 
+// Whether each store so far has written this link, and its word still holds it.
+spec fn Tree.has_only_stored(self, link: u64) -> Bool {
+  every Controller.store(at, word) returned _ { word == link and @memory.word(at) == link }
+}
+
 // Whether two trees have the same chains, but for this slot's.
 spec fn differ_only_at(earlier: Tree, later: Tree, slot: Slot) -> Bool {
   later.frames == earlier.frames
