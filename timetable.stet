@@ -364,6 +364,7 @@ fn shortage_of(loads: Loads, budget: FrameTime, needed: Int) -> Shortage {
     and names_full_frames(result.frames, needed, loads.frames, each => budget - loads.time_in(each))
 
   var frames = List<FullFrame>()
+  frames.reserve(loads.frames)
   for frame, reserved in loads.by_frame() {
     invariant names_full_frames(frames, needed, frame, each => budget - loads.time_in(each))
 
