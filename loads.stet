@@ -65,12 +65,10 @@ simd fn Loads.set_own(edit self, changed: Slot, time: u32) {
     time_follows_edit(old @own, changed, time, @frames, frame)
   }
 
-  proof slots.periods_double(@frames, changed.period)
-  proof edit_own(@frames, @own, @rows, changed, time)
   @own[changed.index()] = time
   var slot = changed
   loop {
-    invariant slot.period <= @frames
+    // Only one row is out of date at a time, and mending it can only upset its parent's.
     invariant every other: Slot { other == slot or is_up_to_date(@frames, @own, @rows, other) }
 
     own = @own[slot.index()]

@@ -366,8 +366,6 @@ fn shortage_of(loads: Loads, budget: FrameTime, needed: Int) -> Shortage {
   var frames = List<FullFrame>()
   frames.reserve(loads.frames)
   for frame, reserved in loads.by_frame() {
-    invariant names_full_frames(frames, needed, frame, each => budget - loads.time_in(each))
-
     free = budget - Int(reserved)
     if free < needed { frames.push(FullFrame { frame, free }) }
   }

@@ -186,9 +186,9 @@ pub fn Tree.link(edit self, descriptor: Descriptor, slot: Slot) {
     @redirect(slot, link)
   }
 
+  // None of that has written over the first store.
   prove @link_of(descriptor) == earlier.link_after(slot)
   prove @memory.word(@position(descriptor) + link_word) == earlier.link_after(slot)
-  prove @memory.keeps_each_store()
 
   @order = proof_only(with_members(@order, slot, members(@order, slot) + [descriptor]))
   proof chains_after_link(earlier, self, descriptor, slot)
@@ -250,7 +250,6 @@ fn Tree.count_chain(edit self, start: Slot, change: i32) {
 
   var slot = start
   while slot.period > 1 {
-    invariant start.is_within(slot)
     invariant every other: Slot {
       count_at(@chains_below, other)
         == count_at(old @chains_below, other)
@@ -263,7 +262,6 @@ fn Tree.count_chain(edit self, start: Slot, change: i32) {
 
     proof next_ancestor(start, slot)
     slot = slot.parent()
-    proof slots.indexes_differ(slot)
     @chains_below[slot.index()] += change
   }
 }

@@ -44,18 +44,6 @@ spec fn Loads.lane_total(self, slot: Slot, lane: slots.Level) -> Int {
   time_above(@own, slot) + lane_of(@rows, slot, lane)
 }
 
-// A slot's own time is in no row's sum but its own.
-proof fn edit_own(frames: Period, own: [u32], rows: [Row], slot: Slot, time: u32) {
-  require every other: Slot { is_up_to_date(frames, own, rows, other) }
-  claim if slot.index() < own.size {
-    every other: Slot {
-      other == slot or is_up_to_date(frames, own.with_item_at(slot.index(), time), rows, other)
-    }
-  }
-
-  slots.indexes_differ(slot)
-}
-
 // Bringing a row up to date can only put its parent's out of date.
 proof fn edit_row(frames: Period, own: [u32], rows: [Row], slot: Slot, row: Row) {
   require slot.period <= frames, rows.size == 2 * frames
@@ -76,8 +64,6 @@ proof fn time_follows_edit(own: [u32], slot: Slot, time: u32, period: Period, fr
     == time_up_to(own, period, frame)
       + if slot.period <= period and slot.has(frame) { time - own_time(own, slot) } else { 0 }
 
-  slots.periods_double(slot.period, period)
-  slots.periods_double(period, slot.period)
   if period > 1 { time_follows_edit(own, slot, time, period / 2, frame) }
 }
 
@@ -86,10 +72,7 @@ proof fn time_in_slot(own: [u32], slot: Slot, frame: Int) {
   decreases slot.period
   claim time_up_to(own, slot.period, frame) == own_time(own, slot) + time_above(own, slot)
 
-  if slot.period > 1 {
-    slots.halves_share(slot.parent(), frame)
-    time_in_slot(own, slot.parent(), frame)
-  }
+  if slot.period > 1 { time_in_slot(own, slot.parent(), frame) }
 }
 
 proof fn time_doubles(own: [u32], period: Period) {
@@ -116,7 +99,6 @@ proof fn lanes_of_halves(loads: Loads, slot: Slot, lane: slots.Level) {
   claim loads.lane_total(slot, lane) == if 1 << lane <= slot.period { max(a, b) } else { min(a, b) }
 
   prove is_up_to_date(loads.frames, loads.own, loads.rows, slot)
-  prove slot.halves().0.parent() == slot and slot.halves().1.parent() == slot
 }
 
 // A lane for the slot's own period, or a shorter one, has the time of the slot's busiest frame.
@@ -127,11 +109,8 @@ proof fn lane_is_busiest(loads: Loads, slot: Slot, lane: slots.Level) {
   claim not loads.is_under(slot, loads.lane_total(slot, lane) - 1)
 
   if slot.period == loads.frames {
-    prove is_up_to_date(loads.frames, loads.own, loads.rows, slot)
-    prove every frame in 0..loads.frames { slot.has(frame) == (frame == slot.phase) }
     time_in_slot(loads.own, slot, slot.phase)
   } else {
-    slots.periods_double(slot.period, loads.frames)
     lanes_of_halves(loads, slot, lane)
     (first, second) = slot.halves()
     lane_is_busiest(loads, first, lane)

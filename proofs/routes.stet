@@ -40,11 +40,7 @@ pub proof fn homes_fit(tree: Tree) {
   require tree.is_sound()
   claim every each: Descriptor {
     if tree.home(each) is some(home) { home.period <= tree.frames }
-  } by {
-    if tree.home(each) is some(slot) { slots.periods_double(tree.frames, slot.period) }
   }
-
-  chain_ends(tree)
 }
 
 proof fn route_from_is_right(tree: Tree, slot: Slot) {
@@ -67,6 +63,8 @@ proof fn route_from_is_right(tree: Tree, slot: Slot) {
   prove every each in own { tree.is_link_right(each, slot) }
   if slot.period > 1 {
     route_from_is_right(tree, slot.parent())
+
+    // The rest of the route has only shorter periods, so it repeats none of this chain.
     prove every each in route_from(tree.order, slot.parent()) { tree.home(each) != slot }
   }
 }

@@ -7,10 +7,7 @@ pub proof fn periods_double(shorter: Period, longer: Period) {
 }
 
 pub proof fn indexes_differ(slot: Slot) {
-  claim every other: Slot { other == slot or other.index() != slot.index() } by {
-    periods_double(slot.period, other.period)
-    periods_double(other.period, slot.period)
-  }
+  claim every other: Slot { other == slot or other.index() != slot.index() }
 }
 
 // Each of a slot's frames is in just one of its halves.
@@ -33,8 +30,6 @@ pub proof fn remainders_nest(frame: Int, shorter: Period, longer: Period) {
 pub proof fn slots_nest(inner: Slot, outer: Slot, frame: Int) {
   require inner.has(frame)
   claim inner.is_within(outer) == (outer.period <= inner.period and outer.has(frame))
-
-  if outer.period <= inner.period { remainders_nest(frame, outer.period, inner.period) }
 }
 
 pub proof fn halves_are_within(slot: Slot, outer: Slot) {
@@ -48,7 +43,6 @@ pub proof fn parent_is_within(slot: Slot, outer: Slot) {
   require slot != outer
   claim slot.is_within(outer) == (slot.period > 1 and slot.parent().is_within(outer))
 
-  periods_double(outer.period, slot.period)
   if slot.period > 1 { slots_nest(slot.parent(), outer, slot.phase) }
 }
 
@@ -61,7 +55,6 @@ pub proof fn within_one_half(inner: Slot, slot: Slot) {
   claim (inner != slot and inner.is_within(slot)) == (in_first or in_second)
   claim not (in_first and in_second)
 
-  periods_double(slot.period, inner.period)
   halves_share(slot, inner.phase)
 }
 
@@ -69,6 +62,4 @@ pub proof fn turns_are_a_period_apart(slot: Slot, frame: Int) {
   require slot.has(frame)
   claim slot.has(frame + slot.period)
   claim every between in frame + 1..frame + slot.period { not slot.has(between) }
-
-  cases level_of(slot.period)
 }

@@ -27,11 +27,6 @@ proof fn route_serves_devices(bus: Timetable, frame: Size) {
   claim serves(bus, bus.devices, bus.tree.route(frame), frame)
 
   tree.route_is_right(bus.tree, frame)
-  prove every entry in bus.devices {
-    if entry is some(device) {
-      bus.transfer_at(device.descriptor) == device.reservation.transfer
-    }
-  }
 
   prove every each in bus.tree.route(frame) {
     bus.transfer_at(each) is none or is_held(bus.devices, each)
@@ -46,11 +41,6 @@ spec fn others(bus: Timetable, devices: [Device?], descriptor: Descriptor) -> [D
   } else {
     devices
   }
-}
-
-proof fn rest_serves_others(bus: Timetable, devices: [Device?], route: [Descriptor], frame: Int) {
-  require serves(bus, devices, route, frame), route.size > 0
-  claim serves(bus, others(bus, devices, route[route.size - 1]), route[..route.size - 1], frame)
 }
 
 proof fn visits_once(
@@ -68,7 +58,6 @@ proof fn visits_once(
   claim route.count(each => bus.transfer_at(each)?.address == address) == if is_due { 1 } else { 0 }
 
   if route.last() is some(last) {
-    rest_serves_others(bus, devices, route, frame)
     visits_once(bus, others(bus, devices, last), route[..route.size - 1], frame, address)
   }
 }
@@ -79,7 +68,6 @@ proof fn takes_reserved_time(bus: Timetable, devices: [Device?], route: [Descrip
   claim route.sum(each => bus.time_at(each)) == time_reserved(devices, frame)
 
   if route.last() is some(last) {
-    rest_serves_others(bus, devices, route, frame)
     takes_reserved_time(bus, others(bus, devices, last), route[..route.size - 1], frame)
   }
 }

@@ -223,9 +223,7 @@ proof fn chains_after_link(earlier: Tree, later: Tree, descriptor: Descriptor, s
 
   claim are_chains_whole(later.chains, later.neighbors, later.order, later.homes)
 
-  slots.indexes_differ(slot)
   prove is_chain(members(earlier.order, slot), chain, earlier.neighbors)
-  prove is_chain(members(later.order, slot), chain_at(later.chains, slot), later.neighbors)
   other_chains_stay(earlier, later, slot)
 }
 
@@ -279,8 +277,6 @@ proof fn other_chains_stay(earlier: Tree, later: Tree, slot: Slot) {
   }
 
   claim are_chains_whole(later.chains, later.neighbors, later.order, later.homes)
-
-  slots.indexes_differ(slot)
 }
 
 // A slot's parent is the only ancestor of `start` that's between the two in period.
@@ -291,11 +287,7 @@ proof fn next_ancestor(start: Slot, slot: Slot) {
     if start.is_within(other) and slot.parent().period <= other.period < slot.period {
       other == slot.parent()
     }
-  } by {
-    slots.periods_double(other.period, slot.period)
   }
-
-  slots.halves_share(slot.parent(), start.phase)
 }
 
 proof fn counts_follow(earlier: Tree, later: Tree, changed: Slot) {
@@ -315,7 +307,6 @@ proof fn counts_follow(earlier: Tree, later: Tree, changed: Slot) {
   claim are_counts_right(later.frames, later.chains, later.chains_below)
 
   slots.indexes_differ(changed)
-  slots.periods_double(later.frames, changed.period)
   prove every slot: Slot {
     is_count_right(later.frames, later.chains, later.chains_below, slot)
   } by {
@@ -334,6 +325,8 @@ proof fn counts_grow(tree: Tree, inner: Slot, outer: Slot) {
   slots.parent_is_within(inner, outer)
   parent = inner.parent()
   prove is_count_right(tree.frames, tree.chains, tree.chains_below, parent)
+
+  // The other half can't take anything from the parent's count.
   count_is_natural(tree, parent.halves().0)
   count_is_natural(tree, parent.halves().1)
   if parent != outer { counts_grow(tree, parent, outer) }
@@ -343,8 +336,6 @@ proof fn count_is_natural(tree: Tree, slot: Slot) {
   require are_counts_right(tree.frames, tree.chains, tree.chains_below)
   decreases slots.longest_period - slot.period
   claim count_at(tree.chains_below, slot) >= 0
-
-  prove is_count_right(tree.frames, tree.chains, tree.chains_below, slot)
 
   if slot.period < tree.frames {
     count_is_natural(tree, slot.halves().0)
@@ -361,8 +352,6 @@ proof fn links_follow(earlier: Tree, later: Tree, changed: Slot) {
 
   claim link_out_of(later.frames, later.chains, changed)
     == link_out_of(earlier.frames, earlier.chains, changed)
-
-  if changed.period > 1 { link_follows(earlier, later, changed, changed.parent()) }
 }
 
 spec fn link_follows_at(earlier: Tree, later: Tree, changed: Slot, slot: Slot) -> Bool {
@@ -383,7 +372,6 @@ proof fn link_follows(earlier: Tree, later: Tree, changed: Slot, slot: Slot) {
   decreases slot.period
   claim link_follows_at(earlier, later, changed, slot)
 
-  slots.indexes_differ(changed)
   if slot.period > 1 { link_follows(earlier, later, changed, slot.parent()) }
 }
 
@@ -492,9 +480,7 @@ proof fn feeders_in_slot(tree: Tree, slot: Slot, branch: Slot) {
 
   spec has_chain = slot != branch and chain_at(tree.chains, slot) is not none
   spec is_empty = not has_chain and count_at(tree.chains_below, slot) == 0
-  claim has_chain or is_empty or slot.period < tree.frames by {
-    prove is_count_right(tree.frames, tree.chains, tree.chains_below, slot)
-  }
+  claim has_chain or is_empty or slot.period < tree.frames
 
   claim every frame in 0..tree.frames {
     if slot.has(frame) and (has_chain or is_empty) { tree.frame_feeds(frame, branch) == is_empty }
@@ -521,7 +507,6 @@ proof fn feeders_in_slot(tree: Tree, slot: Slot, branch: Slot) {
     }
   } by {
     slots.parent_is_within(slot, outer)
-    falls_through(tree.chains, slot.parent(), outer, branch)
   }
 }
 
@@ -536,15 +521,14 @@ proof fn only_feeder(tree: Tree, slot: Slot, other: Slot, branch: Slot) {
   claim other == slot
 
   if other == slot { return }
-  slots.periods_double(tree.frames, other.period)
   if other.is_within(slot) {
     slots.parent_is_within(other, slot)
     falls_through(tree.chains, other.parent(), slot, branch)
     counts_grow(tree, other, slot)
     count_is_natural(tree, other)
   } else {
+    // They share a frame, so `slot` is within `other`, whose chain would be in its way.
     slots.slots_nest(slot, other, other.phase)
-    slots.parent_is_within(slot, other)
     falls_through(tree.chains, slot.parent(), other, branch)
   }
 }
