@@ -36,7 +36,7 @@ a turn takes 109,000 ns, and these frames are too full: 0, 2, 4, 6, 8, 10, 12, 1
 | Call | What it does |
 |-|-|
 | `join(transfer, period)` | Admits a device, in the phase whose busiest frame is lightest. The period is a power of two, in frames. |
-| `change(transfer, period)` | Gives a device a new transfer or period. It takes effect where an old period ends and a new one begins, and later edits wait for it. |
+| `change(transfer, period)` | Gives a device a new transfer or period. It takes effect where an old period ends and a new one begins, and other edits that haven't taken effect wait for it. |
 | `leave(address)` | Removes a device. Its time can be given to another at once. |
 | `reclaim()` | Takes back removed descriptors as the controller moves on. Call it about once a frame. |
 | `has_taken_effect(version)` | Says whether the controller has reached the edit that returned this version. Keep a device's old buffers until it has. |
@@ -56,18 +56,38 @@ For real hardware, provide the `Controller` port. hardware.stet describes the co
 In bench/main.stet, a rate change takes 0.3 to 0.6 us with anything from 4 to 65,536 devices, apart from the hardware's own delays. Listing 1,024 full frames in a refusal takes 3 us.
 
 ## What's proved
-- A refused join, change or leave publishes no new version, and leaves every device's recorded reservation as it was.
-- A join or a change that's granted records the transfer and the period that were asked for, and publishes just one version. No request alters another device's recorded reservation.
-- A rate change is published with an alignment no shorter than the old period or the new one.
-- A device that has joined is never refused when it leaves, and a second can't join at its address.
-- `reclaim` never frees more descriptors than earlier calls had unlinked, and frees them only when the frame counter differs from what it read after that unlinking.
-- A transfer is unchanged by being packed into its descriptor and read back.
+These hold for every `Config` and any sequence of calls. The claims are in timetable.stet and rules.stet, and beside the code that they're about. proofs/ has the lemmas.
+
+**Visits and the budget**
+- After each call, a frame's links in the shared memory lead to an end. Under the latest version, they visit each device that's due in that frame exactly once, with the transfer that it was granted, and no other device. Those visits fit the budget.
+- No call changes the turns of an earlier version, unless the controller has said that it's running a later one.
+- A rate change is published to start at a multiple of both its periods. Later edits keep that alignment until the controller says that it has reached the change, and none keeps it if the controller has said so.
+
+**Descriptors**
+- A descriptor is only unlinked once the controller has said that its last version is over. It's then neither freed nor changed until the frame counter differs from what was read after the unlinking.
+- No free descriptor is linked, and none is lost or given to two devices.
+
+**Requests**
+- A refused request publishes nothing, and leaves every reservation, its time and its visits as they were.
+- A join or a change that's granted records what was asked for, and publishes just one version. No request alters another device's reservation.
+- A join or a change is only refused for a reason that's true. `:too_full` means that no phase has room, and it lists just the frames that are too full, in order, with the time that each has left.
+- A join gets a phase with as much room as any. A second device can't join at its address, and it's never refused when it leaves.
+- `frame_times` gives the reservations' totals, `period_for` the longest period that fits, and `has_taken_effect` whether the controller says that it's at or past the version.
+
+**The order of writes**
+- A descriptor's words are all written before any link to it, and linking or unlinking it writes only a link's final value. A version is published after the call's last write.
+- `Timetable.new` stops the controller, clears the whole frame list, and only then starts it. No other call stops it.
+
+### Where the proofs stop
+- They're about the memory between calls, and the order of the writes. They don't follow a controller that's partway through a frame while the driver writes. That the facts above add up to the rules for such a controller is only tested.
+- They take the controller to work as hardware.stet says, and nothing else to write its memory, such as an earlier `Timetable`.
+- They count time by `Transfer.time`. It's proved that a transfer survives being packed into its descriptor, but its timings are only tested.
+- They don't show that a call returns. Indexes and arithmetic that aren't proved safe are checked at run time, and so is running out of version numbers.
 
 ## What's only tested
-The proofs are about the driver's records and calls. These rules, about what the controller really does, are tested:
-- Each device is visited exactly once in each period, including across rate changes and refused ones.
-- No frame goes over its budget.
-- No descriptor is reused while the controller can reach it, and none is lost.
-- A request gets the lightest phase, and is refused for time only if no phase has room. The refusal names the right frames.
+- While edits overlap the controller's walk, each device is visited exactly once in each period, no frame goes over its budget, and no descriptor is reused within reach.
+- Each edit takes effect by the frame that NOTES.md gives, and a removed descriptor does come back.
+- A change stays in step with its old phase if there's room, and takes the lightest such phase. Ties go as NOTES.md says.
+- The simulator, and the text of a `:too_full` refusal.
 
-tests/live.tests checks them against a plain model, with the controller running on by a random amount between any two of the driver's calls to it. test/largest.stet checks the visits and the budget with 65,536 devices in 32,768 frames. Indexes and arithmetic that aren't proved safe are checked at run time.
+tests/live.tests checks random requests against a plain model, on every length of frame list from 1 to 32,768, with the controller running on by a random amount between any two of the driver's calls to it. It has up to 8 devices, and above 16 frames it makes only six runs for each length. test/largest.stet checks the visits and the budget with 65,536 devices in 32,768 frames, editing between frames.
