@@ -207,6 +207,11 @@ fn run_traffic(level: Int, addresses: Int, spares: Int, pace: Pace, moves: Int, 
       if model.history.size > versions { model.set_deadlines(running, Controller.log.size) }
       expect_same_books(bus, model)
 
+      // A missed deadline has to be seen now, before a later edit moves it.
+      latest = model.waits.size - 1
+      expect Controller.log.size <= model.waits[latest].deadline
+        or Int(Controller.version()) == latest
+
       version = u64(rng.below(versions + 1))
       answer = bus.has_taken_effect(version)
       expect answer == (version <= Controller.version())
