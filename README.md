@@ -75,7 +75,7 @@ These hold for every `Config` and any sequence of calls. The claims are in timet
 - `frame_times` gives the reservations' totals, `period_for` the longest period that fits, and `has_taken_effect` whether the controller says that it's at or past the version.
 
 **The order of writes**
-- A descriptor's words are all written before any link to it, and linking or unlinking it writes only a link's final value. A version is published after the call's last write.
+- A descriptor's words are all written, with no provisional values, before any link to it. Linking or unlinking it writes only a link's final value. A version is published after the call's last write.
 - `Timetable.new` stops the controller, clears the whole frame list, and only then starts it. No other call stops it.
 
 ### Where the proofs stop

@@ -138,6 +138,14 @@ pub fn Tree.install(
       or every offset in 0..descriptor_words { Controller.store(start + offset, _) called }
   }
 
+  // Each of them is only given its final value, so the controller never reads a provisional one.
+  claim before Controller.store(target, word) {
+    (target != start + transfer_word or word == transfer.pack())
+      and (target != start + from_word or word == from)
+      and (target != start + until_word or word == no_end)
+      and (target != start + link_word or word == link_out_of(old @frames, old @chains, slot))
+  }
+
   at = @position(descriptor)
   @memory.store(at + transfer_word, transfer.pack())
   @memory.store(at + from_word, from)
