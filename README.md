@@ -76,6 +76,7 @@ These hold for every `Config` and any sequence of calls. The claims are in timet
 
 **The order of writes**
 - A descriptor's words are all written, with no provisional values, before any link to it. Linking or unlinking it writes only a link's final value. A version is published after the call's last write.
+- No write makes a descriptor begin or end at a version that's already published, even for a moment.
 - `Timetable.new` stops the controller, clears the whole frame list, and only then starts it. No other call stops it.
 
 ### Where the proofs stop

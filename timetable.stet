@@ -131,6 +131,12 @@ pub unique type Timetable {
   claim every pub method {
     before Controller.store(_, _) { Controller.publish never called }
   }
+  // No descriptor is made to begin or end at a version that's published, even for a moment.
+  claim every pub method {
+    before Controller.store(at, word) {
+      not (old @tree).is_version_word(at) or word > old @versions.latest
+    }
+  }
   // No call alters a version that the controller may still run, or stops the controller.
   claim every pub method { @keeps_versions_of(old self) }
   claim every pub method {

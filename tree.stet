@@ -44,6 +44,12 @@ pub spec fn Tree.link_of(self, descriptor: Descriptor) -> u64? {
   link_in(@memory, @frames, descriptor)
 }
 
+// Whether a position in the shared memory is some descriptor's `from` or `until`.
+pub spec fn Tree.is_version_word(self, at: Int) -> Bool {
+  offset = (at - @frames) % descriptor_words
+  at >= @frames and (offset == from_word or offset == until_word)
+}
+
 // The slot whose chain has the descriptor. It's none if the descriptor isn't linked.
 pub spec fn Tree.home(self, descriptor: Descriptor) -> Slot? { @homes.get(descriptor) }
 
@@ -144,6 +150,11 @@ pub fn Tree.install(
       and (target != start + from_word or word == from)
       and (target != start + until_word or word == no_end)
       and (target != start + link_word or word == link_out_of(old @frames, old @chains, slot))
+  }
+
+  // No earlier version gains or loses a descriptor along the way.
+  claim before Controller.store(target, word) {
+    not (old self).is_version_word(target) or word >= from
   }
 
   at = @position(descriptor)
