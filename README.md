@@ -91,4 +91,4 @@ These hold for every `Config` and any sequence of calls. The claims are in timet
 - A change stays in step with its old phase if there's room, and takes the lightest such phase. Ties go as NOTES.md says.
 - The simulator, and the text of a `:too_full` refusal.
 
-tests/live.tests checks random requests against a plain model, on every length of frame list from 1 to 32,768, with the controller running on by a random amount between any two of the driver's calls to it. It has up to 8 devices, and above 16 frames it makes only six runs for each length. test/largest.stet checks the visits and the budget with 65,536 devices in 32,768 frames, editing between frames.
+tests/live.tests checks random requests against a plain model, on every length of frame list from 1 to 32,768, with the controller running on by a random amount between any two of the driver's calls to it. In each frame that an edit overlaps, it also follows every other way that the controller's reads could have fallen among that frame's writes. It has up to 8 devices, and above 16 frames it makes only six runs for each length. test/largest.stet checks the visits and the budget with 65,536 devices in 32,768 frames, editing between frames.

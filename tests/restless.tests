@@ -1,10 +1,11 @@
 // A controller that runs on by a random amount before each of the driver's calls, as real hardware
 // does while the driver is busy or interrupted. It panics if the driver reuses a descriptor too
-// soon.
+// soon, or if a frame would have gone differently at any other speed.
 
 import random
 import ../hardware { Controller, Period, Version }
 import ../simulator { Frame, Simulator }
+import ./walks { Walks }
 
 // How far the controller gets between two calls. A bursty one mostly stays where it is.
 pub type Pace = crawling | steady | bursty
@@ -15,21 +16,37 @@ pub shared type Restless {
   pace: Pace,
   rng: random.Rng,
   pub readonly log: List<Frame> = [],
+  stage: Stage = :stopped,
 }
+
+// A frame's other walks are only followed once the driver has written a word that they could read.
+type Stage = stopped | between_frames | in_frame | in_edited_frame(Walks)
 
 pub fn Restless.new(words: Size, frames: Period, pace: Pace, seed: u64) -> Restless {
   Restless { simulator: Simulator.new(words), frames, pace, rng: random.new(seed) }
 }
 
 pub Restless is Controller {
-  fn stop(edit self) { @simulator.stop() }
+  fn stop(edit self) {
+    @simulator.stop()
+    @stage = :stopped
+  }
 
-  fn start(edit self, frames: Period) { @simulator.start(frames) }
+  fn start(edit self, frames: Period) {
+    @simulator.start(frames)
+    @stage = :between_frames
+  }
 
   fn store(edit self, at: Size, word: u64) {
     @drift()
     if at >= @frames { @check_store(at) }
+    if @stage is :in_frame and (at >= @frames or u64(at) == @simulator.frame() % u64(@frames)) {
+      walks = Walks.new(@simulator.memory, @frames, @simulator.frame(), @version())
+      @stage = :in_edited_frame(walks)
+    }
+
     @simulator.store(at, word)
+    if edit @stage is :in_edited_frame(walks) { walks.note_store(@simulator.memory, at) }
   }
 
   fn publish(edit self, version: Version, alignment: Period) {
@@ -56,15 +73,25 @@ fn Restless.drift(edit self) {
   }
 
   for _ in 0..steps {
-    if @simulator.step() is some(frame) { @log.push(frame) }
+    if @stage is :between_frames { @stage = :in_frame }
+    if @simulator.step() is some(frame) { @end_frame(frame) }
   }
+}
+
+fn Restless.end_frame(edit self, take frame: Frame) {
+  if @stage is :in_edited_frame(walks) and not walks.all_carry_out(frame.transfers) {
+    panic("a frame's transfers depend on the controller's speed")
+  }
+
+  @log.push(frame)
+  @stage = :between_frames
 }
 
 // The running version, for a test to read without the controller moving on.
 pub fn Restless.version(self) -> Version { @simulator.running_version() }
 
 pub fn Restless.run_frames(edit self, count: Int) {
-  for _ in 0..count { @log.push(@simulator.run_frame()) }
+  for _ in 0..count { @end_frame(@simulator.run_frame()) }
 }
 
 // A linked descriptor may get a new link or an end. Any other write to one that the controller can
