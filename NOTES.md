@@ -6,6 +6,7 @@
 - **Which periods are there?** Only powers of two, up to the length of the frame list, since those are what a tree can share. Any other is refused, and not rounded without the caller knowing.
 - **Does a hub have a budget of its own?** Not here. A slow device holds the whole bus for its turn, and each hub on the way adds to that turn.
 - **May others be moved to make room?** Not here. A request is refused if none of its phases has room as things stand.
+- **Should a tie avoid a branch that's empty?** Not here. The fixed order fills one branch before the next, but takes no account of one that a leave or a change has emptied. If the only device left is in phase 1 of 8, the next gets phase 0 and not 5, so a large device with a period of 2 may then be refused.
 
 ## Rules that must always hold
 1. Every admitted device is visited exactly once in each of its periods, whoever joins, changes or leaves meanwhile.
@@ -18,7 +19,7 @@
 ## Other rules
 - A join or a leave takes effect at the start of the next frame, unless it follows a change that's still waiting, or a change follows it before then. So a device's first period, and its last, may be only part of one, with one visit or none.
 - A rate change keeps the device in step with its old phase if there's room, even if another phase is lighter. If it has to move, that one gap between visits is irregular, though shorter than the two periods together.
-- Of phases that are equally light, a device gets the one that leaves whole branches empty: 0, 4, 2, 6, 1 and so on.
+- Of phases that are equally light, a device gets the first in a fixed order, which for a period of 8 is 0, 4, 2, 6, 1, 5, 3, 7.
 - A rate change needs a spare descriptor. A request that has the time but no descriptor is refused with `no_descriptor`, and leaving never needs one.
 - A removed descriptor comes back after two calls of `reclaim` in different frames, once its removal has taken effect. None comes back while the controller isn't moving.
 - An address has one reservation. A device that needs two takes two addresses.

@@ -93,7 +93,7 @@ simd fn Loads.set_own(edit self, changed: Slot, time: u32) {
 // Finds the slot of this period, within `branch`, whose busiest frame has the least time reserved.
 //
 // A tie goes to the first half at each level, so equal devices take the phases 0, 4, 2, 6 and not
-// 0, 1, 2, 3. That leaves whole branches empty for the shorter periods that may come later.
+// 0, 1, 2, 3. As a bus fills, that leaves whole branches empty for shorter periods that come later.
 pub fn Loads.lightest(self, period: Period, branch: Slot = every_frame) -> Candidate {
   require branch.period <= period <= @frames
   claim result.slot.period == period and result.slot.is_within(branch)

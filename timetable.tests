@@ -120,6 +120,17 @@ test "a device that leaves is no longer visited, and the others go on" {
   expect bus.leave(8) fails :bad_address
 }
 
+test "a tie goes in the usual order, even into a branch that a device has left empty" {
+  var bus = Timetable.new(small)
+  _ = bus.join(taking(1, 600), 2)
+  expect bus.join(taking(2, 600), 8).phase == 1
+  _ = bus.leave(1)
+
+  // Phase 5 is as light, and would have left the even frames to device 1.
+  expect bus.join(taking(3, 600), 8).phase == 0
+  expect bus.join(taking(1, 600), 2) fails full(600, [(0, 300), (1, 300)])
+}
+
 test "a device can take over another's time in the middle of a frame, without sharing it" {
   var bus = Timetable.new(small)
   _ = bus.join(taking(1, 900), 1)

@@ -62,6 +62,9 @@ fn Model.best_phases(self, transfer: Transfer, period: Int) -> List<Int> {
   phases.filter(phase => busiest(times, period, phase) == least)
 }
 
+// Ties go in the order 0, 4, 2, 6, 1 and so on, which is that of the phases' bits read backward.
+fn tie_rank(phase: Int) -> u32 { u32(phase).reverse_bits() }
+
 fn Model.shortage(self, transfer: Transfer) -> Shortage {
   var frames = List<FullFrame>()
   for frame, time in @times_without(transfer.address) {
@@ -103,7 +106,7 @@ fn request(edit bus: Timetable, edit model: Model, transfer: Transfer, period: I
   }
 
   expect reservation.transfer == transfer and reservation.period == period
-  expect phases.has(reservation.phase)
+  expect reservation.phase == phases.min_by(phase => tie_rank(phase))
   if known is some(at) {
     earlier = replace(edit model.devices[at].reservation, reservation)
     model.record(reservation.version, max(earlier.period, period))
