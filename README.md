@@ -35,7 +35,7 @@ a turn takes 109,000 ns, and these frames are too full: 0, 2, 4, 6, 8, 10, 12, 1
 
 | Call | What it does |
 |-|-|
-| `join(transfer, period)` | Admits a device, in the phase whose busiest frame is lightest. The period is a power of two, in frames. |
+| `join(transfer, period)` | Admits a device, in the phase whose busiest frame is lightest. The period is a power of two, in frames. Its visits begin in the next frame, unless a change holds them up. |
 | `change(transfer, period)` | Gives a device a new transfer or period. It takes effect where an old period ends and a new one begins, and other edits that haven't taken effect wait for it. |
 | `leave(address)` | Removes a device. Its time can be given to another at once. |
 | `reclaim()` | Takes back removed descriptors as the controller moves on. Call it about once a frame. |
@@ -43,7 +43,9 @@ a turn takes 109,000 ns, and these frames are too full: 0, 2, 4, 6, 8, 10, 12, 1
 | `period_for(interval)` | Rounds the interval that a device asks for down to a period. |
 | `reservation(address)`, `frame_times()`, `free_descriptors()` | Report what's reserved and what's left. |
 
-No call waits for the controller. A refused request fails with a `Refusal`, and `:too_full` lists every frame that lacks room, with the time it has left.
+No call waits for the controller, but an edit can take a while to start. A change holds up the other devices' joins and leaves for as long as its longer period, which with the default `Config` can be a second. Use `has_taken_effect` to tell when a device's visits have begun.
+
+A refused request fails with a `Refusal`, and `:too_full` lists every frame that lacks room, with the time it has left. For a change, the device's own old time counts as free.
 
 For real hardware, provide the `Controller` port. hardware.stet describes the controller, its memory and its timings. `stet build demo/main.stet -o tmp/demo` builds a demo that draws each frame as devices come and go.
 

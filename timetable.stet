@@ -174,7 +174,8 @@ pub fn Timetable.new(config: Config = Config {}) -> Timetable uses hardware.Cont
   }
 }
 
-// Admits the device at the transfer's address, in the phase whose busiest frame is lightest.
+// Admits the device at the transfer's address, in the phase whose busiest frame is lightest. Its
+// visits begin once its version has taken effect, which another device's change can hold up.
 pub fn Timetable.join(edit self, transfer: Transfer, period: Int) -> Reservation fails Refusal
     uses hardware.Controller {
   claim if succeeds {

@@ -213,6 +213,21 @@ test "an edit that hasn't taken effect yet waits with a change that follows it" 
   expect visits(1) == [[1, 2]] and bus.has_taken_effect(joined.version)
 }
 
+test "the descriptors that are removed while a change waits stay out of use until it's over" {
+  var bus = Timetable.new(Config { ..small, descriptors: 4 })
+  _ = bus.join(taking(1, 100), 8)
+  _ = bus.join(taking(2, 100), 1)
+  expect visits(1) == [[1, 2]]
+  _ = bus.change(taking(1, 100), 4)
+  _ = bus.change(taking(2, 200), 1)
+  for _ in 1..=9 {
+    expect bus.join(taking(3, 100), 1) fails :no_descriptor
+    expect visits(1)[0].has(2)
+  }
+
+  expect bus.join(taking(3, 100), 1) succeeds
+}
+
 test "a refusal's message names the first frames, and counts the rest" {
   expect "{full(300, [(1, 0), (5, 0)])}"
     == "a turn takes 300,000 ns, and these frames are too full: 1, 5"
@@ -266,6 +281,19 @@ test "no edit that follows a change cuts the old period short"
   }
 
   expect frames_visiting(1, period + 1) == [period, period + 1]
+}
+
+test "a join can wait for all but one frame of another device's period"
+    with Controller = Simulator.new(longest.memory_words()) {
+  period = 1 << each(1..16)
+  var bus = Timetable.new(Config { ..small, frames: period })
+  _ = bus.join(taking(1, 100), period)
+  expect frames_visiting(1, 1) == [0]
+
+  // It waits even though this change keeps its period and phase, and frees no time.
+  expect bus.change(taking(1, 200), period).phase == 0
+  _ = bus.join(taking(2, 100), 1)
+  expect frames_visiting(2, period + 1) == [period, period + 1]
 }
 
 test "an edit doesn't wait behind a change that has just taken effect"
