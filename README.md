@@ -55,7 +55,7 @@ For real hardware, provide the `Controller` port. hardware.stet describes the co
 - **Reuse.** A removed descriptor is unlinked once its last version has ended, and is free once that frame has too (pool.stet).
 - **Balance.** A second tree holds the loads, so finding the lightest phase takes one step for each doubling of the period (loads.stet).
 
-In bench/main.stet, a rate change takes 0.3 to 0.6 us with anything from 4 to 65,536 devices, apart from the hardware's own delays. Listing 1,024 full frames in a refusal takes 3 us.
+In bench/main.stet, a rate change takes 0.3 to 0.6 us with anything from 4 to 65,536 devices, apart from the hardware's own delays. Listing 1,024 full frames in a refusal takes 3 us. On a nearly empty bus, one edit may write every link of the frame list.
 
 ## What's proved
 These hold for every `Config` and any sequence of calls. The claims are in timetable.stet and rules.stet, and beside the code that they're about. proofs/ has the lemmas.
@@ -84,12 +84,15 @@ These hold for every `Config` and any sequence of calls. The claims are in timet
 ### Where the proofs stop
 - They're about the memory between calls, and the order of the writes. They don't follow a controller that's partway through a frame while the driver writes. That the facts above add up to the rules for such a controller is only tested.
 - They take the controller to work as hardware.stet says, and nothing else to write its memory, such as an earlier `Timetable`.
+- They don't say when the controller reaches the latest version. Until it does, a device that has just joined isn't visited.
 - They count time by `Transfer.time`. It's proved that a transfer survives being packed into its descriptor, but its timings are only tested.
 - They don't show that a call returns. Indexes and arithmetic that aren't proved safe are checked at run time, and so is running out of version numbers.
 
 ## What's only tested
 - While edits overlap the controller's walk, each device is visited exactly once in each period, no frame goes over its budget, and no descriptor is reused within reach.
-- Each edit takes effect by the frame that NOTES.md gives, and a removed descriptor does come back.
+- Each edit takes effect by the frame that NOTES.md gives.
+- A removed descriptor does come back. The proof of a `:no_descriptor` refusal only says that none was free.
+- Every write falls within `Config.memory_words()`.
 - A change stays in step with its old phase if there's room, and takes the lightest such phase. Ties go as NOTES.md says.
 - The simulator, and the text of a `:too_full` refusal.
 
