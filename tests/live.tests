@@ -9,32 +9,47 @@ import ../timetable {
 }
 import ./restless { Pace, Restless }
 
-// `admission` tells a device from one that had the same address earlier.
-data Admitted { admission: Int, reservation: Reservation }
+// Each run provides its own. This one only tells the helpers below which fake the port has.
+with Controller = Restless.new(0, 1, :steady, 0)
 
-// An edit may wait for a multiple of `alignment`, and has to be running by the frame `deadline`.
-data Wait { alignment: Int, deadline: Int = 0 }
+// A reservation, and the frames in which it has to run. `admission` tells a device from one that
+// had the same address earlier.
+data Stint {
+  admission: Int,
+  reservation: Reservation,
+  from: Int,
+  until: Int = Int.max_value(),
+  descriptor: Recovery = :in_use,
+}
 
-// The plain model is a list of the devices. It keeps the list and the wait that each version had.
+// How far a descriptor has to have got on its way back. The numbers are frames.
+type Recovery = in_use | removed_in(Int) | reclaimed_in(Int) | back
+
+// The plain model is a list of all that has been granted. It works out when each edit takes effect
+// from that device's own calls, and never from what the controller was told.
 type Model {
   config: Config,
-  devices: List<Admitted> = [],
-  history: List<List<Admitted>> = [[]],
-  waits: List<Wait> = [Wait { alignment: 1 }],
+  stints: List<Stint> = [],
+  // For each version, the frame in which its edit takes effect.
+  starts: List<Int> = [-1],
 }
 
 fn is_due(reservation: Reservation, frame: Int) -> Bool {
   frame % reservation.period == reservation.phase
 }
 
+fn Stint.address(self) -> u16 { @reservation.transfer.address }
+
+// Where the device's latest grant is, unless it has left.
 fn Model.find(self, address: u16) -> Int? {
-  @devices.find_where(device => device.reservation.transfer.address == address)
+  @stints.find_where(stint => stint.address() == address and stint.descriptor is :in_use)
 }
 
 // The time in each frame, leaving out the device at this address.
 fn Model.times_without(self, address: u16?) -> List<Int> {
-  others =
-    @devices.map(device => device.reservation).filter(each => each.transfer.address != address)
+  others = @stints
+    .filter(stint => stint.descriptor is :in_use and stint.address() != address)
+    .map(stint => stint.reservation)
   List.filled_by(@config.frames, frame => {
     others.sum(other => if is_due(other, frame) { other.transfer.time() } else { 0 })
   })
@@ -52,7 +67,7 @@ fn Model.best_phases(self, transfer: Transfer, period: Int) -> List<Int> {
   var phases = List.filled_by(period, phase => phase)
   phases.retain(phase => busiest(times, period, phase) + transfer.time() <= @config.budget)
   if @find(transfer.address) is some(at) {
-    before = @devices[at].reservation
+    before = @stints[at].reservation
     shorter = min(period, before.period)
     in_step = phases.filter(phase => phase % shorter == before.phase % shorter)
     if not in_step.is_empty() { phases = in_step }
@@ -76,17 +91,13 @@ fn Model.shortage(self, transfer: Transfer) -> Shortage {
   Shortage { needed: transfer.time(), frames }
 }
 
-fn Model.record(edit self, version: Version, alignment: Int = 1) {
-  expect Int(version) == @history.size
-  @history.push(@devices)
-  @waits.push(Wait { alignment })
-}
-
-// The edits after the `running` version all wait together, and no earlier one may hold them up.
-fn Model.set_deadlines(edit self, running: Version, frame: Int) {
-  edit waiting = @waits[Int(running) + 1..]
-  longest = waiting.map(wait => wait.alignment).max() else 1
-  for edit wait in waiting { wait.deadline = (frame + 1).round_up(longest) }
+// Records an edit whose call has just returned, and gives the frame in which it takes effect. It
+// can't be sooner, since the controller doesn't move after a call's last step, which publishes it.
+fn Model.record(edit self, version: Version, alignment: Int = 1) -> Int {
+  expect Int(version) == @starts.size
+  start = Controller.next_frame().round_up(alignment)
+  @starts.push(start)
+  start
 }
 
 // Has the device join, or change if it has joined already.
@@ -108,21 +119,45 @@ fn request(edit bus: Timetable, edit model: Model, transfer: Transfer, period: I
   expect reservation.transfer == transfer and reservation.period == period
   expect reservation.phase == phases.min_by(phase => tie_rank(phase))
   if known is some(at) {
-    earlier = replace(edit model.devices[at].reservation, reservation)
-    model.record(reservation.version, max(earlier.period, period))
+    from = model.record(reservation.version, max(model.stints[at].reservation.period, period))
+    model.stints[at].until = from
+    model.stints[at].descriptor = :removed_in(from)
+    model.stints.push(Stint { admission: model.stints[at].admission, reservation, from })
   } else {
-    model.devices.push(Admitted { admission: model.history.size, reservation })
-    model.record(reservation.version)
+    from = model.record(reservation.version)
+    model.stints.push(Stint { admission: model.stints.size, reservation, from })
   }
 }
 
 fn leave(edit bus: Timetable, edit model: Model, address: u16) {
-  if model.find(address) is some(at) {
-    _ = model.devices.remove(at)
-    model.record(bus.leave(address))
-  } else {
+  if model.find(address) is none {
     expect bus.leave(address) fails :not_joined
+    return
   }
+
+  end = model.record(bus.leave(address))
+  for edit stint in model.stints {
+    if stint.address() != address or stint.until < end { continue }
+    stint.until = end
+    stint.descriptor = :removed_in(end)
+    model.starts[Int(stint.reservation.version)] = min(stint.from, end)
+  }
+}
+
+// Once its removal has taken effect, a descriptor is back after two calls in different frames.
+fn reclaim(edit bus: Timetable, edit model: Model) {
+  (next_frame, finished) = (Controller.next_frame(), Controller.log.size)
+  bus.reclaim()
+  for edit stint in model.stints {
+    stint.descriptor = match stint.descriptor {
+      :removed_in(frame) if frame < next_frame => :reclaimed_in(Controller.log.size)
+      :reclaimed_in(frame) if frame < finished => :back
+      else => continue
+    }
+  }
+
+  out = model.stints.count(stint => stint.descriptor is not :back)
+  expect bus.free_descriptors() >= Int(model.config.descriptors) - out
 }
 
 fn random_transfer(edit rng: random.Rng, address: u16) -> Transfer {
@@ -137,23 +172,27 @@ fn random_transfer(edit rng: random.Rng, address: u16) -> Transfer {
 fn expect_same_books(bus: Timetable, model: Model) {
   expect bus.frame_times() == model.times_without(none)
   for address in u16(0)..u16(model.config.addresses) {
-    expect bus.reservation(address) == model.find(address).map(at => model.devices[at].reservation)
+    expect bus.reservation(address) == model.find(address).map(at => model.stints[at].reservation)
   }
 }
 
-fn expect_no_needless_wait(log: [simulator.Frame], model: Model) {
-  for version, wait in model.waits { expect log[wait.deadline].version >= u64(version) }
+// The controller may begin the edit's frame during the call, and then either answer is right.
+fn expect_true_answer(bus: Timetable, model: Model, version: Int) {
+  start = model.starts.get(version) else Int.max_value()
+  had_started = start < Controller.next_frame()
+  answer = bus.has_taken_effect(u64(version))
+  expect answer == had_started or answer == (start < Controller.next_frame())
 }
 
-// Each frame keeps to its budget, and visits just the devices that are due in its version.
+// Each frame keeps to its budget, and has just the turns of the stints that are running and due.
 fn expect_sound_frames(log: [simulator.Frame], model: Model) {
-  for frame in log {
+  for now, frame in log {
     expect frame.time() <= model.config.budget
-    due = model.history[Int(frame.version)].filter(
-      device => is_due(device.reservation, frame.number)
+    due = model.stints.filter(
+      each => each.from <= now < each.until and is_due(each.reservation, now)
     )
     expect frame.transfers.sorted_by(transfer => transfer.address)
-      == due.map(device => device.reservation.transfer).sorted_by(transfer => transfer.address)
+      == due.map(stint => stint.reservation.transfer).sorted_by(transfer => transfer.address)
   }
 }
 
@@ -161,25 +200,17 @@ fn expect_sound_frames(log: [simulator.Frame], model: Model) {
 // periods begins, that has to hold exactly one visit and end as the next begins, unless the device
 // leaves.
 fn expect_one_visit_a_period(log: [simulator.Frame], model: Model) {
+  departures = Map.of(model.stints, stint => (stint.admission, min(stint.until, log.size)))
   var period_ends = Map<Int, Int>()
-  for now, frame in log {
-    for device in model.history[Int(frame.version)] {
-      period = device.reservation.period
-      if period_ends.get(device.admission) is some(end) {
-        expect (now % period == 0) == (now == end)
-      }
+  for stint in model.stints {
+    period = stint.reservation.period
+    for now in stint.from.round_up(period)..min(stint.until, log.size) by period {
+      if period_ends.put(stint.admission, now + period) is some(end) { expect now == end }
+      if now + period > departures[stint.admission] { continue }
 
-      if now % period != 0 { continue }
-      period_ends[device.admission] = now + period
-
-      if now + period > log.size { continue }
       frames = log[now..now + period]
-      last_version = model.history[Int(frames[period - 1].version)]
-      address = device.reservation.transfer.address
-      if last_version.any(each => each.admission == device.admission) {
-        expect frames.sum(each => each.transfers.count(transfer => transfer.address == address))
-          == 1
-      }
+      expect frames.sum(frame => frame.transfers.count(each => each.address == stint.address()))
+        == 1
     }
   }
 }
@@ -193,10 +224,9 @@ fn run_traffic(level: Int, addresses: Int, spares: Int, pace: Pace, moves: Int, 
     var bus = Timetable.new(config)
     for _ in 0..moves {
       address = u16(rng.below(addresses))
-      (running, versions) = (Controller.version(), model.history.size)
       match rng.below(9) {
         0 | 1 => leave(edit bus, edit model, address)
-        2 => bus.reclaim()
+        2 => reclaim(edit bus, edit model)
         // Without a pause, a change of a long period would never take effect.
         3 => Controller.run_frames(rng.below(2 << rng.below(level + 1)))
         else => request(
@@ -207,33 +237,28 @@ fn run_traffic(level: Int, addresses: Int, spares: Int, pace: Pace, moves: Int, 
         )
       }
 
-      if model.history.size > versions { model.set_deadlines(running, Controller.log.size) }
       expect_same_books(bus, model)
 
-      // A missed deadline has to be seen now, before a later edit moves it.
-      latest = model.waits.size - 1
-      expect Controller.log.size <= model.waits[latest].deadline
-        or Int(Controller.version()) == latest
-
-      version = u64(rng.below(versions + 1))
-      answer = bus.has_taken_effect(version)
-      expect answer == (version <= Controller.version())
+      // These are any version at all, and one of the last few, up to one that hasn't been given.
+      versions = model.starts.size
+      expect_true_answer(bus, model, rng.below(versions))
+      expect_true_answer(bus, model, versions - rng.below(min(versions, 6)))
     }
 
     // Everything takes effect within one pass of the frame list, and no descriptor is lost.
     Controller.run_frames(config.frames + 1)
-    expect bus.has_taken_effect(u64(model.history.size - 1))
+    for version, _ in model.starts { expect bus.has_taken_effect(u64(version)) }
     for _ in 0..2 {
       bus.reclaim()
       Controller.run_frames(config.frames)
     }
 
-    expect bus.free_descriptors() == Int(config.descriptors) - model.devices.size
+    devices = model.stints.count(stint => stint.descriptor is :in_use)
+    expect bus.free_descriptors() == Int(config.descriptors) - devices
   }
 
   expect_sound_frames(controller.log, model)
   expect_one_visit_a_period(controller.log, model)
-  expect_no_needless_wait(controller.log, model)
 }
 
 type Level = Int where 0 <= it <= 4

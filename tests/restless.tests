@@ -41,7 +41,8 @@ pub Restless is Controller {
     @drift()
     if at >= @frames { @check_store(at) }
     if @stage is :in_frame and (at >= @frames or u64(at) == @simulator.frame() % u64(@frames)) {
-      walks = Walks.new(@simulator.memory, @frames, @simulator.frame(), @version())
+      running = @simulator.running_version()
+      walks = Walks.new(@simulator.memory, @frames, @simulator.frame(), running)
       @stage = :in_edited_frame(walks)
     }
 
@@ -87,8 +88,8 @@ fn Restless.end_frame(edit self, take frame: Frame) {
   @stage = :between_frames
 }
 
-// The running version, for a test to read without the controller moving on.
-pub fn Restless.version(self) -> Version { @simulator.running_version() }
+// The number of the next frame to begin. Reading it doesn't move the controller on.
+pub fn Restless.next_frame(self) -> Int { @log.size + if @stage is :between_frames { 0 } else { 1 } }
 
 pub fn Restless.run_frames(edit self, count: Int) {
   for _ in 0..count { @end_frame(@simulator.run_frame()) }
