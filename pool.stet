@@ -5,113 +5,98 @@
 // - It's *unlinked*, until the end of that frame, as the controller may be on it or be led to it by
 //   another that was unlinked.
 // - It's *free*.
-//
-// Descriptors go through those in the order they were removed, so one ring holds all three stages,
-// and moving on to the next stage only moves a boundary.
 
 import ./hardware { Controller, Version, no_end }
-import ./slots { Slot, every_frame }
+import ./slots { Slot }
 import ./tree { Descriptor, Tree }
 import ./versions { is_running }
 
 // `until` is the first version that doesn't include the descriptor.
 pub data Removal { descriptor: Descriptor, slot: Slot, until: Version }
 
-// From `head` on, the ring has the free descriptors, then the unlinked ones, then the retired ones.
 pub type Pool {
-  ring: List<Removal>,
-  head: Size = 0,
+  // The free descriptors, and then the unlinked ones.
+  spare: Deque<Descriptor>,
   pub readonly free: Size,
-  unlinked: Size = 0,
-  retired: Size = 0,
+  // These are in the order that their removals take effect.
+  retired: Deque<Removal>,
   // The controller's frame counter, as read after the latest unlinking.
   unlinked_in: u64 = 0,
-  // The ring's descriptors, from `head` on.
-  pub readonly held: ProofOnly<List<Removal>>,
 }
-  claim @held.size == @free + @unlinked + @retired <= @ring.size
-    and (@head < @ring.size or @head == 0)
-  claim every i, removal in @held {
-    @ring.get(if @head + i < @ring.size { @head + i } else { @head + i - @ring.size }) == removal
-  }
+  claim @free <= @spare.size
   // No descriptor is in the pool twice.
-  claim every j in 0..@held.size {
-    every i in 0..j { @held[i].descriptor != @held[j].descriptor }
+  claim every j in 0..@spare.size {
+    every i in 0..j { @spare[i] != @spare[j] }
+  }
+  claim every j in 0..@retired.size {
+    every i in 0..j { @retired[i].descriptor != @retired[j].descriptor }
   }
 
+pub spec fn Pool.size(self) -> Int { @spare.size + @retired.size }
+
 pub spec fn Pool.has(self, descriptor: Descriptor) -> Bool {
-  any removal in @held { removal.descriptor == descriptor }
+  @spare.items().has(descriptor)
+    or any removal in @retired.items() { removal.descriptor == descriptor }
 }
 
 pub spec fn Pool.is_free(self, descriptor: Descriptor) -> Bool {
-  any i in 0..@free { @held[i].descriptor == descriptor }
+  any i in 0..@free { @spare[i] == descriptor }
 }
 
 // Whether a descriptor is free, or is unlinked and the controller has said, during this call, that
 // it's in another frame.
 pub spec fn Pool.is_out_of_reach(self, descriptor: Descriptor) -> Bool {
   has_moved_on = any Controller.frame() returned now { now != @unlinked_in }
-  @is_free(descriptor)
-    or (has_moved_on and any i in 0..@free + @unlinked { @held[i].descriptor == descriptor })
+  @is_free(descriptor) or (has_moved_on and @spare.items().has(descriptor))
 }
 
 // Whether the unlinked descriptors' frame was read from the controller, if they have changed.
 pub spec fn Pool.has_noted_frame(self, earlier: Pool) -> Bool {
-  @unlinked == 0
+  @free == @spare.size
     or (Tree.unlink never called and @unlinked_in == earlier.unlinked_in)
     or (last Controller.frame returned now and now == @unlinked_in)
 }
 
 // Whether the retired descriptors are linked and have their ends, and the others aren't linked.
 pub spec fn Pool.agrees_with(self, tree: Tree) -> Bool {
-  every i, removal in @held {
-    if i < @free + @unlinked {
-      tree.home(removal.descriptor) is none
-    } else {
-      tree.home(removal.descriptor) == removal.slot
-        and tree.contents(removal.descriptor).until == removal.until
-        and removal.until < no_end
-    }
+  (every each in @spare.items() { tree.home(each) is none }) and every removal in @retired.items() {
+    tree.home(removal.descriptor) == removal.slot
+      and tree.contents(removal.descriptor).until == removal.until
+      and removal.until < no_end
   }
 }
 
 pub fn Pool.new(descriptors: u32) -> Pool {
-  claim result.free == descriptors and result.held.size == descriptors
+  claim result.free == descriptors and result.size() == descriptors
 
-  ring =
-    List.filled_by(descriptors, n => Removal { descriptor: u32(n), slot: every_frame, until: 0 })
-  Pool { held: proof_only(ring), ring, free: descriptors }
+  var retired = Deque<Removal>()
+  retired.reserve(descriptors)
+  Pool { spare: Deque.of(List.filled_by(descriptors, n => u32(n))), free: descriptors, retired }
 }
 
 pub fn Pool.acquire(edit self) -> Descriptor? {
   claim (result is none) == (old @free == 0)
   claim if result is some(descriptor) {
-    descriptor == (old @held)[0].descriptor
-      and @held == (old @held)[1..]
+    descriptor == (old @spare)[0]
+      and @spare.items() == (old @spare).items()[1..]
       and @free == old @free - 1
-      and not @has(descriptor)
+      and not @spare.items().has(descriptor)
   } else {
     identical(self, old self)
   }
 
   if @free == 0 { return none }
-  descriptor = @ring[@head].descriptor
-  @head = @place(1)
   @free -= 1
-  @held = proof_only(@held[1..])
-  descriptor
+  @spare.pop_front()
 }
 
 // Takes back a descriptor that's still linked. Removals have to come in the order of their
 // versions.
 pub fn Pool.retire(edit self, removal: Removal) {
-  require @free + @unlinked + @retired < @ring.size
   proved require not @has(removal.descriptor)
-  claim @held == old @held + [removal]
+  claim @retired.items() == (old @retired).items() + [removal]
 
-  @ring[@place(@free + @unlinked + @retired)] = removal
-  @retired += 1
-  @held = proof_only(@held + [removal])
+  @retired.push_back(removal)
 }
 
 // Moves each removed descriptor on by a stage, if the controller has got far enough. It never
@@ -127,26 +112,23 @@ pub fn Pool.reclaim(edit self, edit tree: Tree) {
   }
 
   // A descriptor is never freed by the call that unlinks it, or in the frame it was unlinked in.
-  claim @free <= old @free + old @unlinked
+  claim @free <= old @spare.size and (old @spare).items().is_prefix_of(@spare.items())
   claim if @free != old @free {
     last Controller.frame returned now and now != old @unlinked_in
   }
 
-  claim if @unlinked > 0 { last Controller.frame returned now and now == @unlinked_in }
+  claim if @free < @spare.size { last Controller.frame returned now and now == @unlinked_in }
   claim before Tree.unlink(_, _, _) { Controller.frame never called }
+  claim @has_same_descriptors(old self)
 
-  // None is lost, and none overtakes another.
-  claim @free + @unlinked + @retired == old (@free + @unlinked + @retired) and @held == old @held
-
-  unlinked_earlier = @unlinked
-  if @retired > 0 { @unlink_ended(edit tree, Controller.running_version()) }
-  if @unlinked == 0 { return }
+  spare_earlier = @spare.size
+  if not @retired.is_empty() { @unlink_ended(edit tree, Controller.running_version()) }
+  if @free == @spare.size { return }
 
   // This has to be read after the unlinking, during which a new frame may have begun.
   frame = Controller.frame()
   if frame != @unlinked_in {
-    @free += unlinked_earlier
-    @unlinked -= unlinked_earlier
+    @free = spare_earlier
     @unlinked_in = frame
   }
 }
@@ -155,19 +137,21 @@ fn Pool.unlink_ended(edit self, edit tree: Tree, running: Version) {
   proved require tree.is_sound() and @agrees_with(tree)
   claim tree.is_sound() and @agrees_with(tree) and tree.has_only_unlinked(old tree)
   claim have_ended(old tree, tree, running)
-  claim @unlinked >= old @unlinked
+  claim @has_same_descriptors(old self) and (old @spare).items().is_prefix_of(@spare.items())
 
-  while @retired > 0 {
+  while @retired.first() is some(oldest) and oldest.until <= running {
     invariant tree.is_sound() and @agrees_with(tree) and tree.has_only_unlinked(old tree)
     invariant have_ended(old tree, tree, running)
+    invariant @has_same_descriptors(old self) and (old @spare).items().is_prefix_of(@spare.items())
 
-    oldest = @ring[@place(@free + @unlinked)]
-    prove oldest == @held[@free + @unlinked]
-    if oldest.until > running { return }
     tree.unlink(oldest.descriptor, oldest.slot)
-    @retired -= 1
-    @unlinked += 1
+    @spare.push_back(oldest.descriptor)
+    @retired.pop_front()
   }
+}
+
+spec fn Pool.has_same_descriptors(self, earlier: Pool) -> Bool {
+  @size() == earlier.size() and every each: Descriptor { @has(each) == earlier.has(each) }
 }
 
 // Whether each descriptor that has been unlinked had ended by this version.
@@ -176,10 +160,4 @@ spec fn have_ended(earlier: Tree, later: Tree, version: Version) -> Bool {
     later.home(each) == earlier.home(each)
       or (later.contents(each).until is some(until) and until <= version)
   }
-}
-
-// The position in the ring that's `offset` after the head.
-fn Pool.place(self, offset: Size) -> Size {
-  at = @head + offset
-  if at < @ring.size { at } else { at - @ring.size }
 }

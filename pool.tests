@@ -1,4 +1,5 @@
 import ./simulator { Simulator }
+import ./slots { every_frame }
 
 with Controller = Simulator.new(1 + 2 * 4)
 

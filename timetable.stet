@@ -120,7 +120,7 @@ pub unique type Timetable {
       or (@tree.contents(each).until is some(until) and until <= @versions.latest)
   }
   // No descriptor is lost, or reused within the controller's reach.
-  claim @pool.held.size + @devices.count(device => device is not none) == @config.descriptors
+  claim @pool.size() + @devices.count(device => device is not none) == @config.descriptors
   claim every pub method {
     @spares_descriptors_of(old self) and @pool.has_noted_frame(old @pool)
   }
@@ -428,9 +428,10 @@ fn retire(edit pool: Pool, edit tree: Tree, device: Device, until: Version) {
   claim tree.home(device.descriptor) == (old tree).home(device.descriptor)
   claim tree.contents(device.descriptor)
     == Contents { ..(old tree).contents(device.descriptor), until }
-  claim pool.held
-    == old pool.held
-      + [Removal { descriptor: device.descriptor, slot: device.reservation.slot(), until }]
+  claim pool.size() == (old pool).size() + 1
+  claim every each: Descriptor {
+    pool.has(each) == (each == device.descriptor or (old pool).has(each))
+  }
 
   tree.end(device.descriptor, until)
   pool.retire(Removal { descriptor: device.descriptor, slot: device.reservation.slot(), until })

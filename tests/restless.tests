@@ -89,7 +89,9 @@ fn Restless.end_frame(edit self, take frame: Frame) {
 }
 
 // The number of the next frame to begin. Reading it doesn't move the controller on.
-pub fn Restless.next_frame(self) -> Int { @log.size + if @stage is :between_frames { 0 } else { 1 } }
+pub fn Restless.next_frame(self) -> Int {
+  @log.size + if @stage is :between_frames { 0 } else { 1 }
+}
 
 pub fn Restless.run_frames(edit self, count: Int) {
   for _ in 0..count { @end_frame(@simulator.run_frame()) }
