@@ -1,13 +1,15 @@
 // The invented controller, as a driver sees it.
 //
 // It shares a memory of 64-bit words with the driver. That begins with the frame list, which has a
-// link for each frame, and the descriptors follow. In each frame the controller does this:
+// link for each frame, and the descriptors follow. It keeps a running version for each level, where
+// level k stands for the frames that are multiples of 2^k. In each frame it does this:
 //
 // 1. If the frame's number is a multiple of the published alignment, it starts to run the published
-//    version.
+//    version at level 0. Each other level that the frame belongs to catches up with level 0.
 // 2. It reads the frame's link, at the frame's number modulo the length of the list.
-// 3. It follows the links to the end. It carries out a descriptor's transfer if the running version
-//    is at least the descriptor's `from` and less than its `until`, and skips it if not.
+// 3. It follows the links to the end. It carries out a descriptor's transfer if its `from` cue has
+//    come, its `handover` cue hasn't, and the version at level 0 is less than its `until`.
+//    Otherwise it skips the descriptor.
 // 4. It adds one to its frame counter, and forgets all that it has read.
 //
 // It reads a word at a time, and the driver may write between any two reads. Only transfers take
@@ -17,6 +19,7 @@ pub module
 
 import ./slots
 
+pub type Level = slots.Level
 pub type Period = slots.Period
 
 // A provider has to carry out the calls in order, so that each store is visible to the controller
@@ -25,7 +28,7 @@ pub port Controller {
   // Returns once the controller has stopped reading the memory.
   stop()
 
-  // Starts at frame 0, with version 0 both published and running.
+  // Starts at frame 0, with version 0 published, and running at every level.
   start(frames: Period)
 
   // Writes one whole word of the shared memory.
@@ -34,18 +37,39 @@ pub port Controller {
   // Sets the version and the alignment together, in one register.
   publish(version: Version, alignment: Period)
 
-  running_version() -> Version
+  running_version(level: Level) -> Version
 
   // The number of frames that the controller has finished.
   frame() -> u64
 }
 
-// Each edit of the schedule makes a new version. At a billion edits a second, 64 bits would last
-// for centuries.
+// Each edit of the schedule makes a new version.
 pub type Version = u64
 
-// The `until` of a descriptor that hasn't been removed.
-pub const no_end: Version = 0xffff_ffff_ffff_ffff
+// The `until` of a descriptor that hasn't been removed. It's the most that fits in a cue's word,
+// and is never published. A million edits a second would take 36,000 years to get there.
+pub const no_end: Version = (1 << 60) - 1
+
+// The version that the controller is running at each level. It stays the same for a whole frame.
+pub type Running = [Version; 16]
+
+// A cue comes in the first frame that begins after `version` is published and is a multiple of
+// 2^level. The driver can't name that frame itself, as it may be held up until the frame is past.
+pub data Cue { version: Version, level: Level = 0 }
+
+// The `handover` of a descriptor that no other is waiting to replace.
+pub const no_handover: Cue = Cue { version: no_end }
+
+pub fn Cue.has_come(self, running: Running) -> Bool { @version <= running[@level] }
+
+// Packs the level into bits 0 to 3, and the version into the rest.
+pub fn Cue.pack(self) -> u64 {
+  claim Cue.unpack(result) == self
+
+  @version * 16 + u64(@level)
+}
+
+pub fn Cue.unpack(word: u64) -> Cue { Cue { version: word / 16, level: Level(word % 16) } }
 
 // A link is the position of a descriptor's first word, or this. No descriptor can be at position 0,
 // as the frame list is there.
@@ -56,7 +80,8 @@ pub const link_word = 0
 pub const transfer_word = 1
 pub const from_word = 2
 pub const until_word = 3
-pub const descriptor_words = 4
+pub const handover_word = 4
+pub const descriptor_words = 5
 
 pub const frame_nanoseconds = 1_000_000
 

@@ -23,3 +23,8 @@ test "a transfer's word has the documented layout" {
 test "every transfer survives packing" (transfer: Transfer) {
   expect Transfer.unpack(transfer.pack()) == transfer
 }
+
+test "a cue's word has the documented layout" {
+  expect Cue { version: 0x123, level: 10 }.pack() == 0x123a
+  expect Cue.unpack(0xffff_ffff_ffff_ffff) == Cue { version: no_end, level: 15 }
+}

@@ -122,7 +122,7 @@ pub fn Pool.reclaim(edit self, edit tree: Tree) {
   claim @has_same_descriptors(old self)
 
   spare_earlier = @spare.size
-  if not @retired.is_empty() { @unlink_ended(edit tree, Controller.running_version()) }
+  if not @retired.is_empty() { @unlink_ended(edit tree, Controller.running_version(0)) }
   if @free == @spare.size { return }
 
   // This has to be read after the unlinking, during which a new frame may have begun.

@@ -1,12 +1,15 @@
 import ./simulator { Simulator }
 import ./slots { every_frame }
 
-with Controller = Simulator.new(1 + 2 * 4)
+with Controller = Simulator.new(1 + 2 * hardware.descriptor_words)
 
 // Links a descriptor that no version includes, and retires it as of `until`.
 fn use_one(edit pool: Pool, edit tree: Tree, until: Version) -> Descriptor {
   descriptor = pool.acquire() else panic("the test needs a free descriptor")
-  Controller.store(tree.position(descriptor) + hardware.from_word, hardware.no_end)
+  Controller.store(
+    tree.position(descriptor) + hardware.from_word,
+    hardware.Cue { version: no_end }.pack(),
+  )
   tree.link(descriptor, every_frame)
   pool.retire(Removal { descriptor, slot: every_frame, until })
   descriptor

@@ -120,8 +120,12 @@ spec fn Device.is_in(self, links: Tree) -> Bool {
   links.home(@descriptor) is some(slot)
     and slot.period == period
     and slot.phase == phase
-    and links.contents(@descriptor)
-      == Contents { transfer: transfer.pack(), from: version, until: no_end }
+    and links.contents(@descriptor) == Contents {
+      transfer: transfer.pack(),
+      from: Cue { version },
+      until: no_end,
+      handover: no_handover,
+    }
 }
 
 // Whether a reservation is what was asked for, is on record, and belongs to the latest version.

@@ -3,10 +3,10 @@
 
 pub module
 
-import ./hardware { Controller, Transfer, Version, end_of_list }
-import ./slots { Period }
+import ./hardware { Controller, Cue, Running, Transfer, Version, end_of_list }
+import ./slots { Level, Period }
 
-// What the controller did in one frame.
+// What the controller did in one frame. `version` is the one that it ran at level 0.
 pub data Frame { number: Int, version: Version, transfers: List<Transfer> }
 
 // The time that the frame's transfers took, in nanoseconds.
@@ -19,6 +19,7 @@ type Next =
   | read_frame_list
   | read_from(Size)
   | read_until(Size)
+  | read_handover(Size)
   | read_transfer(Size)
   | read_link(Size)
   | end_frame
@@ -28,6 +29,7 @@ pub shared type Simulator {
   frames: Period = 1,
   published: Version = 0,
   alignment: Period = 1,
+  pub readonly running: Running = [0; 16],
   current: Frame = Frame { number: 0, version: 0, transfers: [] },
   next: Next = :stopped,
 }
@@ -44,6 +46,7 @@ pub Simulator is Controller {
     @frames = frames
     @published = 0
     @alignment = 1
+    @running = [0; 16]
     @current = Frame { number: 0, version: 0, transfers: [] }
     @next = :begin_frame
   }
@@ -55,7 +58,7 @@ pub Simulator is Controller {
     @alignment = alignment
   }
 
-  pub fn running_version(self) -> Version { @current.version }
+  pub fn running_version(self, level: Level) -> Version { @running[level] }
 
   pub fn frame(self) -> u64 { u64(@current.number) }
 }
@@ -74,16 +77,24 @@ pub fn Simulator.step(edit self) -> Frame? {
     :stopped => {}
     :begin_frame => {
       if @current.number % @alignment == 0 { @current.version = @published }
+      for level in 0..16 {
+        if @current.number % (1 << level) == 0 { @running[level] = @current.version }
+      }
+
       @next = :read_frame_list
     }
     :read_frame_list => @follow(@current.number % @frames)
     :read_from(at) => {
-      has_begun = @memory[at + hardware.from_word] <= @current.version
+      has_begun = Cue.unpack(@memory[at + hardware.from_word]).has_come(@running)
       @next = if has_begun { :read_until(at) } else { :read_link(at) }
     }
     :read_until(at) => {
       has_ended = @memory[at + hardware.until_word] <= @current.version
-      @next = if has_ended { :read_link(at) } else { :read_transfer(at) }
+      @next = if has_ended { :read_link(at) } else { :read_handover(at) }
+    }
+    :read_handover(at) => {
+      is_replaced = Cue.unpack(@memory[at + hardware.handover_word]).has_come(@running)
+      @next = if is_replaced { :read_link(at) } else { :read_transfer(at) }
     }
     :read_transfer(at) => {
       word = @memory[at + hardware.transfer_word]
@@ -109,7 +120,8 @@ fn Simulator.follow(edit self, link_at: Size) {
 // The position of the descriptor that the controller is in the middle of, if there is one.
 pub fn Simulator.cursor(self) -> Size? {
   match @next {
-    :read_from(at) | :read_until(at) | :read_transfer(at) | :read_link(at) => at
+    :read_from(at) | :read_until(at) | :read_handover(at) | :read_transfer(at) | :read_link(at) =>
+      at
     :stopped | :begin_frame | :read_frame_list | :end_frame => none
   }
 }

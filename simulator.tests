@@ -1,13 +1,13 @@
-import ./hardware { no_end }
+import ./hardware { no_end, no_handover }
 
 fn transfer_for(address: u16) -> Transfer { Transfer { address, speed: :high, bytes: 0 } }
 
 // Device 1 has the even frames. It leads on to device 2, which has every frame of version 1.
 fn hand_built() -> Simulator {
-  frame_list = [u64(2), 6]
-  first = [u64(6), transfer_for(1).pack(), 0, no_end]
-  second = [u64(0), transfer_for(2).pack(), 1, 2]
-  var simulator = Simulator.new(10)
+  frame_list = [u64(2), 7]
+  first = [u64(7), transfer_for(1).pack(), 0, no_end, no_handover.pack()]
+  second = [u64(0), transfer_for(2).pack(), Cue { version: 1 }.pack(), 2, no_handover.pack()]
+  var simulator = Simulator.new(12)
   for at, word in frame_list[..] + first + second { simulator.store(at, word) }
   simulator.start(2)
   simulator
@@ -36,8 +36,21 @@ test "a version waits for a frame that's a multiple of its alignment" {
   var simulator = hand_built()
   _ = simulator.run_frame()
   simulator.publish(1, 4)
-  expect visits(edit simulator, 3) == [[], [1], []] and simulator.running_version() == 0
-  expect visits(edit simulator, 1) == [[1, 2]] and simulator.running_version() == 1
+  expect visits(edit simulator, 3) == [[], [1], []] and simulator.running_version(0) == 0
+  expect visits(edit simulator, 1) == [[1, 2]] and simulator.running_version(0) == 1
+}
+
+test "one descriptor hands over to another in a frame of their cue's level" {
+  var simulator = hand_built()
+  _ = simulator.run_frame()
+  cue = Cue { version: 1, level: 2 }
+  simulator.store(2 + hardware.handover_word, cue.pack())
+  simulator.store(7 + hardware.from_word, cue.pack())
+  simulator.publish(1, 1)
+  expect visits(edit simulator, 3) == [[], [1], []]
+  expect [0, 1, 2, 3].map(level => simulator.running_version(level)) == [1, 1, 0, 0]
+  expect visits(edit simulator, 3) == [[2], [2], [2]]
+  expect [0, 1, 2, 3].map(level => simulator.running_version(level)) == [1, 1, 1, 0]
 }
 
 test "a frame keeps the version that it began with" {

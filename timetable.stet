@@ -7,7 +7,7 @@
 
 pub module
 
-import ./hardware { Controller, descriptor_words, no_end }
+import ./hardware { Controller, Cue, descriptor_words, no_end, no_handover }
 import ./loads { Loads }
 import ./memory { Memory }
 import ./pool { Pool, Removal }
@@ -134,7 +134,7 @@ pub unique type Timetable {
   // No descriptor is made to begin or end at a version that's published, even for a moment.
   claim every pub method {
     before Controller.store(at, word) {
-      not (old @tree).is_version_word(at) or word > old @versions.latest
+      not (old @tree).is_backdated(at, word, old @versions.latest + 1)
     }
   }
   // No call alters a version that the controller may still run, or stops the controller.
@@ -314,7 +314,7 @@ pub fn Timetable.frame_times(self) -> List<Int> {
 pub fn Timetable.has_taken_effect(self, version: Version) -> Bool uses hardware.Controller {
   claim result == versions.is_running(version) and Controller.running_version called
 
-  Controller.running_version() >= version
+  Controller.running_version(0) >= version
 }
 
 fn Timetable.device(self, address: Address) -> Device fails Refusal {
@@ -410,7 +410,7 @@ fn install(
     loads.time_in(frame) == (old loads).time_in(frame) + time_taken(result, frame)
   }
 
-  tree.install(descriptor, slot, transfer, version)
+  tree.install(descriptor, slot, transfer, Cue { version })
   loads.add(slot, transfer.time())
 
   reservation = Reservation { transfer, period: slot.period, phase: slot.phase, version }

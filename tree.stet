@@ -7,8 +7,8 @@
 // The driver never reads the shared memory. It works from a copy of the chains that's kept here.
 
 import ./hardware {
-  Controller, Period, Transfer, Version, descriptor_words, end_of_list, from_word, link_word,
-  no_end, transfer_word, until_word,
+  Controller, Cue, Period, Transfer, Version, descriptor_words, end_of_list, from_word,
+  handover_word, link_word, no_end, no_handover, transfer_word, until_word,
 }
 import ./memory { Memory }
 import ./slots { Slot }
@@ -34,7 +34,7 @@ pub type Tree {
 } where chains.size == 2 * frames and chains_below.size == 2 * frames
 
 // A descriptor's words in the shared memory, apart from its link.
-pub spec data Contents { transfer: u64?, from: Version?, until: Version? }
+pub spec data Contents { transfer: u64?, from: Cue?, until: Version?, handover: Cue? }
 
 pub spec fn Tree.contents(self, descriptor: Descriptor) -> Contents {
   contents_in(@memory, @frames, descriptor)
@@ -44,10 +44,13 @@ pub spec fn Tree.link_of(self, descriptor: Descriptor) -> u64? {
   link_in(@memory, @frames, descriptor)
 }
 
-// Whether a position in the shared memory is some descriptor's `from` or `until`.
-pub spec fn Tree.is_version_word(self, at: Int) -> Bool {
+// Whether a store would make a descriptor begin, end or hand over at a version before this one.
+pub spec fn Tree.is_backdated(self, at: Int, word: u64, version: Int) -> Bool {
   offset = (at - @frames) % descriptor_words
-  at >= @frames and (offset == from_word or offset == until_word)
+  is_cue = offset == from_word or offset == handover_word
+  at >= @frames
+    and ((is_cue and Cue.unpack(word).version < version)
+      or (offset == until_word and word < version))
 }
 
 // The slot whose chain has the descriptor. It's none if the descriptor isn't linked.
@@ -55,7 +58,7 @@ pub spec fn Tree.home(self, descriptor: Descriptor) -> Slot? { @homes.get(descri
 
 // What the controller carries out when it comes to a descriptor, if it's running this version.
 pub spec fn Contents.transfer_in(self, version: Version) -> Transfer? {
-  if (try @from) <= version < (try @until) { Transfer.unpack(try @transfer) } else { none }
+  if (try @from).version <= version < (try @until) { Transfer.unpack(try @transfer) } else { none }
 }
 
 // Whether a frame's links in the shared memory lead through just these descriptors, and then end.
@@ -124,17 +127,12 @@ pub fn Tree.position(self, descriptor: Descriptor) -> Size {
   @frames + descriptor_words * Int(descriptor)
 }
 
-// Writes a descriptor that's part of every version from `from` on, and links it.
-pub fn Tree.install(
-  edit self,
-  descriptor: Descriptor,
-  slot: Slot,
-  transfer: Transfer,
-  from: Version,
-) {
+// Writes a descriptor that begins at the cue `from`, and links it.
+pub fn Tree.install(edit self, descriptor: Descriptor, slot: Slot, transfer: Transfer, from: Cue) {
   proved require @is_sound() and @home(descriptor) is none
   claim @is_sound() and @home(descriptor) == slot
-  claim @contents(descriptor) == Contents { transfer: transfer.pack(), from, until: no_end }
+  claim @contents(descriptor)
+    == Contents { transfer: transfer.pack(), from, until: no_end, handover: no_handover }
   claim @keeps_all_but(old self, descriptor)
 
   // No link leads to the descriptor until all of its words are written.
@@ -147,20 +145,22 @@ pub fn Tree.install(
   // Each of them is only given its final value, so the controller never reads a provisional one.
   claim before Controller.store(target, word) {
     (target != start + transfer_word or word == transfer.pack())
-      and (target != start + from_word or word == from)
+      and (target != start + from_word or word == from.pack())
       and (target != start + until_word or word == no_end)
+      and (target != start + handover_word or word == no_handover.pack())
       and (target != start + link_word or word == link_out_of(old @frames, old @chains, slot))
   }
 
   // No earlier version gains or loses a descriptor along the way.
   claim before Controller.store(target, word) {
-    not (old self).is_version_word(target) or word >= from
+    not (old self).is_backdated(target, word, from.version)
   }
 
   at = @position(descriptor)
   @memory.store(at + transfer_word, transfer.pack())
-  @memory.store(at + from_word, from)
+  @memory.store(at + from_word, from.pack())
   @memory.store(at + until_word, no_end)
+  @memory.store(at + handover_word, no_handover.pack())
   @link(descriptor, slot)
 }
 

@@ -4,7 +4,7 @@ import ./simulator { Simulator }
 fn walk(memory: [u64], frames: Int, frame: Int) -> List<Int> {
   var found = List<Int>(), link = Int(memory[frame])
   while link != 0 {
-    found.push((link - frames) / 4)
+    found.push((link - frames) / descriptor_words)
     expect found.size <= memory.size
     link = Int(memory[link])
   }
@@ -17,7 +17,7 @@ fn walks(memory: [u64], frames: Int) -> List<List<Int>> {
 }
 
 test "the shorter periods are shared among the branches"
-    with Controller = Simulator.new(4 + 4 * 4) {
+    with Controller = Simulator.new(4 + 4 * descriptor_words) {
   var tree = Tree.new(4, 4)
   tree.link(0, Slot { period: 4, phase: 2 })
   tree.link(1, Slot { period: 1, phase: 0 })
@@ -39,7 +39,7 @@ type Toggle { descriptor: Pick, level: SmallLevel, phase: Pick }
 test "each frame leads through just its own descriptors, longest period first" (
   top: SmallLevel,
   toggles: List<Toggle>,
-) with Controller = Simulator.new(8 + 8 * 4) {
+) with Controller = Simulator.new(8 + 8 * descriptor_words) {
   frames = 1 << top
   var tree = Tree.new(frames, 8), linked = List<(Int, Slot)>()
   for toggle in toggles {

@@ -58,7 +58,7 @@ pub fn Versions.publish(edit self, alignment: Period = 1) -> Version {
   needed = level_of(alignment)
   if @level > needed {
     // If the controller moves on just after this, the new version only waits longer than it had to.
-    running = Controller.running_version()
+    running = Controller.running_version(0)
     @started = proof_only(max(@started, running))
     while @level > needed and @aligned[@level] <= running { @level -= 1 }
   } else {
@@ -74,5 +74,5 @@ pub fn Versions.publish(edit self, alignment: Period = 1) -> Version {
 
 // Whether the controller has said, during this call, that it has reached the version.
 pub spec fn is_running(version: Int) -> Bool {
-  any Controller.running_version() returned running { version <= running }
+  any Controller.running_version(level) returned running { level == 0 and version <= running }
 }

@@ -2,7 +2,7 @@
 // so the times leave out what real hardware would add to each store and each read of a register.
 
 import random
-import ../hardware { Controller, Period, Version }
+import ../hardware { Controller, Level, Period, Version }
 import ../timetable { Config, Refusal, Timetable, Transfer }
 
 const rounds = 200_000
@@ -15,7 +15,7 @@ Instant is Controller {
   fn start(self, _frames: Period) {}
   fn store(edit self, at: Size, word: u64) { @memory[at] = word }
   fn publish(edit self, version: Version, _alignment: Period) { @version = version }
-  fn running_version(self) -> Version { @version }
+  fn running_version(self, _level: Level) -> Version { @version }
 
   fn frame(edit self) -> u64 {
     @frames_done += 1

@@ -8,8 +8,9 @@ spec fn contents_in(shared: Memory, frames: Period, descriptor: Descriptor) -> C
   at = frames + descriptor_words * descriptor
   Contents {
     transfer: shared.word(at + transfer_word),
-    from: shared.word(at + from_word),
+    from: cue_in(shared.word(at + from_word)),
     until: shared.word(at + until_word),
+    handover: cue_in(shared.word(at + handover_word)),
   }
 }
 
@@ -17,6 +18,8 @@ spec fn link_in(shared: Memory, frames: Period, descriptor: Descriptor) -> u64? 
   opaque
   shared.word(frames + descriptor_words * descriptor + link_word)
 }
+
+spec fn cue_in(word: u64?) -> Cue? { Cue.unpack(try word) }
 
 spec fn chain_at(chains: [Chain?], slot: Slot) -> Chain? {
   if slot.index() < chains.size { chains[slot.index()] } else { none }

@@ -3,7 +3,7 @@
 // soon, or if a frame would have gone differently at any other speed.
 
 import random
-import ../hardware { Controller, Period, Version }
+import ../hardware { Controller, Level, Period, Version }
 import ../simulator { Frame, Simulator }
 import ./walks { Walks }
 
@@ -41,8 +41,7 @@ pub Restless is Controller {
     @drift()
     if at >= @frames { @check_store(at) }
     if @stage is :in_frame and (at >= @frames or u64(at) == @simulator.frame() % u64(@frames)) {
-      running = @simulator.running_version()
-      walks = Walks.new(@simulator.memory, @frames, @simulator.frame(), running)
+      walks = Walks.new(@simulator.memory, @frames, @simulator.frame(), @simulator.running)
       @stage = :in_edited_frame(walks)
     }
 
@@ -55,9 +54,9 @@ pub Restless is Controller {
     @simulator.publish(version, alignment)
   }
 
-  fn running_version(edit self) -> Version {
+  fn running_version(edit self, level: Level) -> Version {
     @drift()
-    @simulator.running_version()
+    @simulator.running_version(level)
   }
 
   fn frame(edit self) -> u64 {
@@ -97,14 +96,15 @@ pub fn Restless.run_frames(edit self, count: Int) {
   for _ in 0..count { @end_frame(@simulator.run_frame()) }
 }
 
-// A linked descriptor may get a new link or an end. Any other write to one that the controller can
-// reach means that it's being reused.
+// A linked descriptor may get a new link, an end or a handover. Any other write to one that the
+// controller can reach means that it's being reused.
 fn Restless.check_store(self, at: Size) {
   word = (at - @frames) % hardware.descriptor_words
   descriptor = at - word
   is_linked = @simulator.memory[..@frames].any(link => @leads_to(Size(link), descriptor))
   is_ahead = @simulator.cursor() is some(cursor) and @leads_to(cursor, descriptor)
-  is_edit = is_linked and (word == hardware.link_word or word == hardware.until_word)
+  is_edit =
+    is_linked and [hardware.link_word, hardware.until_word, hardware.handover_word].has(word)
   if (is_linked or is_ahead) and not is_edit { panic("a descriptor was reused within reach") }
 }
 

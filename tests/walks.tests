@@ -2,17 +2,18 @@
 // moment, but a real one could have made it between any two of the driver's stores in that frame.
 
 import ../hardware {
-  Transfer, Version, descriptor_words, end_of_list, from_word, link_word, transfer_word, until_word,
+  Cue, Running, Transfer, descriptor_words, end_of_list, from_word, handover_word, link_word,
+  transfer_word, until_word,
 }
 
 // The position of the word that a controller reads next, if any, and what it has carried out.
 data Walk { next: Size?, transfers: List<u64> }
 
 // Each place that a controller could have got to in one frame.
-pub type Walks { frames: Size, version: Version, reached: Set<Walk> = Set() }
+pub type Walks { frames: Size, running: Running, reached: Set<Walk> = Set() }
 
-pub fn Walks.new(memory: [u64], frames: Size, frame: u64, version: Version) -> Walks {
-  var walks = Walks { frames, version }
+pub fn Walks.new(memory: [u64], frames: Size, frame: u64, running: Running) -> Walks {
+  var walks = Walks { frames, running }
   walks.follow(memory, Walk { next: Size(frame % u64(frames)), transfers: [] })
   walks
 }
@@ -39,9 +40,11 @@ fn Walks.follow(edit self, memory: [u64], take start: Walk) {
     if offset == transfer_word { walk.transfers.push(word) }
     walk.next = if offset == link_word {
       if word == end_of_list { none } else { Size(word) + from_word }
-    } else if offset == from_word and word <= @version {
+    } else if offset == from_word and Cue.unpack(word).has_come(@running) {
       descriptor + until_word
-    } else if offset == until_word and word > @version {
+    } else if offset == until_word and word > @running[0] {
+      descriptor + handover_word
+    } else if offset == handover_word and not Cue.unpack(word).has_come(@running) {
       descriptor + transfer_word
     } else {
       descriptor + link_word
@@ -53,8 +56,15 @@ fn Walks.follow(edit self, memory: [u64], take start: Walk) {
 
 test "a link that's wrong for just one store spoils the frame" {
   mouse = Transfer { address: 1, speed: :low, bytes: 4 }
-  var memory: List<u64> = [1, end_of_list, mouse.pack(), 0, hardware.no_end]
-  var walks = Walks.new(memory, 1, 0, 0)
+  var memory: List<u64> = [
+    1,
+    end_of_list,
+    mouse.pack(),
+    0,
+    hardware.no_end,
+    hardware.no_handover.pack(),
+  ]
+  var walks = Walks.new(memory, 1, 0, [0; 16])
   expect walks.all_carry_out([mouse]) and not walks.all_carry_out([])
 
   for link in [u64(end_of_list), 1] {
