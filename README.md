@@ -35,15 +35,18 @@ a turn takes 109,000 ns, and these frames are too full: 0, 2, 4, 6, 8, 10, 12, 1
 
 | Call | What it does |
 |-|-|
-| `join(transfer, period)` | Admits a device, in the phase whose busiest frame is lightest. The period is a power of two, in frames. Its visits begin in the next frame, unless a change holds them up. |
-| `change(transfer, period)` | Gives a device a new transfer or period. It takes effect where an old period ends and a new one begins, and other edits that haven't taken effect wait for it. |
-| `leave(address)` | Removes a device. Its time can be given to another at once. |
-| `reclaim()` | Takes back removed descriptors as the controller moves on. Call it about once a frame. |
-| `has_taken_effect(version)` | Says whether the controller has reached the edit that returned this version. Keep a device's old buffers until it has. |
+| `Timetable.new(config)` | Restarts the controller with an empty schedule. It's your duty to drop any earlier `Timetable`: using one writes over the new schedule, and devices lose their turns with no error. |
+| `join(transfer, period)` | Admits a device, in the phase whose busiest frame is lightest. The period is a power of two, in frames. |
+| `change(transfer, period)` | Gives a device a new transfer or period. |
+| `leave(address)` | Removes a device, and cancels its waiting change. All its time, and its address, can be given to another at once. |
+| `reclaim()` | Takes back old time and removed descriptors as the controller moves on. Call it about once a frame. |
+| `has_taken_effect(version)` | Says whether the edit that returned this version has taken effect, even if later ones have overtaken it. A cancelled change has once the leave has. Keep a device's old buffers until it's true. |
 | `period_for(interval)` | Rounds the interval that a device asks for down to a period. |
-| `reservation(address)`, `frame_times()`, `free_descriptors()` | Report what's reserved and what's left. |
+| `reservation(address)`, `frame_times()`, `free_descriptors()` | Report a device's latest grant, the time that's held, and what's left. |
 
-No call waits for the controller, but an edit can take a while to start. A change holds up the other devices' joins and leaves for as long as its longer period, which with the default `Config` can be a second. Use `has_taken_effect` to tell when a device's visits have begun.
+No call waits for the controller, and no device waits for another. A join or a leave takes effect by the first frame that begins after the call returns. A change takes effect in a frame that's a multiple of both its periods, by the first such frame that begins after the call returns, and needs no further call.
+
+Until then the change is *waiting*. The old reservation runs, the device holds the longer of its old and new turns in each frame, and a second change is refused with `:change_waiting`. The first request or `reclaim` after it takes effect finds the old time free. A change from period 1 to period 1 never counts as waiting.
 
 A refused request fails with a `Refusal`, and `:too_full` lists every frame that lacks room, with the time it has left. For a change, the device's own old time counts as free.
 
@@ -51,7 +54,8 @@ For real hardware, provide the `Controller` port. hardware.stet describes the co
 
 ## How it works
 - **The tree.** A frame's links lead from its longest period to its shortest, so a device has one descriptor however many frames it's in, and there are no placeholders (tree.stet).
-- **Live edits.** Each descriptor says which versions of the schedule it belongs to, and the controller keeps to one version for a whole frame. One register write publishes an edit, so no frame sees half of one (versions.stet).
+- **Live edits.** Each descriptor says at which versions of the schedule it begins and ends, and the controller only moves to a new version between frames. One register write publishes an edit, so no frame sees half of one (hardware.stet).
+- **Waiting changes.** The controller keeps a running version for each power of two, which only moves on in the frames that are multiples of it. A change's two descriptors go by the one for its longer period, so it waits for its own frame while other edits pass it (versions.stet).
 - **Reuse.** A removed descriptor is unlinked once its last version has ended, and is free once that frame has too (pool.stet).
 - **Balance.** A second tree holds the loads, so finding the lightest phase takes one step for each doubling of the period (loads.stet).
 

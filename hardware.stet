@@ -4,8 +4,7 @@
 // link for each frame, and the descriptors follow. It keeps a running version for each level, where
 // level k stands for the frames that are multiples of 2^k. In each frame it does this:
 //
-// 1. If the frame's number is a multiple of the published alignment, it starts to run the published
-//    version at level 0. Each other level that the frame belongs to catches up with level 0.
+// 1. It starts to run the published version at each level that the frame belongs to.
 // 2. It reads the frame's link, at the frame's number modulo the length of the list.
 // 3. It follows the links to the end. It carries out a descriptor's transfer if its `from` cue has
 //    come, its `handover` cue hasn't, and the version at level 0 is less than its `until`.
@@ -34,8 +33,7 @@ pub port Controller {
   // Writes one whole word of the shared memory.
   store(at: Size, word: u64)
 
-  // Sets the version and the alignment together, in one register.
-  publish(version: Version, alignment: Period)
+  publish(version: Version)
 
   running_version(level: Level) -> Version
 

@@ -11,7 +11,7 @@ import ./slots { Slot }
 import ./tree { Descriptor, Tree }
 import ./versions { is_running }
 
-// `until` is the first version that doesn't include the descriptor.
+// The descriptor may be unlinked once the controller is running the version `until`.
 pub data Removal { descriptor: Descriptor, slot: Slot, until: Version }
 
 pub type Pool {
@@ -99,6 +99,13 @@ pub fn Pool.retire(edit self, removal: Removal) {
   @retired.push_back(removal)
 }
 
+// Takes back a descriptor that has handed over already, so it needn't wait behind any other.
+pub fn Pool.retire_replaced(edit self, descriptor: Descriptor, slot: Slot) {
+  proved require not @has(descriptor)
+
+  @retired.push_front(Removal { descriptor, slot, until: 0 })
+}
+
 // Moves each removed descriptor on by a stage, if the controller has got far enough. It never
 // waits.
 pub fn Pool.reclaim(edit self, edit tree: Tree) {
@@ -108,7 +115,7 @@ pub fn Pool.reclaim(edit self, edit tree: Tree) {
   // A descriptor is only unlinked once the controller has said that its last version is over.
   claim every each: Descriptor {
     tree.home(each) == (old tree).home(each)
-      or (tree.contents(each).until is some(until) and is_running(until))
+      or (tree.contents(each).until is some(until) and is_running(until, 0))
   }
 
   // A descriptor is never freed by the call that unlinks it, or in the frame it was unlinked in.

@@ -26,7 +26,7 @@ test "a descriptor waits for its version to end, and then for the frame to end" 
   }
 
   // The controller begins a frame of version 1, and gets as far as the descriptor.
-  Controller.publish(1, 1)
+  Controller.publish(1)
   for _ in 0..2 { _ = Controller.step() }
   for _ in 0..3 {
     pool.reclaim(edit tree)
@@ -45,7 +45,7 @@ test "unlinking one descriptor doesn't hold up another, or let it go early" {
   second = use_one(edit pool, edit tree, 2)
   var freed = List<Descriptor?>()
   for version in [u64(1), 2, 3] {
-    Controller.publish(version, 1)
+    Controller.publish(version)
     _ = Controller.run_frame()
     pool.reclaim(edit tree)
     expect pool.free <= 1

@@ -3,55 +3,86 @@
 
 part of timetable
 
-// What a controller finds if it walks a frame between two of the driver's calls, and runs the
-// latest version.
-pub proof fn each_frame_keeps_the_rules(bus: Timetable, frame: Size) {
+// What a controller finds if it begins a frame between two of the driver's calls. It's then running
+// the latest version at level 0, and any of the waiting changes may have taken effect.
+pub proof fn each_frame_keeps_the_rules(bus: Timetable, running: Running, frame: Size) {
+  require running[0] == bus.versions.latest, bus.versions.allows(running)
+
   spec route = bus.tree.route(frame)
   claim bus.tree.is_route(frame, route)
 
-  // It visits each device that's due once, with the transfer that was granted, and no other.
+  // It visits each device that's due once, with the transfer that's in force, and no other.
   claim every address: Address {
-    is_due = bus.reservation(address) is some(granted) and frame % granted.period == granted.phase
-    route.count(each => bus.transfer_at(each)?.address == address) == if is_due { 1 } else { 0 }
+    is_due = bus.in_force(address, running) is some(own) and frame % own.period == own.phase
+    route.count(each => bus.transfer_at(each, running)?.address == address)
+      == if is_due { 1 } else { 0 }
   } by {
-    visits_once(bus, bus.devices, route, frame, address)
+    visits_once(bus, running, bus.devices, route, frame, address)
   }
 
   claim every each in route {
-    if bus.transfer_at(each) is some(transfer) {
-      bus.reservation(transfer.address)?.transfer == transfer
+    if bus.transfer_at(each, running) is some(transfer) {
+      bus.in_force(transfer.address, running)?.transfer == transfer
     }
   }
 
   // That takes no more than the budget.
-  claim route.sum(each => bus.time_at(each)) <= bus.config.budget
+  claim route.sum(each => bus.time_at(each, running)) <= bus.config.budget
 
   tree.route_is_right(bus.tree, frame)
-  route_serves_devices(bus, frame)
-  takes_reserved_time(bus, bus.devices, route, frame)
+  route_serves_devices(bus, running, frame)
+  takes_reserved_time(bus, running, bus.devices, route, frame)
   frames_repeat(bus, frame)
 }
 
-spec fn Timetable.transfer_at(self, descriptor: Descriptor) -> Transfer? {
-  opaque
-  @tree.contents(descriptor).transfer_in(@versions.latest)
+// A device runs its latest grant unless its own change is still waiting. No other device matters.
+spec fn Device.in_force(self, running: Running) -> Booking {
+  if @outgoing is some(booking) and not @granted.cue().has_come(running) {
+    booking
+  } else {
+    @granted
+  }
 }
 
-spec fn Timetable.time_at(self, descriptor: Descriptor) -> Int {
-  if @transfer_at(descriptor) is some(transfer) { transfer.time() } else { 0 }
+spec fn Timetable.in_force(self, address: Address, running: Running) -> Reservation? {
+  (try device_at(@devices, address)).in_force(running).reservation
+}
+
+spec fn device_at(devices: [Device?], address: Int) -> Device? { try devices.get(address) }
+
+spec fn Timetable.transfer_at(self, descriptor: Descriptor, running: Running) -> Transfer? {
+  opaque
+  @tree.contents(descriptor).transfer_in(running)
+}
+
+spec fn Timetable.time_at(self, descriptor: Descriptor, running: Running) -> Int {
+  if @transfer_at(descriptor, running) is some(transfer) { transfer.time() } else { 0 }
 }
 
 spec fn is_held(devices: [Device?], descriptor: Descriptor) -> Bool {
-  any device in devices { device?.descriptor == descriptor }
+  any device in devices {
+    device?.granted.descriptor == descriptor or device?.outgoing?.descriptor == descriptor
+  }
+}
+
+spec fn descriptors_held(device: Device?) -> Int {
+  Device { outgoing, .. } = device else return 0
+  if outgoing is none { 1 } else { 2 }
 }
 
 spec fn Reservation.is_due(self, frame: Int) -> Bool {
   @phase < @period and Slot { period: @period, phase: @phase }.has(frame)
 }
 
+spec fn Reservation.time_in(self, frame: Int) -> Int {
+  if @is_due(frame) { @transfer.time() } else { 0 }
+}
+
+// A device whose change is waiting holds the longer of its two turns.
 spec fn time_taken(device: Device?, frame: Int) -> Int {
-  Device { reservation, .. } = device else return 0
-  if reservation.is_due(frame) { reservation.transfer.time() } else { 0 }
+  Device { granted, outgoing } = device else return 0
+  time = granted.reservation.time_in(frame)
+  if outgoing is some(booking) { max(time, booking.reservation.time_in(frame)) } else { time }
 }
 
 spec fn time_reserved(devices: [Device?], frame: Int) -> Int {
@@ -99,6 +130,9 @@ spec fn Timetable.is_fair(self, refusal: Refusal, transfer: Transfer, period: In
     :bad_address => address >= @config.addresses
     :already_joined => @reservation(address) is not none
     :not_joined => @reservation(address) is none
+    :change_waiting => device_at(@devices, address) is some(device)
+      and device.outgoing is not none
+      and versions.is_ahead(device.granted.cue())
   }
 }
 
@@ -114,18 +148,26 @@ spec fn names_full_frames(named: [FullFrame], needed: Int, end: Int, free: fn(In
     }
 }
 
-// Whether a device's descriptor is linked in its slot, and has its transfer and no end.
-spec fn Device.is_in(self, links: Tree) -> Bool {
-  Reservation { transfer, period, phase, version } = @reservation
+// Whether a booking's descriptor is linked in its slot, and has its transfer, its cue and no end.
+spec fn Booking.is_in(self, links: Tree, handover: Cue) -> Bool {
+  Reservation { transfer, period, phase, .. } = @reservation
   links.home(@descriptor) is some(slot)
     and slot.period == period
     and slot.phase == phase
-    and links.contents(@descriptor) == Contents {
-      transfer: transfer.pack(),
-      from: Cue { version },
-      until: no_end,
-      handover: no_handover,
-    }
+    and links.contents(@descriptor)
+      == Contents { transfer: transfer.pack(), from: @cue(), until: no_end, handover }
+}
+
+// Whether a device's first booking is sure to have begun by the next frame, and hands over just as
+// any second one begins.
+spec fn Device.is_in(self, links: Tree, address: Int, latest: Version, started: Running) -> Bool {
+  first = @outgoing else @granted
+  @granted.is_in(links, no_handover)
+    and (@outgoing is none or first.is_in(links, @granted.cue()))
+    and (first.level == 0 or first.cue().has_come(started))
+    and first.reservation.version <= @granted.reservation.version <= latest
+    and first.reservation.transfer.address == address
+    and @granted.reservation.transfer.address == address
 }
 
 // Whether a reservation is what was asked for, is on record, and belongs to the latest version.
@@ -136,30 +178,40 @@ spec fn Timetable.has_granted(self, granted: Reservation, transfer: Transfer, pe
     and granted.version == @versions.latest
 }
 
-// Whether just one version has been published, and has to start at a multiple of `alignment`.
-spec fn Timetable.has_published(self, earlier: Timetable, alignment: Period) -> Bool {
-  @versions.asked == earlier.versions.asked + [alignment]
-    and Controller.publish(@versions.latest, _) called
+// Whether a device's new booking begins at a multiple of both its periods, and the old one runs
+// until then. Only a change from period 1 to period 1 doesn't wait.
+spec fn Timetable.is_change_of(self, earlier: Timetable, address: Address) -> Bool {
+  was = device_at(earlier.devices, address)?.granted else return false
+  now = device_at(@devices, address) else return false
+  longer = max(was.reservation.period, now.granted.reservation.period)
+  1 << now.granted.level == longer and now.outgoing == if longer == 1 { none } else { was }
+}
+
+// Whether just one version has been published.
+spec fn Timetable.has_published(self, earlier: Timetable) -> Bool {
+  @versions.latest == earlier.versions.latest + 1
+    and Controller.publish(@versions.latest) called
     and Controller.publish.calls.size == 1
 }
 
-// The frames in which a descriptor is carried out under a version, and its transfer.
-spec fn Timetable.turn(self, descriptor: Descriptor, version: Version) -> (Slot, Transfer)? {
-  (try @tree.home(descriptor), try @tree.contents(descriptor).transfer_in(version))
+// The frames in which a descriptor is carried out under these versions, and its transfer.
+spec fn Timetable.turn(self, descriptor: Descriptor, running: Running) -> (Slot, Transfer)? {
+  (try @tree.home(descriptor), try @tree.contents(descriptor).transfer_in(running))
 }
 
 // Whether each of the earlier versions still has the same turns, unless the controller has said
 // that it's running a later one.
 spec fn Timetable.keeps_versions_of(self, earlier: Timetable) -> Bool {
-  every version: Version {
-    version > earlier.versions.latest
-      or versions.is_running(version + 1)
-      or every each: Descriptor { @turn(each, version) == earlier.turn(each, version) }
+  every running: Running {
+    running[0] > earlier.versions.latest
+      or not @versions.allows(running)
+      or versions.is_running(running[0] + 1, 0)
+      or every each: Descriptor { @turn(each, running) == earlier.turn(each, running) }
   }
 }
 
 // Whether each descriptor that the controller could still reach is neither free nor written over.
-// One that was linked may have a new link or an end, and one that wasn't is just as it was.
+// One that was linked may have a new link, an end or a handover, and any other is as it was.
 spec fn Timetable.spares_descriptors_of(self, earlier: Timetable) -> Bool {
   every each: Descriptor {
     (was, now) = (earlier.tree.contents(each), @tree.contents(each))

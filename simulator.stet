@@ -28,7 +28,6 @@ pub shared type Simulator {
   pub readonly memory: List<u64>,
   frames: Period = 1,
   published: Version = 0,
-  alignment: Period = 1,
   pub readonly running: Running = [0; 16],
   current: Frame = Frame { number: 0, version: 0, transfers: [] },
   next: Next = :stopped,
@@ -45,7 +44,6 @@ pub Simulator is Controller {
   pub fn start(edit self, frames: Period) {
     @frames = frames
     @published = 0
-    @alignment = 1
     @running = [0; 16]
     @current = Frame { number: 0, version: 0, transfers: [] }
     @next = :begin_frame
@@ -53,10 +51,7 @@ pub Simulator is Controller {
 
   pub fn store(edit self, at: Size, word: u64) { @memory[at] = word }
 
-  pub fn publish(edit self, version: Version, alignment: Period) {
-    @published = version
-    @alignment = alignment
-  }
+  pub fn publish(edit self, version: Version) { @published = version }
 
   pub fn running_version(self, level: Level) -> Version { @running[level] }
 
@@ -76,9 +71,9 @@ pub fn Simulator.step(edit self) -> Frame? {
   match copy @next {
     :stopped => {}
     :begin_frame => {
-      if @current.number % @alignment == 0 { @current.version = @published }
+      @current.version = @published
       for level in 0..16 {
-        if @current.number % (1 << level) == 0 { @running[level] = @current.version }
+        if @current.number % (1 << level) == 0 { @running[level] = @published }
       }
 
       @next = :read_frame_list

@@ -25,19 +25,11 @@ fn visits(edit simulator: Simulator, frames: Int) -> List<List<Int>> {
 test "it serves the descriptors that belong to the running version" {
   var simulator = hand_built()
   expect visits(edit simulator, 2) == [[1], []]
-  simulator.publish(1, 1)
+  simulator.publish(1)
   expect visits(edit simulator, 2) == [[1, 2], [2]]
-  simulator.publish(2, 1)
+  simulator.publish(2)
   expect visits(edit simulator, 2) == [[1], []]
   expect simulator.frame() == 6
-}
-
-test "a version waits for a frame that's a multiple of its alignment" {
-  var simulator = hand_built()
-  _ = simulator.run_frame()
-  simulator.publish(1, 4)
-  expect visits(edit simulator, 3) == [[], [1], []] and simulator.running_version(0) == 0
-  expect visits(edit simulator, 1) == [[1, 2]] and simulator.running_version(0) == 1
 }
 
 test "one descriptor hands over to another in a frame of their cue's level" {
@@ -46,7 +38,7 @@ test "one descriptor hands over to another in a frame of their cue's level" {
   cue = Cue { version: 1, level: 2 }
   simulator.store(2 + hardware.handover_word, cue.pack())
   simulator.store(7 + hardware.from_word, cue.pack())
-  simulator.publish(1, 1)
+  simulator.publish(1)
   expect visits(edit simulator, 3) == [[], [1], []]
   expect [0, 1, 2, 3].map(level => simulator.running_version(level)) == [1, 1, 0, 0]
   expect visits(edit simulator, 3) == [[2], [2], [2]]
@@ -57,7 +49,7 @@ test "a frame keeps the version that it began with" {
   var simulator = hand_built()
   expect simulator.step() is none and simulator.step() is none
   expect simulator.cursor() == 2
-  simulator.publish(1, 1)
+  simulator.publish(1)
   expect visits(edit simulator, 2) == [[1], [2]]
 }
 

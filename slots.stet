@@ -48,6 +48,12 @@ pub fn Slot.widened_to(self, period: Period) -> Slot {
   Slot { period, phase: @phase & (period - 1) }
 }
 
+// The frames that are in both slots, if there are any.
+pub fn Slot.shared_with(self, other: Slot) -> Slot? {
+  (inner, outer) = if @period >= other.period { (self, other) } else { (other, self) }
+  if inner.widened_to(outer.period) == outer { inner } else { none }
+}
+
 pub fn Slot.parent(self) -> Slot {
   require @period > 1
   claim never panics

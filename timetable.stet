@@ -2,16 +2,16 @@
 // following it.
 //
 // An edit is written to the shared memory as part of a new version, which the controller ignores
-// until it's published. So each frame runs one whole version, however long the driver is held up,
-// and no call here ever waits for the controller.
+// until it's published. So no frame sees half of an edit, however long the driver is held up, and
+// no call here ever waits for the controller.
 
 pub module
 
-import ./hardware { Controller, Cue, descriptor_words, no_end, no_handover }
+import ./hardware { Controller, Cue, Level, Running, descriptor_words, no_end, no_handover }
 import ./loads { Loads }
 import ./memory { Memory }
 import ./pool { Pool, Removal }
-import ./slots { Slot, every_frame }
+import ./slots { Slot, every_frame, level_of }
 import ./tree { Contents, Descriptor, Tree }
 import ./versions { Versions }
 
@@ -20,7 +20,7 @@ part rules, proofs/timetable
 // The proofs' record of the memory misses no store.
 claim never uses Controller.store except [Memory.store]
 
-// Nothing goes around the rules on when a version may start.
+// Nothing goes around the numbering of the versions.
 claim never uses Controller.publish except [Versions.publish]
 
 pub type Address = hardware.Address
@@ -39,7 +39,7 @@ pub data Config {
   budget: FrameTime = 900_000,
   // Devices have the addresses below this.
   addresses: AddressCount = 128,
-  // Each device has one, and a removed one stays out of use for a while.
+  // Each device has one, or two while a change waits. A removed one stays out of use for a while.
   descriptors: u32 = 256,
 }
 
@@ -47,7 +47,7 @@ pub data Config {
 pub fn Config.memory_words(self) -> Size { @frames + descriptor_words * Int(@descriptors) }
 
 // The device is visited in the frames whose number leaves `phase` when it's divided by `period`,
-// once the controller is running `version`.
+// once `version` has taken effect.
 pub data Reservation { transfer: Transfer, period: Period, phase: Size, version: Version }
 
 fn Reservation.slot(self) -> Slot { Slot { period: @period, phase: @phase } }
@@ -65,6 +65,7 @@ pub type Refusal =
   | bad_address
   | already_joined
   | not_joined
+  | change_waiting
 
 Refusal is Shown {
   fn text(self) -> Text {
@@ -76,6 +77,7 @@ Refusal is Shown {
       :bad_address => "the address isn't below Config.addresses"
       :already_joined => "a device with that address has already joined"
       :not_joined => "no device with that address has joined"
+      :change_waiting => "the device's last change hasn't taken effect yet"
     }
   }
 }
@@ -88,7 +90,13 @@ fn Shortage.summary(self) -> Text {
   "a turn takes {@needed.with_commas()} ns, and these frames are too full: {numbers}{rest}"
 }
 
-type Device { reservation: Reservation, descriptor: Descriptor }
+// A reservation, the descriptor that serves it, and the level of the cue at which it begins.
+type Booking { reservation: Reservation, descriptor: Descriptor, level: Level }
+
+fn Booking.cue(self) -> Cue { Cue { version: @reservation.version, level: @level } }
+
+// While a change is waiting, `outgoing` is the booking that still runs.
+type Device { granted: Booking, outgoing: Booking? = none }
 
 // A copy would hand out the same descriptors and the same time again.
 pub unique type Timetable {
@@ -108,9 +116,7 @@ pub unique type Timetable {
   claim @tree.frames == @config.frames and @tree.is_sound() and @pool.agrees_with(@tree)
   claim every address, entry in @devices {
     if entry is some(device) {
-      device.reservation.transfer.address == address
-        and device.reservation.version <= @versions.latest
-        and device.is_in(@tree)
+      device.is_in(@tree, address, @versions.latest, @versions.started)
     }
   }
   // Any other descriptor that's linked has ended.
@@ -118,9 +124,10 @@ pub unique type Timetable {
     @tree.home(each) is none
       or is_held(@devices, each)
       or (@tree.contents(each).until is some(until) and until <= @versions.latest)
+      or (@tree.contents(each).handover is some(cue) and cue.has_come(@versions.started))
   }
   // No descriptor is lost, or reused within the controller's reach.
-  claim @pool.size() + @devices.count(device => device is not none) == @config.descriptors
+  claim @pool.size() + @devices.sum(descriptors_held) == @config.descriptors
   claim every pub method {
     @spares_descriptors_of(old self) and @pool.has_noted_frame(old @pool)
   }
@@ -143,7 +150,9 @@ pub unique type Timetable {
     Controller.stop never called and Controller.start never called
   }
   claim every pub method {
-    @versions.started == old @versions.started or versions.is_running(@versions.started)
+    every level, version in @versions.started {
+      version == (old @versions.started)[level] or versions.is_running(version, level)
+    }
   }
 
 // Restarts the controller with an empty schedule.
@@ -175,15 +184,15 @@ pub fn Timetable.new(config: Config = Config {}) -> Timetable uses hardware.Cont
 }
 
 // Admits the device at the transfer's address, in the phase whose busiest frame is lightest. Its
-// visits begin once its version has taken effect, which another device's change can hold up.
+// turns start with the next frame.
 pub fn Timetable.join(edit self, transfer: Transfer, period: Int) -> Reservation fails Refusal
     uses hardware.Controller {
   claim if succeeds {
     @has_granted(result, transfer, period)
-      and @has_published(old self, 1)
+      and @has_published(old self)
       and (old self).reservation(transfer.address) is none
   } else {
-    Controller.publish never called and identical(@versions, old @versions)
+    Controller.publish never called and @versions.latest == old @versions.latest
   }
 
   claim every address: Address {
@@ -192,36 +201,39 @@ pub fn Timetable.join(edit self, transfer: Transfer, period: Int) -> Reservation
   }
 
   claim if fails refusal {
-    refusal is not :not_joined and @is_fair(refusal, transfer, period)
+    refusal is not (:not_joined | :change_waiting) and @is_fair(refusal, transfer, period)
   }
 
-  claim if succeeds { (old self).is_lightest(transfer.address, result.slot()) }
+  claim if succeeds { @is_lightest(transfer.address, result.slot()) }
 
+  @finish_changes()
   if transfer.address >= @devices.size { fail :bad_address }
   if @devices[transfer.address] is not none { fail :already_joined }
 
   slot = find_room(@loads, @config.budget, transfer.time(), @checked_period(period), every_frame)
   prove @is_lightest(transfer.address, slot)
   descriptor = acquire_descriptor(edit @pool, edit @tree)
-  joined = install(edit @tree, edit @loads, transfer, slot, descriptor, @versions.next())
-  @devices[transfer.address] = joined
+  cue = Cue { version: @versions.next() }
+  granted = install(edit @tree, edit @loads, transfer, slot, descriptor, cue)
+  @devices[transfer.address] = Device { granted }
   _ = @versions.publish()
-  joined.reservation
+  granted.reservation
 }
 
 // Gives the device at the transfer's address a new transfer and period. Its own old time counts as
 // free. If the change is refused, the old reservation goes on as it was.
 //
 // The change takes effect at a frame where an old period ends and a new one begins, so each period
-// has exactly one visit. The device stays in step with its old phase if there's room.
+// has exactly one visit. Until then it's waiting: the device holds the longer of its two turns in
+// each frame, and can't change again. It stays in step with its old phase if there's room.
 pub fn Timetable.change(edit self, transfer: Transfer, period: Int) -> Reservation fails Refusal
     uses hardware.Controller {
   claim if succeeds {
     @has_granted(result, transfer, period)
-      and (old self).reservation(transfer.address) is some(earlier)
-      and @has_published(old self, max(earlier.period, result.period))
+      and @has_published(old self)
+      and @is_change_of(old self, transfer.address)
   } else {
-    Controller.publish never called and identical(@versions, old @versions)
+    Controller.publish never called and @versions.latest == old @versions.latest
   }
 
   claim every address: Address {
@@ -233,17 +245,14 @@ pub fn Timetable.change(edit self, transfer: Transfer, period: Int) -> Reservati
     refusal is not :already_joined and @is_fair(refusal, transfer, period)
   }
 
-  // The controller is never told that it may switch in the middle of an old period or a new one.
-  claim before Controller.publish(_, alignment) {
-    (old self).reservation(transfer.address) is some(earlier)
-      and alignment >= earlier.period
-      and alignment >= period
-  }
-
+  @finish_changes()
   device = @device(transfer.address)
   new_period = @checked_period(period)
-  old_slot = device.reservation.slot()
-  old_time = device.reservation.transfer.time()
+  if device.outgoing is not none { fail :change_waiting }
+
+  outgoing = device.granted
+  old_slot = outgoing.reservation.slot()
+  old_time = outgoing.reservation.transfer.time()
   in_step = old_slot.widened_to(min(old_slot.period, new_period))
 
   @loads.subtract(old_slot, old_time)
@@ -255,36 +264,57 @@ pub fn Timetable.change(edit self, transfer: Transfer, period: Int) -> Reservati
     fail refusal
   }
 
-  retire(edit @pool, edit @tree, device, @versions.next())
-  prove not @pool.has(descriptor)
-  changed = install(edit @tree, edit @loads, transfer, slot, descriptor, @versions.next())
-  @devices[transfer.address] = changed
-  _ = @versions.publish(max(old_slot.period, new_period))
-  changed.reservation
+  cue = Cue { version: @versions.next(), level: level_of(max(old_slot.period, new_period)) }
+  granted = install(edit @tree, edit @loads, transfer, slot, descriptor, cue)
+  if cue.level == 0 {
+    // No later edit can overtake this one, so its old time is free at once.
+    retire(edit @pool, edit @tree, outgoing, cue.version)
+    @devices[transfer.address] = Device { granted }
+  } else {
+    @tree.hand_over(outgoing.descriptor, cue)
+    hold_old_time(edit @loads, outgoing.reservation, granted.reservation)
+    @versions.begin_wait(cue, transfer.address)
+    @devices[transfer.address] = Device { granted, outgoing }
+  }
+
+  _ = @versions.publish()
+  granted.reservation
 }
 
-// Removes a device. Its time can be given to another at once. The controller may go on visiting it
-// until the version that's returned has taken effect, so keep its buffers until then.
+// Removes a device, and cancels its waiting change. Its time and its address can be given to
+// another at once. The controller may go on visiting it until the version that's returned has taken
+// effect, so keep its buffers until then.
 pub fn Timetable.leave(edit self, address: Address) -> Version fails Refusal
     uses hardware.Controller {
   claim succeeds == ((old self).reservation(address) is not none)
   claim Controller.publish.calls.size == if succeeds { 1 } else { 0 }
-  claim if succeeds { result == @versions.latest and @has_published(old self, 1) }
+  claim if succeeds { result == @versions.latest and @has_published(old self) }
   claim @reservation(address) is none
   claim every other: Address {
     other == address or @reservation(other) == (old self).reservation(other)
   }
 
-  device = @device(address)
-  @loads.subtract(device.reservation.slot(), device.reservation.transfer.time())
-  retire(edit @pool, edit @tree, device, @versions.next())
+  @finish_changes()
+  Device { granted, outgoing } = @device(address)
+  if outgoing is some(booking) {
+    release_old_time(edit @loads, booking.reservation, granted.reservation)
+    retire(edit @pool, edit @tree, booking, @versions.next())
+    @versions.cancel(granted.cue())
+  }
+
+  @loads.subtract(granted.reservation.slot(), granted.reservation.transfer.time())
+  retire(edit @pool, edit @tree, granted, @versions.next())
   @devices[address] = none
   @versions.publish()
 }
 
-// Unlinks removed descriptors, and frees those that the controller can no longer reach. Call it
-// about once a frame. A request that needs a descriptor calls it too.
-pub fn Timetable.reclaim(edit self) uses hardware.Controller { @pool.reclaim(edit @tree) }
+// Frees the old time of the changes that have taken effect, unlinks removed descriptors, and frees
+// those that the controller can no longer reach. Call it about once a frame. A request that needs a
+// descriptor does all that too.
+pub fn Timetable.reclaim(edit self) uses hardware.Controller {
+  @finish_changes()
+  @pool.reclaim(edit @tree)
+}
 
 pub fn Timetable.free_descriptors(self) -> Size { @pool.free }
 
@@ -298,11 +328,13 @@ pub fn Timetable.period_for(self, interval: Int) -> Period? {
   Period(1 << (u32(min(interval, @config.frames)).bit_width() - 1))
 }
 
+// The latest that the device was granted, even if that change is still waiting.
 pub fn Timetable.reservation(self, address: Address) -> Reservation? {
-  (try (try @devices.get(address))).reservation
+  (try (try @devices.get(address))).granted.reservation
 }
 
-// The time that's reserved in each frame of the frame list, in nanoseconds.
+// The time that's reserved in each frame of the frame list, in nanoseconds. A change counts as
+// waiting until a request or `reclaim` finds that it has taken effect.
 pub fn Timetable.frame_times(self) -> List<Int> {
   claim result.size == @config.frames
   claim every frame, time in result { time == time_reserved(@devices, frame) }
@@ -310,11 +342,29 @@ pub fn Timetable.frame_times(self) -> List<Int> {
   @loads.by_frame().map(time => Int(time))
 }
 
-// Whether the controller has started on the edit that made this version.
+// Whether the controller has started on the edit that made this version. Edits can overtake each
+// other, so it says nothing of earlier versions. A cancelled change goes by its device's leave.
 pub fn Timetable.has_taken_effect(self, version: Version) -> Bool uses hardware.Controller {
-  claim result == versions.is_running(version) and Controller.running_version called
+  claim Controller.running_version called
 
-  Controller.running_version(0) >= version
+  @versions.has_taken_effect(version)
+}
+
+// Takes back the old time and the old descriptor of each change that has taken effect.
+fn Timetable.finish_changes(edit self) {
+  @versions.refresh()
+  while @versions.find_started() is some(address) { @finish_change(address) }
+}
+
+fn Timetable.finish_change(edit self, address: Address) {
+  some(Device { granted, outgoing: some(outgoing) }) = @devices[address] else {
+    panic("a device whose change is waiting has both bookings")
+  }
+
+  release_old_time(edit @loads, outgoing.reservation, granted.reservation)
+  @pool.retire_replaced(outgoing.descriptor, outgoing.reservation.slot())
+  @versions.end_wait(granted.cue())
+  @devices[address] = Device { granted }
 }
 
 fn Timetable.device(self, address: Address) -> Device fails Refusal {
@@ -392,47 +442,65 @@ fn acquire_descriptor(edit pool: Pool, edit tree: Tree) -> Descriptor fails Refu
   pool.acquire() else fail :no_descriptor
 }
 
-// Gives a device its time and its descriptor, as of `version`.
+// Gives a device its time, and a descriptor that begins at the cue.
 fn install(
   edit tree: Tree,
   edit loads: Loads,
   transfer: Transfer,
   slot: Slot,
   descriptor: Descriptor,
-  version: Version,
-) -> Device {
+  cue: Cue,
+) -> Booking {
   proved require tree.is_sound() and tree.home(descriptor) is none
   claim tree.is_sound() and tree.keeps_all_but(old tree, descriptor)
-  claim result.descriptor == descriptor and result.is_in(tree)
+  claim result.descriptor == descriptor and result.level == cue.level
+  claim result.is_in(tree, no_handover)
   claim result.reservation
-    == Reservation { transfer, period: slot.period, phase: slot.phase, version }
+    == Reservation { transfer, period: slot.period, phase: slot.phase, version: cue.version }
   claim every frame in 0..loads.frames {
-    loads.time_in(frame) == (old loads).time_in(frame) + time_taken(result, frame)
+    loads.time_in(frame) == (old loads).time_in(frame) + result.reservation.time_in(frame)
   }
 
-  tree.install(descriptor, slot, transfer, Cue { version })
+  tree.install(descriptor, slot, transfer, cue)
   loads.add(slot, transfer.time())
 
+  Cue { version, level } = cue
   reservation = Reservation { transfer, period: slot.period, phase: slot.phase, version }
-  Device { reservation, descriptor }
+  Booking { reservation, descriptor, level }
 }
 
-// Ends a device's descriptor, as of the version `until`.
-fn retire(edit pool: Pool, edit tree: Tree, device: Device, until: Version) {
+// Ends a booking's descriptor, as of the version `until`.
+fn retire(edit pool: Pool, edit tree: Tree, booking: Booking, until: Version) {
   proved require tree.is_sound()
     and pool.agrees_with(tree)
-    and device.is_in(tree)
-    and until < no_end
+    and tree.home(booking.descriptor) == booking.reservation.slot()
+    and not pool.has(booking.descriptor)
   claim tree.is_sound() and pool.agrees_with(tree)
-  claim tree.keeps_all_but(old tree, device.descriptor)
-  claim tree.home(device.descriptor) == (old tree).home(device.descriptor)
-  claim tree.contents(device.descriptor)
-    == Contents { ..(old tree).contents(device.descriptor), until }
+  claim tree.keeps_all_but(old tree, booking.descriptor)
+  claim tree.home(booking.descriptor) == (old tree).home(booking.descriptor)
+  claim tree.contents(booking.descriptor)
+    == Contents { ..(old tree).contents(booking.descriptor), until }
   claim pool.size() == (old pool).size() + 1
   claim every each: Descriptor {
-    pool.has(each) == (each == device.descriptor or (old pool).has(each))
+    pool.has(each) == (each == booking.descriptor or (old pool).has(each))
   }
 
-  tree.end(device.descriptor, until)
-  pool.retire(Removal { descriptor: device.descriptor, slot: device.reservation.slot(), until })
+  tree.end(booking.descriptor, until)
+  pool.retire(Removal { descriptor: booking.descriptor, slot: booking.reservation.slot(), until })
+}
+
+// Raises a device's time in each frame from its granted turn to the longer of its two turns.
+fn hold_old_time(edit loads: Loads, outgoing: Reservation, granted: Reservation) {
+  loads.add(outgoing.slot(), outgoing.transfer.time())
+  if overlap(outgoing, granted) is some((slot, time)) { loads.subtract(slot, time) }
+}
+
+fn release_old_time(edit loads: Loads, outgoing: Reservation, granted: Reservation) {
+  if overlap(outgoing, granted) is some((slot, time)) { loads.add(slot, time) }
+  loads.subtract(outgoing.slot(), outgoing.transfer.time())
+}
+
+// The frames that two reservations share, if any, and the shorter of their turns.
+fn overlap(a: Reservation, b: Reservation) -> (Slot, Int)? {
+  (try a.slot().shared_with(b.slot()), min(a.transfer.time(), b.transfer.time()))
 }

@@ -176,6 +176,7 @@ test "a change stays in step with the old phase while there's room, and moves wh
   _ = bus.join(taking(2, 200), 2)
   _ = bus.join(taking(3, 500), 2)
   expect bus.change(taking(1, 400), 4).phase == 0
+  _ = Controller.run_frame()
   expect bus.change(taking(1, 401), 4).phase == 1
 }
 
@@ -192,40 +193,44 @@ test "a refused change leaves the old reservation working" {
   for _ in 0..2 { expect visits(4) == [[1], [2], [], [2]] }
 }
 
-test "an edit that follows a change waits with it, and later ones don't" {
+test "an edit that follows a change overtakes it" {
   var bus = Timetable.new(small)
   _ = bus.join(taking(1, 100), 4)
   expect visits(1) == [[1]]
   _ = bus.change(taking(1, 100), 2)
   _ = bus.join(taking(2, 100), 1)
-  expect visits(4) == [[], [], [], [1, 2]]
+  expect visits(4) == [[2], [2], [2], [1, 2]]
   _ = bus.leave(2)
   expect visits(2) == [[], [1]]
 }
 
-test "an edit that hasn't taken effect yet waits with a change that follows it" {
+test "an edit isn't held up by a change that follows it" {
   var bus = Timetable.new(small)
   _ = bus.join(taking(1, 100), 4)
   expect visits(1) == [[1]]
   joined = bus.join(taking(2, 100), 1)
   _ = bus.change(taking(1, 100), 2)
-  expect visits(3) == [[], [], []] and not bus.has_taken_effect(joined.version)
+  expect visits(3) == [[2], [2], [2]] and bus.has_taken_effect(joined.version)
   expect visits(1) == [[1, 2]] and bus.has_taken_effect(joined.version)
 }
 
-test "the descriptors that are removed while a change waits stay out of use until it's over" {
+test "a waiting change keeps just its own old descriptor out of use" {
   var bus = Timetable.new(Config { ..small, descriptors: 4 })
   _ = bus.join(taking(1, 100), 8)
   _ = bus.join(taking(2, 100), 1)
   expect visits(1) == [[1, 2]]
   _ = bus.change(taking(1, 100), 4)
   _ = bus.change(taking(2, 200), 1)
-  for _ in 1..=9 {
-    expect bus.join(taking(3, 100), 1) fails :no_descriptor
-    expect visits(1)[0].has(2)
-  }
 
-  expect bus.join(taking(3, 100), 1) succeeds
+  // Device 2's old descriptor is back after frame 2, and device 1's after frame 9.
+  for (address, frames) in [(u16(3), 2), (4, 7)] {
+    for _ in 0..frames {
+      expect bus.join(taking(address, 100), 1) fails :no_descriptor
+      expect visits(1)[0].has(2)
+    }
+
+    expect bus.join(taking(address, 100), 1) succeeds
+  }
 }
 
 test "a refusal's message names the first frames, and counts the rest" {
@@ -283,17 +288,15 @@ test "no edit that follows a change cuts the old period short"
   expect frames_visiting(1, period + 1) == [period, period + 1]
 }
 
-test "a join can wait for all but one frame of another device's period"
+test "a join starts in the next frame, however long another device's change waits"
     with Controller = Simulator.new(longest.memory_words()) {
   period = 1 << each(1..16)
   var bus = Timetable.new(Config { ..small, frames: period })
   _ = bus.join(taking(1, 100), period)
   expect frames_visiting(1, 1) == [0]
-
-  // It waits even though this change keeps its period and phase, and frees no time.
   expect bus.change(taking(1, 200), period).phase == 0
   _ = bus.join(taking(2, 100), 1)
-  expect frames_visiting(2, period + 1) == [period, period + 1]
+  expect frames_visiting(2, period + 1) == List.filled_by(period + 1, n => n + 1)
 }
 
 test "an edit doesn't wait behind a change that has just taken effect"

@@ -7,7 +7,7 @@
 // The driver never reads the shared memory. It works from a copy of the chains that's kept here.
 
 import ./hardware {
-  Controller, Cue, Period, Transfer, Version, descriptor_words, end_of_list, from_word,
+  Controller, Cue, Period, Running, Transfer, Version, descriptor_words, end_of_list, from_word,
   handover_word, link_word, no_end, no_handover, transfer_word, until_word,
 }
 import ./memory { Memory }
@@ -56,9 +56,14 @@ pub spec fn Tree.is_backdated(self, at: Int, word: u64, version: Int) -> Bool {
 // The slot whose chain has the descriptor. It's none if the descriptor isn't linked.
 pub spec fn Tree.home(self, descriptor: Descriptor) -> Slot? { @homes.get(descriptor) }
 
-// What the controller carries out when it comes to a descriptor, if it's running this version.
-pub spec fn Contents.transfer_in(self, version: Version) -> Transfer? {
-  if (try @from).version <= version < (try @until) { Transfer.unpack(try @transfer) } else { none }
+// What the controller carries out when it comes to a descriptor, if it's running these versions.
+pub spec fn Contents.transfer_in(self, running: Running) -> Transfer? {
+  has_ended = (try @until) <= running[0] or (try @handover).has_come(running)
+  if (try @from).has_come(running) and not has_ended {
+    Transfer.unpack(try @transfer)
+  } else {
+    none
+  }
 }
 
 // Whether a frame's links in the shared memory lead through just these descriptors, and then end.
@@ -173,6 +178,17 @@ pub fn Tree.end(edit self, descriptor: Descriptor, until: Version) {
   claim @link_of(descriptor) == (old self).link_of(descriptor)
 
   @memory.store(@position(descriptor) + until_word, until)
+}
+
+// Has a descriptor stop at the cue where its replacement begins.
+pub fn Tree.hand_over(edit self, descriptor: Descriptor, handover: Cue) {
+  claim if (old self).is_sound() { @is_sound() }
+  claim @contents(descriptor) == Contents { ..(old self).contents(descriptor), handover }
+  claim @keeps_all_but(old self, descriptor)
+  claim @memory.keeps_each_store()
+  claim @link_of(descriptor) == (old self).link_of(descriptor)
+
+  @memory.store(@position(descriptor) + handover_word, handover.pack())
 }
 
 // Adds a descriptor to the end of a slot's chain. Its other words have to be written already.

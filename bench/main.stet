@@ -14,7 +14,7 @@ Instant is Controller {
   fn stop(self) {}
   fn start(self, _frames: Period) {}
   fn store(edit self, at: Size, word: u64) { @memory[at] = word }
-  fn publish(edit self, version: Version, _alignment: Period) { @version = version }
+  fn publish(edit self, version: Version) { @version = version }
   fn running_version(self, _level: Level) -> Version { @version }
 
   fn frame(edit self) -> u64 {

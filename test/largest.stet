@@ -14,54 +14,61 @@ fn transfer_for(address: Int) -> Transfer {
 
 fn random_period(edit rng: random.Rng) -> Int { 128 << rng.below(9) }
 
-// Runs one pass of the frame list, in which `periods` gives each address's period. `meanwhile` is
-// called after each frame.
+// A device's next period starts at the frame `next`. It's `after` frames long from the frame
+// `switch` on, and `before` until then.
+data Rhythm { before: Int, after: Int, switch: Int, next: Int = 0 }
+
+fn Rhythm.period(self) -> Int {
+  if @next < @switch { @before } else { @after }
+}
+
+// Runs one pass of the frame list. `meanwhile` is called after each frame.
 fn check_pass(
   edit controller: Simulator,
-  periods: [Int],
+  edit rhythms: [Rhythm],
   meanwhile: fn(edit Simulator, Int) fails Refusal,
 ) {
-  var visits = List.filled(periods.size, 0)
-  for now in 0..config.frames {
+  for _ in 0..config.frames {
     frame = controller.run_frame()
     if frame.time() > config.budget { panic("frame {frame.number} is over its budget") }
     for transfer in frame.transfers {
-      if visits[transfer.address] != now / periods[transfer.address] {
+      edit rhythm = rhythms[transfer.address]
+      if not (rhythm.next <= frame.number < rhythm.next + rhythm.period()) {
         panic("device {transfer.address} is visited out of turn in frame {frame.number}")
       }
 
-      visits[transfer.address] += 1
+      rhythm.next += rhythm.period()
     }
 
-    meanwhile(edit controller, now)
+    meanwhile(edit controller, frame.number)
   }
 
-  for address, period in periods {
-    if visits[address] != config.frames / period { panic("device {address} missed a period") }
+  for address, rhythm in rhythms {
+    if u64(rhythm.next) != controller.frame() { panic("device {address} missed a period") }
   }
 }
 
 fn main() {
   var rng = random.new(7), controller = Simulator.new(config.memory_words())
-  var before = List<Int>(), after = List<Int>()
-  for _ in 0..config.addresses {
-    before.push(random_period(edit rng))
-    after.push(random_period(edit rng))
+  var rhythms = List<Rhythm>()
+  for address in 0..config.addresses {
+    (before, after) = (random_period(edit rng), random_period(edit rng))
+
+    // Two devices change after each frame of the first pass.
+    rhythms.push(Rhythm { before, after, switch: (address / 2 + 1).round_up(max(before, after)) })
   }
 
-  // The first change waits for the end of the pass, and so all the others do.
-  before[0] = config.frames
-
+  after = rhythms.map(rhythm => rhythm.after)
   var bus = with Controller = edit controller { Timetable.new(config) }
   with Controller = edit controller {
-    for address, period in before { _ = bus.join(transfer_for(address), period) }
+    for address, rhythm in rhythms { _ = bus.join(transfer_for(address), rhythm.before) }
   }
 
-  check_pass(edit controller, before, (edit running, now) => with Controller = edit running {
+  check_pass(edit controller, edit rhythms, (edit running, now) => with Controller = edit running {
     for address in [2 * now, 2 * now + 1] { _ = bus.change(transfer_for(address), after[address]) }
   })
 
-  check_pass(edit controller, after, (edit running, _) => with Controller = edit running {
+  check_pass(edit controller, edit rhythms, (edit running, _) => with Controller = edit running {
     bus.reclaim()
   })
 

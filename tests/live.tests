@@ -19,6 +19,9 @@ data Stint {
   reservation: Reservation,
   from: Int,
   until: Int = Int.max_value(),
+  // The longer period of the change that ends it.
+  alignment: Int = 1,
+  holds_time: Bool = true,
   descriptor: Recovery = :in_use,
 }
 
@@ -45,14 +48,37 @@ fn Model.find(self, address: u16) -> Int? {
   @stints.find_where(stint => stint.address() == address and stint.descriptor is :in_use)
 }
 
-// The time in each frame, leaving out the device at this address.
+// The time in each frame, leaving out the device at this address. Each other device holds the
+// longest of its turns there.
 fn Model.times_without(self, address: u16?) -> List<Int> {
-  others = @stints
-    .filter(stint => stint.descriptor is :in_use and stint.address() != address)
-    .map(stint => stint.reservation)
-  List.filled_by(@config.frames, frame => {
-    others.sum(other => if is_due(other, frame) { other.transfer.time() } else { 0 })
-  })
+  held = @stints.filter(stint => stint.holds_time and stint.address() != address)
+  devices = held.group_by(stint => stint.address()).values()
+  List.filled_by(@config.frames, frame => devices.sum(own => longest_turn(own, frame)))
+}
+
+fn longest_turn(stints: [Stint], frame: Int) -> Int {
+  var longest = 0
+  for stint in stints {
+    if is_due(stint.reservation, frame) {
+      longest = max(longest, stint.reservation.transfer.time())
+    }
+  }
+
+  longest
+}
+
+// Follows a call that was made when the next frame was `called_before`. It has to have freed the
+// old time of each change that had taken effect. One that took effect during the call goes by when
+// the driver looked.
+fn Model.finish_changes(edit self, called_before: Int) {
+  for edit stint in @stints {
+    looked_before = Controller.asked_before[u32(stint.alignment).trailing_zeros()]
+    if stint.until < max(called_before, looked_before) { stint.holds_time = false }
+  }
+}
+
+fn Model.is_waiting(self, address: u16) -> Bool {
+  @stints.count(stint => stint.holds_time and stint.address() == address) > 1
 }
 
 fn busiest(times: [Int], period: Int, phase: Int) -> Int {
@@ -103,11 +129,14 @@ fn Model.record(edit self, version: Version, alignment: Int = 1) -> Int {
 // Has the device join, or change if it has joined already.
 fn request(edit bus: Timetable, edit model: Model, transfer: Transfer, period: Int) {
   known = model.find(transfer.address)
-  phases = model.best_phases(transfer, period)
+  next_frame = Controller.next_frame()
   reservation = {
     if known is none { bus.join(transfer, period) } else { bus.change(transfer, period) }
   } catch refusal {
-    if phases.is_empty() {
+    model.finish_changes(next_frame)
+    if model.is_waiting(transfer.address) {
+      expect refusal is :change_waiting
+    } else if model.best_phases(transfer, period).is_empty() {
       expect refusal == Refusal.too_full(model.shortage(transfer))
     } else {
       expect refusal is :no_descriptor and bus.free_descriptors() == 0
@@ -116,13 +145,24 @@ fn request(edit bus: Timetable, edit model: Model, transfer: Transfer, period: I
     return
   }
 
+  model.finish_changes(next_frame)
+  phases = model.best_phases(transfer, period)
+  expect not model.is_waiting(transfer.address)
   expect reservation.transfer == transfer and reservation.period == period
   expect reservation.phase == phases.min_by(phase => tie_rank(phase))
   if known is some(at) {
-    from = model.record(reservation.version, max(model.stints[at].reservation.period, period))
-    model.stints[at].until = from
-    model.stints[at].descriptor = :removed_in(from)
-    model.stints.push(Stint { admission: model.stints[at].admission, reservation, from })
+    earlier = model.stints[at]
+    alignment = max(earlier.reservation.period, period)
+    from = model.record(reservation.version, alignment)
+    model.stints[at] = Stint {
+      ..earlier,
+      until: from,
+      alignment,
+      holds_time: alignment > 1,
+      descriptor: :removed_in(from),
+    }
+
+    model.stints.push(Stint { admission: earlier.admission, reservation, from })
   } else {
     from = model.record(reservation.version)
     model.stints.push(Stint { admission: model.stints.size, reservation, from })
@@ -130,15 +170,19 @@ fn request(edit bus: Timetable, edit model: Model, transfer: Transfer, period: I
 }
 
 fn leave(edit bus: Timetable, edit model: Model, address: u16) {
+  next_frame = Controller.next_frame()
   if model.find(address) is none {
     expect bus.leave(address) fails :not_joined
+    model.finish_changes(next_frame)
     return
   }
 
   end = model.record(bus.leave(address))
+  model.finish_changes(next_frame)
   for edit stint in model.stints {
-    if stint.address() != address or stint.until < end { continue }
-    stint.until = end
+    if stint.address() != address or not stint.holds_time { continue }
+    stint.until = min(stint.until, end)
+    stint.holds_time = false
     stint.descriptor = :removed_in(end)
     model.starts[Int(stint.reservation.version)] = min(stint.from, end)
   }
@@ -148,6 +192,7 @@ fn leave(edit bus: Timetable, edit model: Model, address: u16) {
 fn reclaim(edit bus: Timetable, edit model: Model) {
   (next_frame, finished) = (Controller.next_frame(), Controller.log.size)
   bus.reclaim()
+  model.finish_changes(next_frame)
   for edit stint in model.stints {
     stint.descriptor = match stint.descriptor {
       :removed_in(frame) if frame < next_frame => :reclaimed_in(Controller.log.size)

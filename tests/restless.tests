@@ -16,6 +16,8 @@ pub shared type Restless {
   pace: Pace,
   rng: random.Rng,
   pub readonly log: List<Frame> = [],
+  // For each level, the next frame to begin when the driver last asked for its running version.
+  pub readonly asked_before: [Int; 16] = [0; 16],
   stage: Stage = :stopped,
 }
 
@@ -49,13 +51,14 @@ pub Restless is Controller {
     if edit @stage is :in_edited_frame(walks) { walks.note_store(@simulator.memory, at) }
   }
 
-  fn publish(edit self, version: Version, alignment: Period) {
+  fn publish(edit self, version: Version) {
     @drift()
-    @simulator.publish(version, alignment)
+    @simulator.publish(version)
   }
 
   fn running_version(edit self, level: Level) -> Version {
     @drift()
+    @asked_before[level] = @next_frame()
     @simulator.running_version(level)
   }
 
