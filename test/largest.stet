@@ -1,10 +1,11 @@
 // Fills the longest frame list with a device at every address, changes them all during traffic, and
-// then removes them. The simulated controller checks every frame of each pass.
+// then removes them while each has a change waiting. The simulated controller checks every frame of
+// each pass.
 
 import random
 import ../hardware { Controller }
 import ../simulator { Simulator }
-import ../timetable { Config, Refusal, Timetable, Transfer }
+import ../timetable { Config, Refusal, Timetable, Transfer, Version }
 
 const config = Config { frames: 32_768, addresses: 65_536, descriptors: 131_072 }
 
@@ -72,8 +73,14 @@ fn main() {
     bus.reclaim()
   })
 
+  var cancelled = List<Version>()
   with Controller = edit controller {
+    for address, period in after {
+      cancelled.push(bus.change(transfer_for(address), period).version)
+    }
+
     for address in 0..config.addresses { _ = bus.leave(u16(address)) }
+    if cancelled.any(each => bus.has_taken_effect(each)) { panic("a change took effect early") }
   }
 
   for _ in 0..2 {
@@ -81,7 +88,10 @@ fn main() {
       panic("a device is visited after leaving")
     }
 
-    with Controller = edit controller { bus.reclaim() }
+    with Controller = edit controller {
+      if not cancelled.all(each => bus.has_taken_effect(each)) { panic("a change still waits") }
+      bus.reclaim()
+    }
   }
 
   if bus.free_descriptors() != Int(config.descriptors) { panic("a descriptor was lost") }

@@ -2,7 +2,7 @@
 
 import ../hardware { Controller }
 import ../simulator { Frame, Simulator }
-import ../timetable { Address, Config, Timetable, Transfer }
+import ../timetable { Address, Config, FullFrame, Refusal, Shortage, Timetable, Transfer }
 
 with Controller = Simulator.new(Config {}.memory_words())
 
@@ -82,4 +82,91 @@ test "descriptors come back while another device's change waits" {
   }
 
   expect bus.free_descriptors() == 253
+}
+
+const short = Config { frames: 8 }
+
+test "a waiting change holds its old time until the first request after it takes effect" {
+  var bus = Timetable.new(short)
+  _ = bus.join(moving(1, 1000), 4)
+  _ = run_through(0)
+  expect bus.change(moving(1, 100), 4).phase == 0
+  expect bus.frame_times() == [789_000, 0, 0, 0, 789_000, 0, 0, 0]
+
+  frames = [0, 4].map(frame => FullFrame { frame, free: 111_000 })
+  for last in [u64(2), 4] {
+    expect bus.join(moving(2, 200), 1) fails Refusal.too_full(Shortage { needed: 165_000, frames })
+    _ = run_through(last)
+  }
+
+  expect bus.join(moving(2, 200), 1) succeeds
+  expect bus.frame_times() == List.filled_by(8, n => if n % 4 == 0 { 252_000 } else { 165_000 })
+  expect visits(run_through(12), 2) == in_each_frame(5, 12, 200)
+}
+
+test "a second change is refused until the first has taken effect" {
+  var bus = Timetable.new(short)
+  _ = bus.join(moving(1, 100), 4)
+  var frames = run_through(0)
+  granted = bus.change(moving(1, 1000), 2)
+  expect bus.frame_times() == [789_000, 0, 789_000, 0, 789_000, 0, 789_000, 0]
+  expect bus.change(moving(1, 50), 3) fails :bad_period
+  expect bus.change(moving(1, 50), 4) fails :change_waiting
+  expect bus.reservation(1) == granted
+
+  frames += run_through(4)
+  expect bus.change(moving(1, 50), 4) succeeds
+  frames += run_through(16)
+  expect visits(frames, 1) == [(0, 100), (4, 1000), (6, 1000), (8, 50), (12, 50), (16, 50)]
+}
+
+test "a waiting change is named before a lack of time or of descriptors" {
+  var bus = Timetable.new(Config { ..short, descriptors: 2 })
+  _ = bus.join(moving(1, 100), 2)
+  _ = bus.change(moving(1, 100), 1)
+  expect bus.change(moving(1, each(100, 2000)), 1) fails :change_waiting
+}
+
+test "a leave cancels a waiting change, and frees its time and its address at once" {
+  var bus = Timetable.new(short)
+  _ = bus.join(moving(1, 1000), 2)
+  _ = run_through(0)
+  changed = bus.change(moving(1, 1000), 8).version
+  left = bus.leave(1)
+  joined = bus.join(moving(1, 1023), 1).version
+  expect bus.frame_times() == List.filled(8, 806_940)
+  expect not [changed, left, joined].any(version => bus.has_taken_effect(version))
+  for now in 1..=17 {
+    expect Controller.run_frame().transfers == [moving(1, 1023)]
+    expect [changed, left, joined].all(version => bus.has_taken_effect(version))
+    bus.reclaim()
+    if now == 3 { expect bus.free_descriptors() == 255 }
+  }
+}
+
+test "a change from period 1 to period 1 never waits" {
+  var bus = Timetable.new(short)
+  _ = bus.join(moving(1, 1000), 1)
+  _ = run_through(0)
+  _ = bus.change(moving(1, 500), 1)
+  _ = bus.change(moving(1, 100), 1)
+  _ = bus.join(moving(2, 1000), 1)
+  for frame in run_through(17) {
+    expect frame.transfers == [moving(1, 100), moving(2, 1000)] and frame.time() == 876_000
+  }
+}
+
+test "even a request that's refused at once frees the old time" {
+  var bus = Timetable.new(short)
+  _ = bus.join(moving(1, 1000), 8)
+  _ = bus.change(moving(1, 100), 8)
+  _ = run_through(0)
+  expect bus.frame_times()[0] == 789_000
+  match each(0..3) {
+    0 => expect bus.join(moving(128, 1), 1) fails :bad_address
+    1 => expect bus.change(moving(128, 1), 1) fails :bad_address
+    else => expect bus.leave(128) fails :bad_address
+  }
+
+  expect bus.frame_times()[0] == 87_000
 }
