@@ -6,7 +6,7 @@
 //   another that was unlinked.
 // - It's *free*.
 
-import ./hardware { Controller, Version, no_end }
+import ./hardware { Controller, Version }
 import ./slots { Slot }
 import ./tree { Descriptor, Tree }
 import ./versions { is_running }
@@ -22,7 +22,10 @@ pub type Pool {
   retired: Deque<Removal>,
   // The controller's frame counter, as read after the latest unlinking.
   unlinked_in: u64 = 0,
+  // The retired descriptors' removals, for the proofs to look up.
+  removals: ProofOnly<SpecMap<Descriptor, Removal>> = proof_only(SpecMap<Descriptor, Removal>()),
 }
+  claim every removal in @retired.items() { @removal_of(removal.descriptor) == removal }
   claim @free <= @spare.size
   // No descriptor is in the pool twice.
   claim every j in 0..@spare.size {
@@ -35,9 +38,12 @@ pub type Pool {
 pub spec fn Pool.size(self) -> Int { @spare.size + @retired.size }
 
 pub spec fn Pool.has(self, descriptor: Descriptor) -> Bool {
-  @spare.items().has(descriptor)
-    or any removal in @retired.items() { removal.descriptor == descriptor }
+  @is_spare(descriptor) or @removal_of(descriptor) is not none
 }
+
+pub spec fn Pool.removal_of(self, descriptor: Descriptor) -> Removal? { @removals.get(descriptor) }
+
+pub spec fn Pool.is_spare(self, descriptor: Descriptor) -> Bool { @spare.items().has(descriptor) }
 
 pub spec fn Pool.is_free(self, descriptor: Descriptor) -> Bool {
   any i in 0..@free { @spare[i] == descriptor }
@@ -47,7 +53,7 @@ pub spec fn Pool.is_free(self, descriptor: Descriptor) -> Bool {
 // it's in another frame.
 pub spec fn Pool.is_out_of_reach(self, descriptor: Descriptor) -> Bool {
   has_moved_on = any Controller.frame() returned now { now != @unlinked_in }
-  @is_free(descriptor) or (has_moved_on and @spare.items().has(descriptor))
+  @is_free(descriptor) or (has_moved_on and @is_spare(descriptor))
 }
 
 // Whether the unlinked descriptors' frame was read from the controller, if they have changed.
@@ -57,17 +63,16 @@ pub spec fn Pool.has_noted_frame(self, earlier: Pool) -> Bool {
     or (last Controller.frame returned now and now == @unlinked_in)
 }
 
-// Whether the retired descriptors are linked and have their ends, and the others aren't linked.
+// Whether the retired descriptors are linked, and the others aren't.
 pub spec fn Pool.agrees_with(self, tree: Tree) -> Bool {
-  (every each in @spare.items() { tree.home(each) is none }) and every removal in @retired.items() {
-    tree.home(removal.descriptor) == removal.slot
-      and tree.contents(removal.descriptor).until == removal.until
-      and removal.until < no_end
+  (every each in @spare.items() { tree.home(each) is none }) and every each: Descriptor {
+    if @removal_of(each) is some(removal) { tree.home(each) == removal.slot }
   }
 }
 
 pub fn Pool.new(descriptors: u32) -> Pool {
   claim result.free == descriptors and result.size() == descriptors
+  claim every each: Descriptor { result.removal_of(each) is none }
 
   var retired = Deque<Removal>()
   retired.reserve(descriptors)
@@ -80,30 +85,43 @@ pub fn Pool.acquire(edit self) -> Descriptor? {
     descriptor == (old @spare)[0]
       and @spare.items() == (old @spare).items()[1..]
       and @free == old @free - 1
-      and not @spare.items().has(descriptor)
+      and not @is_spare(descriptor)
   } else {
     identical(self, old self)
   }
 
   if @free == 0 { return none }
   @free -= 1
-  @spare.pop_front()
+  first = @spare.pop_front()
+  prove every i in 0..@spare.size { @spare[i] == (old @spare)[i + 1] }
+  first
 }
 
 // Takes back a descriptor that's still linked. Removals have to come in the order of their
 // versions.
 pub fn Pool.retire(edit self, removal: Removal) {
-  proved require not @has(removal.descriptor)
-  claim @retired.items() == (old @retired).items() + [removal]
+  proved require @removal_of(removal.descriptor) is none
+  claim @has_gained(removal, old self)
 
   @retired.push_back(removal)
+  @removals = proof_only(@removals.with_entry(removal.descriptor, removal))
 }
 
 // Takes back a descriptor that has handed over already, so it needn't wait behind any other.
 pub fn Pool.retire_replaced(edit self, descriptor: Descriptor, slot: Slot) {
-  proved require not @has(descriptor)
+  proved require @removal_of(descriptor) is none
+  claim @has_gained(Removal { descriptor, slot, until: 0 }, old self)
 
-  @retired.push_front(Removal { descriptor, slot, until: 0 })
+  removal = Removal { descriptor, slot, until: 0 }
+  @retired.push_front(removal)
+  @removals = proof_only(@removals.with_entry(descriptor, removal))
+  prove every i in 1..@retired.size { @retired[i] == (old @retired)[i - 1] }
+}
+
+pub spec fn Pool.has_gained(self, removal: Removal, earlier: Pool) -> Bool {
+  @size() == earlier.size() + 1 and every each: Descriptor {
+    @removal_of(each) == if each == removal.descriptor { removal } else { earlier.removal_of(each) }
+  }
 }
 
 // Moves each removed descriptor on by a stage, if the controller has got far enough. It never
@@ -115,7 +133,7 @@ pub fn Pool.reclaim(edit self, edit tree: Tree) {
   // A descriptor is only unlinked once the controller has said that its last version is over.
   claim every each: Descriptor {
     tree.home(each) == (old tree).home(each)
-      or (tree.contents(each).until is some(until) and is_running(until, 0))
+      or ((old self).removal_of(each) is some(removal) and is_running(removal.until, 0))
   }
 
   // A descriptor is never freed by the call that unlinks it, or in the frame it was unlinked in.
@@ -126,7 +144,8 @@ pub fn Pool.reclaim(edit self, edit tree: Tree) {
 
   claim if @free < @spare.size { last Controller.frame returned now and now == @unlinked_in }
   claim before Tree.unlink(_, _, _) { Controller.frame never called }
-  claim @has_same_descriptors(old self)
+  claim @keeps_descriptors_of(old self, tree)
+  claim every each: Descriptor { not @is_free(each) or (old self).is_out_of_reach(each) }
 
   spare_earlier = @spare.size
   if not @retired.is_empty() { @unlink_ended(edit tree, Controller.running_version(0)) }
@@ -143,28 +162,52 @@ pub fn Pool.reclaim(edit self, edit tree: Tree) {
 fn Pool.unlink_ended(edit self, edit tree: Tree, running: Version) {
   proved require tree.is_sound() and @agrees_with(tree)
   claim tree.is_sound() and @agrees_with(tree) and tree.has_only_unlinked(old tree)
-  claim have_ended(old tree, tree, running)
-  claim @has_same_descriptors(old self) and (old @spare).items().is_prefix_of(@spare.items())
+  claim (old self).have_ended(old tree, tree, running)
+  claim @keeps_descriptors_of(old self, tree) and (old @spare).items().is_prefix_of(@spare.items())
 
   while @retired.first() is some(oldest) and oldest.until <= running {
     invariant tree.is_sound() and @agrees_with(tree) and tree.has_only_unlinked(old tree)
-    invariant have_ended(old tree, tree, running)
-    invariant @has_same_descriptors(old self) and (old @spare).items().is_prefix_of(@spare.items())
+    invariant (old self).have_ended(old tree, tree, running)
+    invariant @keeps_descriptors_of(old self, tree)
+    invariant (old @spare).items().is_prefix_of(@spare.items())
 
-    tree.unlink(oldest.descriptor, oldest.slot)
-    @spare.push_back(oldest.descriptor)
-    @retired.pop_front()
+    Removal { descriptor, slot, .. } = @move_oldest()
+    tree.unlink(descriptor, slot)
   }
 }
 
-spec fn Pool.has_same_descriptors(self, earlier: Pool) -> Bool {
-  @size() == earlier.size() and every each: Descriptor { @has(each) == earlier.has(each) }
+// Moves the first of the retired descriptors on to the unlinked ones.
+fn Pool.move_oldest(edit self) -> Removal {
+  proved require @retired.size > 0 and not @is_spare(@retired[0].descriptor)
+  claim result == (old @retired)[0] and result == (old self).removal_of(result.descriptor)
+  claim @spare.items() == (old @spare).items() + [result.descriptor]
+    and @size() == (old self).size()
+  claim every each: Descriptor {
+    @removal_of(each) == if each == result.descriptor { none } else { (old self).removal_of(each) }
+  }
+
+  oldest = @retired.pop_front() else panic("a descriptor is retired")
+  @spare.push_back(oldest.descriptor)
+  @removals = proof_only(@removals.without(oldest.descriptor))
+  prove every i in 0..@retired.size { @retired[i] == (old @retired)[i + 1] }
+  oldest
+}
+
+// Whether none has been lost since `earlier`, and each that's still linked is at the same stage.
+pub spec fn Pool.keeps_descriptors_of(self, earlier: Pool, tree: Tree) -> Bool {
+  @size() == earlier.size() and @keeps_removals_of(earlier, tree)
+}
+
+pub spec fn Pool.keeps_removals_of(self, earlier: Pool, tree: Tree) -> Bool {
+  every each: Descriptor {
+    @removal_of(each) == if tree.home(each) is none { none } else { earlier.removal_of(each) }
+  }
 }
 
 // Whether each descriptor that has been unlinked had ended by this version.
-spec fn have_ended(earlier: Tree, later: Tree, version: Version) -> Bool {
+spec fn Pool.have_ended(self, earlier: Tree, later: Tree, version: Version) -> Bool {
   every each: Descriptor {
     later.home(each) == earlier.home(each)
-      or (later.contents(each).until is some(until) and until <= version)
+      or (@removal_of(each) is some(removal) and removal.until <= version)
   }
 }

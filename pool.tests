@@ -8,7 +8,7 @@ fn use_one(edit pool: Pool, edit tree: Tree, until: Version) -> Descriptor {
   descriptor = pool.acquire() else panic("the test needs a free descriptor")
   Controller.store(
     tree.position(descriptor) + hardware.from_word,
-    hardware.Cue { version: no_end }.pack(),
+    hardware.Cue { version: hardware.no_end }.pack(),
   )
   tree.link(descriptor, every_frame)
   pool.retire(Removal { descriptor, slot: every_frame, until })

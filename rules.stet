@@ -26,6 +26,14 @@ pub proof fn each_frame_keeps_the_rules(bus: Timetable, running: Running, frame:
     }
   }
 
+  // Once a grant has taken effect, no older one is in force.
+  claim every address: Address {
+    if bus.reservation(address) is some(granted)
+        and bus.versions.edit_of(granted.version).is_in_effect(running) {
+      bus.in_force(address, running) == granted
+    }
+  }
+
   // That takes no more than the budget.
   claim route.sum(each => bus.time_at(each, running)) <= bus.config.budget
 
@@ -59,10 +67,22 @@ spec fn Timetable.time_at(self, descriptor: Descriptor, running: Running) -> Int
   if @transfer_at(descriptor, running) is some(transfer) { transfer.time() } else { 0 }
 }
 
+spec fn holds(device: Device?, descriptor: Descriptor) -> Bool {
+  device?.granted.descriptor == descriptor or device?.outgoing?.descriptor == descriptor
+}
+
 spec fn is_held(devices: [Device?], descriptor: Descriptor) -> Bool {
-  any device in devices {
-    device?.granted.descriptor == descriptor or device?.outgoing?.descriptor == descriptor
-  }
+  any device in devices { holds(device, descriptor) }
+}
+
+// The cue of a device's waiting change, if it has one.
+spec fn awaited(device: Device?) -> Cue? {
+  Device { granted, outgoing } = try device
+  if outgoing is none { none } else { granted.cue() }
+}
+
+spec fn Timetable.unless_started(self, cue: Cue?) -> Cue? {
+  if (try cue).has_come(@versions.started) { none } else { cue }
 }
 
 spec fn descriptors_held(device: Device?) -> Int {
@@ -76,6 +96,10 @@ spec fn Reservation.is_due(self, frame: Int) -> Bool {
 
 spec fn Reservation.time_in(self, frame: Int) -> Int {
   if @is_due(frame) { @transfer.time() } else { 0 }
+}
+
+spec fn Reservation.time_beyond(self, other: Reservation, frame: Int) -> Int {
+  max(@time_in(frame) - other.time_in(frame), 0)
 }
 
 // A device whose change is waiting holds the longer of its two turns.
@@ -187,9 +211,29 @@ spec fn Timetable.is_change_of(self, earlier: Timetable, address: Address) -> Bo
   1 << now.granted.level == longer and now.outgoing == if longer == 1 { none } else { was }
 }
 
-// Whether just one version has been published.
-spec fn Timetable.has_published(self, earlier: Timetable) -> Bool {
+// Whether a device is as it was, but for a change of its own that has stopped waiting.
+spec fn Timetable.keeps_device_of(self, earlier: Timetable, address: Address) -> Bool {
+  (was, now) = (device_at(earlier.devices, address), device_at(@devices, address))
+  now == was or (was is some(device) and now == Device { granted: device.granted })
+}
+
+spec fn Timetable.has_only_finished(self, earlier: Timetable) -> Bool {
+  every address: Address { @keeps_device_of(earlier, address) }
+}
+
+// Whether the controller has said, during this call, that each earlier change that still counts as
+// waiting hasn't taken effect.
+spec fn Timetable.has_caught_up(self, earlier: Timetable) -> Bool {
+  every cue: Cue {
+    @versions.waiter(cue) is none or cue.version > earlier.versions.latest or versions.is_ahead(cue)
+  }
+}
+
+// Whether just one version has been published, and its edit goes by this level.
+spec fn Timetable.has_published(self, earlier: Timetable, level: Level) -> Bool {
   @versions.latest == earlier.versions.latest + 1
+    and @versions.edit_of(@versions.latest)
+      == versions.Edit { cue: Cue { version: @versions.latest, level } }
     and Controller.publish(@versions.latest) called
     and Controller.publish.calls.size == 1
 }

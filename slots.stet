@@ -50,6 +50,13 @@ pub fn Slot.widened_to(self, period: Period) -> Slot {
 
 // The frames that are in both slots, if there are any.
 pub fn Slot.shared_with(self, other: Slot) -> Slot? {
+  claim every frame: Size {
+    (result is some(shared) and shared.has(frame)) == (@has(frame) and other.has(frame))
+  } by {
+    if @has(frame) { slots_nest(self, other, frame) }
+    if other.has(frame) { slots_nest(other, self, frame) }
+  }
+
   (inner, outer) = if @period >= other.period { (self, other) } else { (other, self) }
   if inner.widened_to(outer.period) == outer { inner } else { none }
 }

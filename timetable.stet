@@ -119,12 +119,23 @@ pub unique type Timetable {
       device.is_in(@tree, address, @versions.latest, @versions.started)
     }
   }
-  // Any other descriptor that's linked has ended.
+  // Any other descriptor that's linked is retired, and has ended or handed over.
   claim every each: Descriptor {
-    @tree.home(each) is none
-      or is_held(@devices, each)
-      or (@tree.contents(each).until is some(until) and until <= @versions.latest)
-      or (@tree.contents(each).handover is some(cue) and cue.has_come(@versions.started))
+    @tree.home(each) is none or is_held(@devices, each) or @pool.removal_of(each) is not none
+  }
+  claim every each: Descriptor {
+    if @pool.removal_of(each) is some(removal) {
+      not is_held(@devices, each)
+        and removal.until <= @versions.latest
+        and @tree.contents(each).is_over(removal.until, @versions.started)
+    }
+  }
+  // The changes that are listed as waiting are just those of the devices that have two bookings.
+  claim every address, entry in @devices {
+    if awaited(entry) is some(cue) { @versions.waiter(cue) is some(waiter) and waiter == address }
+  }
+  claim every cue: Cue {
+    if @versions.waiter(cue) is some(address) { awaited(device_at(@devices, address)) == cue }
   }
   // No descriptor is lost, or reused within the controller's reach.
   claim @pool.size() + @devices.sum(descriptors_held) == @config.descriptors
@@ -138,7 +149,7 @@ pub unique type Timetable {
   claim every pub method {
     before Controller.store(_, _) { Controller.publish never called }
   }
-  // No descriptor is made to begin or end at a version that's published, even for a moment.
+  // No descriptor is made to begin, end or hand over at a published version, even for a moment.
   claim every pub method {
     before Controller.store(at, word) {
       not (old @tree).is_backdated(at, word, old @versions.latest + 1)
@@ -149,11 +160,7 @@ pub unique type Timetable {
   claim every pub method {
     Controller.stop never called and Controller.start never called
   }
-  claim every pub method {
-    every level, version in @versions.started {
-      version == (old @versions.started)[level] or versions.is_running(version, level)
-    }
-  }
+  claim every pub method { @versions.has_only_learned(old @versions) }
 
 // Restarts the controller with an empty schedule.
 pub fn Timetable.new(config: Config = Config {}) -> Timetable uses hardware.Controller {
@@ -189,16 +196,17 @@ pub fn Timetable.join(edit self, transfer: Transfer, period: Int) -> Reservation
     uses hardware.Controller {
   claim if succeeds {
     @has_granted(result, transfer, period)
-      and @has_published(old self)
+      and @has_published(old self, 0)
       and (old self).reservation(transfer.address) is none
   } else {
     Controller.publish never called and @versions.latest == old @versions.latest
   }
 
   claim every address: Address {
-    (succeeds and address == transfer.address)
-      or @reservation(address) == (old self).reservation(address)
+    (succeeds and address == transfer.address) or @keeps_device_of(old self, address)
   }
+
+  claim @has_caught_up(old self) and @versions.keeps_edits_of(old @versions, none)
 
   claim if fails refusal {
     refusal is not (:not_joined | :change_waiting) and @is_fair(refusal, transfer, period)
@@ -207,6 +215,7 @@ pub fn Timetable.join(edit self, transfer: Transfer, period: Int) -> Reservation
   claim if succeeds { @is_lightest(transfer.address, result.slot()) }
 
   @finish_changes()
+  spec earlier = self
   if transfer.address >= @devices.size { fail :bad_address }
   if @devices[transfer.address] is not none { fail :already_joined }
 
@@ -217,6 +226,7 @@ pub fn Timetable.join(edit self, transfer: Transfer, period: Int) -> Reservation
   granted = install(edit @tree, edit @loads, transfer, slot, descriptor, cue)
   @devices[transfer.address] = Device { granted }
   _ = @versions.publish()
+  proof other_devices_stay(earlier, @tree, @versions.latest, transfer.address)
   granted.reservation
 }
 
@@ -230,22 +240,25 @@ pub fn Timetable.change(edit self, transfer: Transfer, period: Int) -> Reservati
     uses hardware.Controller {
   claim if succeeds {
     @has_granted(result, transfer, period)
-      and @has_published(old self)
+      and (old self).reservation(transfer.address) is some(previous)
+      and @has_published(old self, level_of(max(previous.period, result.period)))
       and @is_change_of(old self, transfer.address)
   } else {
     Controller.publish never called and @versions.latest == old @versions.latest
   }
 
   claim every address: Address {
-    (succeeds and address == transfer.address)
-      or @reservation(address) == (old self).reservation(address)
+    (succeeds and address == transfer.address) or @keeps_device_of(old self, address)
   }
+
+  claim @has_caught_up(old self) and @versions.keeps_edits_of(old @versions, none)
 
   claim if fails refusal {
     refusal is not :already_joined and @is_fair(refusal, transfer, period)
   }
 
   @finish_changes()
+  spec earlier = self
   device = @device(transfer.address)
   new_period = @checked_period(period)
   if device.outgoing is not none { fail :change_waiting }
@@ -256,6 +269,10 @@ pub fn Timetable.change(edit self, transfer: Transfer, period: Int) -> Reservati
   in_step = old_slot.widened_to(min(old_slot.period, new_period))
 
   @loads.subtract(old_slot, old_time)
+  prove every frame in 0..@config.frames {
+    @config.budget - @loads.time_in(frame) == earlier.time_free(transfer.address, frame)
+  }
+
   (slot, descriptor) = {
     room = find_room(@loads, @config.budget, transfer.time(), new_period, in_step)
     (room, acquire_descriptor(edit @pool, edit @tree))
@@ -270,14 +287,19 @@ pub fn Timetable.change(edit self, transfer: Transfer, period: Int) -> Reservati
     // No later edit can overtake this one, so its old time is free at once.
     retire(edit @pool, edit @tree, outgoing, cue.version)
     @devices[transfer.address] = Device { granted }
+    _ = @versions.publish()
   } else {
     @tree.hand_over(outgoing.descriptor, cue)
     hold_old_time(edit @loads, outgoing.reservation, granted.reservation)
-    @versions.begin_wait(cue, transfer.address)
     @devices[transfer.address] = Device { granted, outgoing }
+    @versions.publish_waiting(cue.level, transfer.address)
   }
 
-  _ = @versions.publish()
+  // Each turn fits beside the other devices' time, so the longer of the two does.
+  prove every frame in 0..@config.frames { @loads.time_in(frame) <= @config.budget }
+  prove every frame in 0..@config.frames { @loads.time_in(frame) == time_reserved(@devices, frame) }
+  proof no_descriptor_is_shared(earlier, transfer.address)
+  proof other_devices_stay(earlier, @tree, @versions.latest, transfer.address)
   granted.reservation
 }
 
@@ -288,13 +310,19 @@ pub fn Timetable.leave(edit self, address: Address) -> Version fails Refusal
     uses hardware.Controller {
   claim succeeds == ((old self).reservation(address) is not none)
   claim Controller.publish.calls.size == if succeeds { 1 } else { 0 }
-  claim if succeeds { result == @versions.latest and @has_published(old self) }
+  claim if succeeds { result == @versions.latest and @has_published(old self, 0) }
   claim @reservation(address) is none
-  claim every other: Address {
-    other == address or @reservation(other) == (old self).reservation(other)
-  }
+  claim every other: Address { other == address or @keeps_device_of(old self, other) }
+  claim @has_caught_up(old self)
+
+  // It cancels no change but the device's own, and not one that's known to have taken effect.
+  claim @versions.keeps_edits_of(
+    old @versions,
+    @unless_started(awaited(device_at(old @devices, address))),
+  )
 
   @finish_changes()
+  spec earlier = self
   Device { granted, outgoing } = @device(address)
   if outgoing is some(booking) {
     release_old_time(edit @loads, booking.reservation, granted.reservation)
@@ -305,6 +333,8 @@ pub fn Timetable.leave(edit self, address: Address) -> Version fails Refusal
   @loads.subtract(granted.reservation.slot(), granted.reservation.transfer.time())
   retire(edit @pool, edit @tree, granted, @versions.next())
   @devices[address] = none
+  proof other_devices_stay(earlier, @tree, @versions.latest + 1, address)
+  proof no_descriptor_is_shared(earlier, address)
   @versions.publish()
 }
 
@@ -312,8 +342,13 @@ pub fn Timetable.leave(edit self, address: Address) -> Version fails Refusal
 // those that the controller can no longer reach. Call it about once a frame. A request that needs a
 // descriptor does all that too.
 pub fn Timetable.reclaim(edit self) uses hardware.Controller {
+  claim @has_only_finished(old self) and Controller.publish never called
+  claim @has_caught_up(old self) and @versions.keeps_edits_of(old @versions, none)
+
   @finish_changes()
+  spec earlier = self
   @pool.reclaim(edit @tree)
+  proof other_devices_stay(earlier, @tree, @versions.latest, none)
 }
 
 pub fn Timetable.free_descriptors(self) -> Size { @pool.free }
@@ -345,18 +380,39 @@ pub fn Timetable.frame_times(self) -> List<Int> {
 // Whether the controller has started on the edit that made this version. Edits can overtake each
 // other, so it says nothing of earlier versions. A cancelled change goes by its device's leave.
 pub fn Timetable.has_taken_effect(self, version: Version) -> Bool uses hardware.Controller {
-  claim Controller.running_version called
+  claim @versions.is_true_answer(version, result) and Controller.running_version called
 
   @versions.has_taken_effect(version)
 }
 
 // Takes back the old time and the old descriptor of each change that has taken effect.
 fn Timetable.finish_changes(edit self) {
+  claim @has_only_finished(old self) and @versions.has_only_learned(old @versions)
+  claim every address: Address { @reservation(address) == (old self).reservation(address) }
+  claim every cue: Cue {
+    @versions.waiter(cue) is none
+      or (versions.is_ahead(cue) and not cue.has_come(@versions.started))
+  }
+
   @versions.refresh()
-  while @versions.find_started() is some(address) { @finish_change(address) }
+  while @versions.find_started() is some(address) {
+    invariant @has_only_finished(old self)
+    invariant every cue: Cue {
+      @versions.waiter(cue) is none or cue.has_come(@versions.started) or versions.is_ahead(cue)
+    }
+
+    @finish_change(address)
+  }
 }
 
 fn Timetable.finish_change(edit self, address: Address) {
+  proved require awaited(device_at(@devices, address)) is some(cue)
+    and cue.has_come(@versions.started)
+  claim @has_only_finished(old self)
+  claim every cue: Cue {
+    @versions.waiter(cue) is none or (old @versions).waiter(cue) is not none
+  }
+
   some(Device { granted, outgoing: some(outgoing) }) = @devices[address] else {
     panic("a device whose change is waiting has both bookings")
   }
@@ -434,6 +490,13 @@ fn acquire_descriptor(edit pool: Pool, edit tree: Tree) -> Descriptor fails Refu
   proved require tree.is_sound() and pool.agrees_with(tree)
   claim tree.is_sound() and pool.agrees_with(tree) and tree.has_only_unlinked(old tree)
   claim if succeeds { tree.home(result) is none and not pool.has(result) }
+  claim pool.keeps_removals_of(old pool, tree) and pool.has_noted_frame(old pool)
+  claim pool.size() == (old pool).size() - if succeeds { 1 } else { 0 }
+  claim every each: Descriptor {
+    tree.home(each) == (old tree).home(each)
+      or ((old pool).removal_of(each) is some(removal) and versions.is_running(removal.until, 0))
+  }
+
   claim if succeeds { (old pool).is_out_of_reach(result) }
   claim every each: Descriptor { not pool.is_free(each) or (old pool).is_out_of_reach(each) }
   claim if fails refusal { refusal is :no_descriptor and pool.free == 0 }
@@ -474,16 +537,16 @@ fn retire(edit pool: Pool, edit tree: Tree, booking: Booking, until: Version) {
   proved require tree.is_sound()
     and pool.agrees_with(tree)
     and tree.home(booking.descriptor) == booking.reservation.slot()
-    and not pool.has(booking.descriptor)
+    and pool.removal_of(booking.descriptor) is none
   claim tree.is_sound() and pool.agrees_with(tree)
   claim tree.keeps_all_but(old tree, booking.descriptor)
   claim tree.home(booking.descriptor) == (old tree).home(booking.descriptor)
   claim tree.contents(booking.descriptor)
     == Contents { ..(old tree).contents(booking.descriptor), until }
-  claim pool.size() == (old pool).size() + 1
-  claim every each: Descriptor {
-    pool.has(each) == (each == booking.descriptor or (old pool).has(each))
-  }
+  claim pool.has_gained(
+    Removal { descriptor: booking.descriptor, slot: booking.reservation.slot(), until },
+    old pool,
+  )
 
   tree.end(booking.descriptor, until)
   pool.retire(Removal { descriptor: booking.descriptor, slot: booking.reservation.slot(), until })
@@ -491,11 +554,19 @@ fn retire(edit pool: Pool, edit tree: Tree, booking: Booking, until: Version) {
 
 // Raises a device's time in each frame from its granted turn to the longer of its two turns.
 fn hold_old_time(edit loads: Loads, outgoing: Reservation, granted: Reservation) {
+  claim every frame in 0..loads.frames {
+    loads.time_in(frame) == (old loads).time_in(frame) + outgoing.time_beyond(granted, frame)
+  }
+
   loads.add(outgoing.slot(), outgoing.transfer.time())
   if overlap(outgoing, granted) is some((slot, time)) { loads.subtract(slot, time) }
 }
 
 fn release_old_time(edit loads: Loads, outgoing: Reservation, granted: Reservation) {
+  claim every frame in 0..loads.frames {
+    loads.time_in(frame) == (old loads).time_in(frame) - outgoing.time_beyond(granted, frame)
+  }
+
   if overlap(outgoing, granted) is some((slot, time)) { loads.add(slot, time) }
   loads.subtract(outgoing.slot(), outgoing.transfer.time())
 }

@@ -66,6 +66,11 @@ pub spec fn Contents.transfer_in(self, running: Running) -> Transfer? {
   }
 }
 
+// Whether a descriptor has ended by this version, or has handed over by the time of `running`.
+pub spec fn Contents.is_over(self, version: Int, running: Running) -> Bool {
+  (@until is some(until) and until <= version) or (@handover is some(cue) and cue.has_come(running))
+}
+
 // Whether a frame's links in the shared memory lead through just these descriptors, and then end.
 pub spec fn Tree.is_route(self, frame: Size, route: [Descriptor]) -> Bool {
   holds(@memory.word(frame % @frames), @link_to(route.first())) and @is_linked_up(route)
@@ -97,12 +102,11 @@ pub spec fn Tree.keeps_all_but(self, earlier: Tree, descriptor: Descriptor) -> B
   }
 }
 
-// Whether all that has happened since `earlier` is that removed descriptors have been bypassed.
+// Whether all that has happened since `earlier` is that descriptors have been bypassed.
 pub spec fn Tree.has_only_unlinked(self, earlier: Tree) -> Bool {
   every each: Descriptor {
     @contents(each) == earlier.contents(each)
-      and (@home(each) == earlier.home(each)
-        or (@home(each) is none and @contents(each).until != no_end))
+      and (@home(each) == earlier.home(each) or @home(each) is none)
       and (earlier.home(each) is not none or @link_of(each) == earlier.link_of(each))
   }
 }
@@ -150,9 +154,9 @@ pub fn Tree.install(edit self, descriptor: Descriptor, slot: Slot, transfer: Tra
   // Each of them is only given its final value, so the controller never reads a provisional one.
   claim before Controller.store(target, word) {
     (target != start + transfer_word or word == transfer.pack())
-      and (target != start + from_word or word == from.pack())
+      and (target != start + from_word or Cue.unpack(word) == from)
       and (target != start + until_word or word == no_end)
-      and (target != start + handover_word or word == no_handover.pack())
+      and (target != start + handover_word or Cue.unpack(word) == no_handover)
       and (target != start + link_word or word == link_out_of(old @frames, old @chains, slot))
   }
 

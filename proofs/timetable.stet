@@ -121,3 +121,36 @@ proof fn frames_repeat(bus: Timetable, frame: Size) {
     }
   }
 }
+
+// An edit leaves a device in the tree if it leaves that device's own descriptors alone.
+proof fn other_devices_stay(bus: Timetable, later: Tree, latest: Version, edited: Address?) {
+  require latest >= bus.versions.latest
+  require every each: Descriptor {
+    (later.home(each) == bus.tree.home(each) and later.contents(each) == bus.tree.contents(each))
+      or bus.tree.home(each) is none
+      or bus.pool.removal_of(each) is not none
+      or (edited is some(address) and holds(device_at(bus.devices, address), each))
+  }
+
+  claim every address, entry in bus.devices {
+    if entry is some(device) and not (edited is some(own) and own == address) {
+      device.is_in(later, address, latest, bus.versions.started)
+    }
+  } by {
+    if entry is some(device) {
+      prove device.is_in(bus.tree, address, bus.versions.latest, bus.versions.started)
+      prove is_held(bus.devices, device.granted.descriptor)
+      if device.outgoing is some(booking) { prove is_held(bus.devices, booking.descriptor) }
+      if edited is some(own) { no_descriptor_is_shared(bus, own) }
+    }
+  }
+}
+
+// Each descriptor has its device's address in it.
+proof fn no_descriptor_is_shared(bus: Timetable, address: Address) {
+  claim every other, entry in bus.devices {
+    every each: Descriptor {
+      other == address or not (holds(entry, each) and holds(device_at(bus.devices, address), each))
+    }
+  }
+}
