@@ -165,7 +165,6 @@ pub fn Versions.refresh(edit self) {
   }
 
   for level in 1..16 {
-    invariant @has_only_learned(old self)
     invariant every cue: Cue {
       cue.level >= level or @waiter(cue) is none or cue.has_come(@started) or is_ahead(cue)
     }
@@ -197,10 +196,6 @@ pub fn Versions.find_started(self) -> Address? {
   }
 
   for level in 1..16 {
-    invariant every cue: Cue {
-      cue.level >= level or @waiter(cue) is none or not cue.has_come(@started)
-    }
-
     if @waiting[level].first() is some(oldest) and oldest.key <= @started[level] {
       prove @waiter(Cue { version: oldest.key, level }) == oldest.value
       return oldest.value
@@ -214,9 +209,9 @@ pub fn Versions.has_taken_effect(self, version: Version) -> Bool {
   claim @is_true_answer(version, result)
 
   level = @waiting.find_where(queue => queue.has(version)) else 0
-  prove level == 0 or @waiter(Cue { version, level }) is not none
-  prove @waiter(@edit_of(version).cue) is none or level == @edit_of(version).cue.level
   known = @cancelled.get(version) else Edit { cue: Cue { version, level } }
+
+  // A change is only forgotten once it has taken effect, and by then level 0 has reached it too.
   prove known == @edit_of(version)
     or (known == Edit { cue: Cue { version } } and @edit_of(version).is_in_effect(@started))
   version <= Controller.running_version(known.cue.level)

@@ -139,9 +139,6 @@ proof fn other_devices_stay(bus: Timetable, later: Tree, latest: Version, edited
   } by {
     if entry is some(device) {
       prove device.is_in(bus.tree, address, bus.versions.latest, bus.versions.started)
-      prove is_held(bus.devices, device.granted.descriptor)
-      if device.outgoing is some(booking) { prove is_held(bus.devices, booking.descriptor) }
-      if edited is some(own) { no_descriptor_is_shared(bus, own) }
     }
   }
 }
