@@ -56,48 +56,51 @@ For real hardware, provide the `Controller` port. hardware.stet describes the co
 - **The tree.** A frame's links lead from its longest period to its shortest, so a device has one descriptor however many frames it's in, and there are no placeholders (tree.stet).
 - **Live edits.** Each descriptor says at which versions of the schedule it begins and ends, and the controller only moves to a new version between frames. One register write publishes an edit, so no frame sees half of one (hardware.stet).
 - **Waiting changes.** The controller keeps a running version for each power of two, which only moves on in the frames that are multiples of it. A change's two descriptors go by the one for its longer period, so it waits for its own frame while other edits pass it (versions.stet).
-- **Reuse.** A removed descriptor is unlinked once its last version has ended, and is free once that frame has too (pool.stet).
+- **Reuse.** A removed descriptor is unlinked once its removal has taken effect, and is free once that frame has too (pool.stet).
 - **Balance.** A second tree holds the loads, so finding the lightest phase takes one step for each doubling of the period (loads.stet).
 
-In bench/main.stet, a rate change takes 0.3 to 0.6 us with anything from 4 to 65,536 devices, apart from the hardware's own delays. Listing 1,024 full frames in a refusal takes 3 us. On a nearly empty bus, one edit may write every link of the frame list.
+In bench/main.stet, a rate change takes 0.3 to 0.8 us with anything from 4 to 65,536 devices, apart from the hardware's own delays. Listing 1,024 full frames in a refusal takes 3 us. On a nearly empty bus, one edit may write every link of the frame list. Recording a waiting change, or cancelling one, may allocate memory.
 
 ## What's proved
 These hold for every `Config` and any sequence of calls. The claims are in timetable.stet and rules.stet, and beside the code that they're about. proofs/ has the lemmas.
 
 **Visits and the budget**
-- After each call, a frame's links in the shared memory lead to an end. Under the latest version, they visit each device that's due in that frame exactly once, with the transfer that it was granted, and no other device. Those visits fit the budget.
-- No call changes the turns of an earlier version, unless the controller has said that it's running a later one.
-- A rate change is published to start at a multiple of both its periods. Later edits keep that alignment until the controller says that it has reached the change, and none keeps it if the controller has said so.
+- After each call, a frame's links in the shared memory lead to an end. Whichever waiting changes have taken effect, a frame that begins then visits each device that's due exactly once, with the transfer that's in force, and no other device. Those visits fit the budget.
+- What's in force for a device is its latest grant, unless its own change is still waiting, and then it's the one before. No other device's edit comes into it.
+- No call changes the turns of a frame that began before it, unless the controller has said that it has moved past that frame's versions.
+- A rate change's old descriptor stops just where its new one begins, at a multiple of both periods.
+- If `has_taken_effect` says yes, the controller has reached that edit, or the leave that cancelled it. If it says no, it hadn't when the call began. Once a device's latest grant has taken effect, no older one is in force.
 
 **Descriptors**
-- A descriptor is only unlinked once the controller has said that its last version is over. It's then neither freed nor changed until the frame counter differs from what was read after the unlinking.
+- A descriptor is only unlinked once the controller has said that it has ended or been replaced. It's then neither freed nor changed until the frame counter differs from what was read after the unlinking.
 - No free descriptor is linked, and none is lost or given to two devices.
 
 **Requests**
-- A refused request publishes nothing, and leaves every reservation, its time and its visits as they were.
+- A refused request publishes nothing, and leaves every reservation and its visits as they were. The only time that it frees is the old time of changes that have taken effect.
 - A join or a change that's granted records what was asked for, and publishes just one version. No request alters another device's reservation.
+- After any request or `reclaim`, an earlier change only holds its old time, or causes a `:change_waiting` refusal, if the controller said during that call that it hadn't taken effect.
 - A join or a change is only refused for a reason that's true. `:too_full` means that no phase has room, and it lists just the frames that are too full, in order, with the time that each has left.
 - A join gets a phase with as much room as any. A second device can't join at its address, and it's never refused when it leaves.
-- `frame_times` gives the reservations' totals, `period_for` the longest period that fits, and `has_taken_effect` whether the controller says that it's at or past the version.
+- `frame_times` gives the reservations' totals, counting the longer turn of a waiting change, and `period_for` gives the longest period that fits.
 
 **The order of writes**
 - A descriptor's words are all written, with no provisional values, before any link to it. Linking or unlinking it writes only a link's final value. A version is published after the call's last write.
-- No write makes a descriptor begin or end at a version that's already published, even for a moment.
+- No write makes a descriptor begin, end or hand over at a version that's already published, even for a moment.
 - `Timetable.new` stops the controller, clears the whole frame list, and only then starts it. No other call stops it.
 
 ### Where the proofs stop
 - They're about the memory between calls, and the order of the writes. They don't follow a controller that's partway through a frame while the driver writes. That the facts above add up to the rules for such a controller is only tested.
 - They take the controller to work as hardware.stet says, and nothing else to write its memory, such as an earlier `Timetable`.
-- They don't say when the controller reaches the latest version. Until it does, a device that has just joined isn't visited.
+- They speak of the versions that the controller is running, and not of frame numbers. That it moves on in the frames that hardware.stet gives, and never goes back, is taken on trust.
 - They count time by `Transfer.time`. It's proved that a transfer survives being packed into its descriptor, but its timings are only tested.
 - They don't show that a call returns. Indexes and arithmetic that aren't proved safe are checked at run time, and so is running out of version numbers.
 
 ## What's only tested
 - While edits overlap the controller's walk, each device is visited exactly once in each period, no frame goes over its budget, and no descriptor is reused within reach.
-- Each edit takes effect by the frame that NOTES.md gives.
-- A removed descriptor does come back. The proof of a `:no_descriptor` refusal only says that none was free.
+- Each edit takes effect in the frame that's given above, whatever other devices do. `has_taken_effect` is true from that frame on, and the old transfer is never carried out again.
+- A removed descriptor does come back, without waiting for another device's change. The proof of a `:no_descriptor` refusal only says that none was free.
 - Every write falls within `Config.memory_words()`.
 - A change stays in step with its old phase if there's room, and takes the lightest such phase. Ties go as NOTES.md says.
 - The simulator, and the text of a `:too_full` refusal.
 
-tests/live.tests checks random requests against a plain model, on every length of frame list from 1 to 32,768, with the controller running on by a random amount between any two of the driver's calls to it. In each frame that an edit overlaps, it also follows every other way that the controller's reads could have fallen among that frame's writes. It has up to 8 devices, and above 16 frames it makes only six runs for each length. test/largest.stet checks the visits and the budget with 65,536 devices in 32,768 frames, editing between frames.
+tests/live.tests checks random requests against a plain model, on every length of frame list from 1 to 32,768, with the controller running on by a random amount between any two of the driver's calls to it. The model works out each edit's frame from that device's own calls. In each frame that an edit overlaps, it also follows every other way that the controller's reads could have fallen among that frame's writes. It has up to 8 devices, and above 16 frames it makes only six runs for each length. test/largest.stet checks the visits and the budget with 65,536 devices in 32,768 frames, editing between frames.
