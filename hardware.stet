@@ -96,8 +96,17 @@ pub table Speed | per_turn: u16 | per_byte: u16 | per_hub: u16 {
 
 pub type Address = u16
 
-// What the controller does in one device's turn. `hubs` counts those between it and the device.
-pub data Transfer { address: Address, speed: Speed, bytes: u16, hubs: u8 = 0 }
+// Tells one of a device's streams from the others.
+pub type Endpoint = u8 where it < 16
+
+// What the controller does in one stream's turn. `hubs` counts those between it and the device.
+pub data Transfer {
+  address: Address,
+  endpoint: Endpoint = 0,
+  speed: Speed,
+  bytes: u16,
+  hubs: u8 = 0,
+}
 
 // How long the transfer holds the bus, in nanoseconds. That can be more than a whole frame.
 pub fn Transfer.time(self) -> Int {
@@ -106,17 +115,21 @@ pub fn Transfer.time(self) -> Int {
   Int(@speed.per_turn) + Int(@bytes) * Int(@speed.per_byte) + Int(@hubs) * Int(@speed.per_hub)
 }
 
-// Packs the address into bits 0 to 15, the bytes into 16 to 31, the hubs into 32 to 39 and the
-// speed into 40 and 41.
+// Packs the address into bits 0 to 15, the bytes into 16 to 31, the hubs into 32 to 39, the speed
+// into 40 and 41, and the endpoint into 42 to 45.
 pub fn Transfer.pack(self) -> u64 {
   claim Transfer.unpack(result) == self
 
-  u64(@address) | (u64(@bytes) << 16) | (u64(@hubs) << 32) | (u64(Int(@speed)) << 40)
+  u64(@address)
+    | (u64(@bytes) << 16)
+    | (u64(@hubs) << 32)
+    | (u64(Int(@speed)) << 40)
+    | (u64(@endpoint) << 42)
 }
 
 // Returns none for a word that no transfer packs into.
 pub fn Transfer.unpack(word: u64) -> Transfer? {
-  speed: Speed = match word >> 40 {
+  speed: Speed = match (word >> 40) & 3 {
     0 => :low
     1 => :full
     2 => :high
@@ -125,6 +138,7 @@ pub fn Transfer.unpack(word: u64) -> Transfer? {
 
   Transfer {
     address: u16.wrap(word),
+    endpoint: try Endpoint.of(word >> 42),
     speed,
     bytes: u16.wrap(word >> 16),
     hubs: u8.wrap(word >> 32),

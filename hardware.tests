@@ -18,6 +18,8 @@ test "a transfer's word has the documented layout" {
   expect transfer.pack() == 0x2_56_abcd_1234
   expect Transfer.unpack(0x2_56_abcd_1234) == transfer
   expect Transfer.unpack(0x3_56_abcd_1234) is none
+  expect Transfer { ..transfer, endpoint: 15 }.pack() == 0x3e_56_abcd_1234
+  expect Transfer.unpack(0x42_56_abcd_1234) is none
 }
 
 test "every transfer survives packing" (transfer: Transfer) {

@@ -28,7 +28,7 @@ pub proof fn each_frame_keeps_the_rules(bus: Timetable, running: Running, frame:
 
   // Once a grant has taken effect, no older one is in force.
   claim every address: Address {
-    if bus.reservation(address) is some(granted)
+    if device_at(bus.devices, address)?.granted.reservation is some(granted)
         and bus.versions.edit_of(granted.version).is_in_effect(running) {
       bus.in_force(address, running) == granted
     }
@@ -139,7 +139,8 @@ spec fn Timetable.is_lightest(self, address: Address, slot: Slot) -> Bool {
 spec fn Timetable.is_fair(self, refusal: Refusal, transfer: Transfer, period: Int) -> Bool {
   address = transfer.address
   match refusal {
-    :too_full(shortage) => shortage.needed == transfer.time()
+    :too_full(shortage) => shortage.endpoint == transfer.endpoint
+      and shortage.needed == transfer.time()
       and names_full_frames(
         shortage.frames,
         transfer.time(),
@@ -152,8 +153,8 @@ spec fn Timetable.is_fair(self, refusal: Refusal, transfer: Transfer, period: In
     :no_descriptor => @free_descriptors() == 0
     :bad_period => not (1 <= period <= @config.frames and period.is_power_of_two())
     :bad_address => address >= @config.addresses
-    :already_joined => @reservation(address) is not none
-    :not_joined => @reservation(address) is none
+    :already_joined => device_at(@devices, address) is not none
+    :not_joined => @reservation(address, transfer.endpoint) is none
     :change_waiting => device_at(@devices, address) is some(device)
       and device.outgoing is not none
       and versions.is_ahead(device.granted.cue())
@@ -198,7 +199,7 @@ spec fn Device.is_in(self, links: Tree, address: Int, latest: Version, started: 
 spec fn Timetable.has_granted(self, granted: Reservation, transfer: Transfer, period: Int) -> Bool {
   granted.transfer == transfer
     and granted.period == period
-    and @reservation(transfer.address) == granted
+    and @reservation(transfer.address, transfer.endpoint) == granted
     and granted.version == @versions.latest
 }
 

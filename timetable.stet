@@ -24,6 +24,7 @@ claim never uses Controller.store except [Memory.store]
 claim never uses Controller.publish except [Versions.publish]
 
 pub type Address = hardware.Address
+pub type Endpoint = hardware.Endpoint
 pub type FrameTime = hardware.FrameTime
 pub type Period = hardware.Period
 pub type Speed = hardware.Speed
@@ -55,8 +56,9 @@ fn Reservation.slot(self) -> Slot { Slot { period: @period, phase: @phase } }
 // `free` is what's left of the frame's budget, in nanoseconds.
 pub data FullFrame { frame: Size, free: Int }
 
-// `frames` has every frame of the frame list with less than `needed` nanoseconds free, in order.
-pub data Shortage { needed: Int, frames: List<FullFrame> }
+// The stream at `endpoint` found no room. `frames` has every frame of the frame list that had less
+// than `needed` nanoseconds free when it was tried, in order.
+pub data Shortage { endpoint: Endpoint = 0, needed: Int, frames: List<FullFrame> }
 
 pub type Refusal =
   | too_full(Shortage)
@@ -87,7 +89,8 @@ fn Shortage.summary(self) -> Text {
   named = @frames.first_items(8)
   numbers = named.map(each => "{each.frame}").join(", ")
   rest = if @frames.size > named.size { " and {@frames.size - named.size} more" } else { "" }
-  "a turn takes {@needed.with_commas()} ns, and these frames are too full: {numbers}{rest}"
+  stream = if @endpoint == 0 { "" } else { "endpoint {@endpoint}: " }
+  "{stream}a turn takes {@needed.with_commas()} ns, and these frames are too full: {numbers}{rest}"
 }
 
 // A reservation, the descriptor that serves it, and the level of the cue at which it begins.
@@ -197,7 +200,7 @@ pub fn Timetable.join(edit self, transfer: Transfer, period: Int) -> Reservation
   claim if succeeds {
     @has_granted(result, transfer, period)
       and @has_published(old self, 0)
-      and (old self).reservation(transfer.address) is none
+      and device_at(old @devices, transfer.address) is none
   } else {
     Controller.publish never called and @versions.latest == old @versions.latest
   }
@@ -219,7 +222,7 @@ pub fn Timetable.join(edit self, transfer: Transfer, period: Int) -> Reservation
   if transfer.address >= @devices.size { fail :bad_address }
   if @devices[transfer.address] is not none { fail :already_joined }
 
-  slot = find_room(@loads, @config.budget, transfer.time(), @checked_period(period), every_frame)
+  slot = find_room(@loads, @config.budget, transfer, @checked_period(period), every_frame)
   prove @is_lightest(transfer.address, slot)
   descriptor = acquire_descriptor(edit @pool, edit @tree)
   cue = Cue { version: @versions.next() }
@@ -240,7 +243,7 @@ pub fn Timetable.change(edit self, transfer: Transfer, period: Int) -> Reservati
     uses hardware.Controller {
   claim if succeeds {
     @has_granted(result, transfer, period)
-      and (old self).reservation(transfer.address) is some(previous)
+      and (old self).reservation(transfer.address, transfer.endpoint) is some(previous)
       and @has_published(old self, level_of(max(previous.period, result.period)))
       and @is_change_of(old self, transfer.address)
   } else {
@@ -260,6 +263,7 @@ pub fn Timetable.change(edit self, transfer: Transfer, period: Int) -> Reservati
   @finish_changes()
   spec earlier = self
   device = @device(transfer.address)
+  if @reservation(transfer.address, transfer.endpoint) is none { fail :not_joined }
   new_period = @checked_period(period)
   if device.outgoing is not none { fail :change_waiting }
 
@@ -274,7 +278,7 @@ pub fn Timetable.change(edit self, transfer: Transfer, period: Int) -> Reservati
   }
 
   (slot, descriptor) = {
-    room = find_room(@loads, @config.budget, transfer.time(), new_period, in_step)
+    room = find_room(@loads, @config.budget, transfer, new_period, in_step)
     (room, acquire_descriptor(edit @pool, edit @tree))
   } catch refusal {
     @loads.add(old_slot, old_time)
@@ -308,10 +312,10 @@ pub fn Timetable.change(edit self, transfer: Transfer, period: Int) -> Reservati
 // effect, so keep its buffers until then.
 pub fn Timetable.leave(edit self, address: Address) -> Version fails Refusal
     uses hardware.Controller {
-  claim succeeds == ((old self).reservation(address) is not none)
+  claim succeeds == (device_at(old @devices, address) is not none)
   claim Controller.publish.calls.size == if succeeds { 1 } else { 0 }
   claim if succeeds { result == @versions.latest and @has_published(old self, 0) }
-  claim @reservation(address) is none
+  claim device_at(@devices, address) is none
   claim every other: Address { other == address or @keeps_device_of(old self, other) }
   claim @has_caught_up(old self)
 
@@ -363,9 +367,10 @@ pub fn Timetable.period_for(self, interval: Int) -> Period? {
   Period(1 << (u32(min(interval, @config.frames)).bit_width() - 1))
 }
 
-// The latest that the device was granted, even if that change is still waiting.
-pub fn Timetable.reservation(self, address: Address) -> Reservation? {
-  (try (try @devices.get(address))).granted.reservation
+// The latest that the device was granted at this endpoint, even if that change is still waiting.
+pub fn Timetable.reservation(self, address: Address, endpoint: Endpoint = 0) -> Reservation? {
+  granted = (try (try @devices.get(address))).granted.reservation
+  if granted.transfer.endpoint == endpoint { granted } else { none }
 }
 
 // The time that's reserved in each frame of the frame list, in nanoseconds. A change counts as
@@ -434,8 +439,14 @@ fn Timetable.checked_period(self, period: Int) -> Period fails Refusal {
 }
 
 // Picks the lightest slot within the preferred branch, or the lightest of all if that has no room.
-fn find_room(loads: Loads, budget: FrameTime, time: Int, period: Period, preferred: Slot) -> Slot
-    fails Refusal {
+fn find_room(
+  loads: Loads,
+  budget: FrameTime,
+  transfer: Transfer,
+  period: Period,
+  preferred: Slot,
+) -> Slot fails Refusal {
+  spec time = transfer.time()
   claim if succeeds {
     result.period == period and loads.is_under(result, budget - time)
   }
@@ -452,6 +463,7 @@ fn find_room(loads: Loads, budget: FrameTime, time: Int, period: Period, preferr
 
   claim if fails refusal {
     refusal is :too_full(shortage)
+      and shortage.endpoint == transfer.endpoint
       and shortage.needed == time
       and names_full_frames(
         shortage.frames,
@@ -466,14 +478,15 @@ fn find_room(loads: Loads, budget: FrameTime, time: Int, period: Period, preferr
 
   for branch in [preferred, every_frame] {
     lightest = loads.lightest(period, branch)
-    if lightest.busiest + time <= budget { return lightest.slot }
+    if lightest.busiest + transfer.time() <= budget { return lightest.slot }
   }
 
-  fail :too_full(shortage_of(loads, budget, time))
+  fail :too_full(shortage_of(loads, budget, transfer.endpoint, transfer.time()))
 }
 
-fn shortage_of(loads: Loads, budget: FrameTime, needed: Int) -> Shortage {
-  claim result.needed == needed
+fn shortage_of(loads: Loads, budget: FrameTime, endpoint: Endpoint, needed: Int) -> Shortage {
+  claim result.endpoint == endpoint
+    and result.needed == needed
     and names_full_frames(result.frames, needed, loads.frames, each => budget - loads.time_in(each))
 
   var frames = List<FullFrame>()
@@ -483,7 +496,7 @@ fn shortage_of(loads: Loads, budget: FrameTime, needed: Int) -> Shortage {
     if free < needed { frames.push(FullFrame { frame, free }) }
   }
 
-  Shortage { needed, frames }
+  Shortage { endpoint, needed, frames }
 }
 
 fn acquire_descriptor(edit pool: Pool, edit tree: Tree) -> Descriptor fails Refusal {

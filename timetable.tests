@@ -240,6 +240,26 @@ test "a refusal's message names the first frames, and counts the rest" {
     == "a turn takes 2,000 ns, and these frames are too full: 0, 2, 4, 6, 8, 10, 12, 14 and 2 more"
 }
 
+test "a device can join at any endpoint, and only changes there" {
+  var bus = Timetable.new(small)
+  transfer = Transfer { ..taking(1, 100), endpoint: 15 }
+  granted = bus.join(transfer, 1)
+  expect bus.reservation(1, 15) == granted and bus.reservation(1) is none
+  expect Controller.run_frame().transfers == [transfer]
+  expect bus.join(taking(1, 100), 1) fails :already_joined
+  expect bus.change(taking(1, 100), each(1, 3)) fails :not_joined
+  expect bus.change(transfer, 2) succeeds
+  expect bus.leave(1) succeeds
+}
+
+test "a shortage names its endpoint" {
+  var bus = Timetable.new(Config { ..small, frames: 1 })
+  frames: List<FullFrame> = [FullFrame { frame: 0, free: 900_000 }]
+  refusal = Refusal.too_full(Shortage { endpoint: 2, needed: 901_000, frames })
+  expect bus.join(Transfer { ..taking(1, 901), endpoint: 2 }, 1) fails refusal
+  expect "{refusal}" == "endpoint 2: a turn takes 901,000 ns, and these frames are too full: 0"
+}
+
 test "a version that the controller skipped has taken effect too" {
   var bus = Timetable.new(small)
   first = bus.join(taking(1, 100), 1).version

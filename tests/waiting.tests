@@ -94,8 +94,9 @@ test "a waiting change holds its old time until the first request after it takes
   expect bus.frame_times() == [789_000, 0, 0, 0, 789_000, 0, 0, 0]
 
   frames = [0, 4].map(frame => FullFrame { frame, free: 111_000 })
+  refusal = Refusal.too_full(Shortage { needed: 165_000, frames })
   for last in [u64(2), 4] {
-    expect bus.join(moving(2, 200), 1) fails Refusal.too_full(Shortage { needed: 165_000, frames })
+    expect bus.join(moving(2, 200), 1) fails refusal
     _ = run_through(last)
   }
 
