@@ -5,6 +5,7 @@
 
 import ./hardware { FrameTime }
 import ./slots { Period, Slot, every_frame, level_of }
+import ./turns { Turn, total }
 
 part proofs/loads
 
@@ -52,6 +53,26 @@ pub fn Loads.subtract(edit self, slot: Slot, time: FrameTime) {
   }
 
   @set_own(slot, @own[slot.index()] - u32(time))
+}
+
+pub fn Loads.add_all(edit self, added: [Turn]) {
+  claim every frame in 0..@frames {
+    @time_in(frame) == (old self).time_in(frame) + total(added, frame)
+  }
+
+  for turn in added { @adjust(turn.slot, turn.time) }
+}
+
+pub fn Loads.subtract_all(edit self, removed: [Turn]) {
+  claim every frame in 0..@frames {
+    @time_in(frame) == (old self).time_in(frame) - total(removed, frame)
+  }
+
+  for turn in removed { @adjust(turn.slot, -turn.time) }
+}
+
+fn Loads.adjust(edit self, slot: Slot, time: Int) {
+  if time < 0 { @subtract(slot, -time) } else { @add(slot, time) }
 }
 
 // Sets a slot's own time, and works out its row and its ancestors' again.

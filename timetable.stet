@@ -13,6 +13,7 @@ import ./memory { Memory }
 import ./pool { Pool, Removal }
 import ./slots { Slot, every_frame, level_of }
 import ./tree { Contents, Descriptor, Tree }
+import ./turns { Turn }
 import ./versions { Versions }
 
 part rules, proofs/timetable
@@ -97,6 +98,10 @@ fn Shortage.summary(self) -> Text {
 type Booking { reservation: Reservation, descriptor: Descriptor, level: Level }
 
 fn Booking.cue(self) -> Cue { Cue { version: @reservation.version, level: @level } }
+
+fn Booking.turn(self) -> Turn {
+  Turn { slot: @reservation.slot(), time: @reservation.transfer.time() }
+}
 
 // While a change is waiting, `outgoing` is the booking that still runs.
 type Device { granted: Booking, outgoing: Booking? = none }
@@ -294,7 +299,7 @@ pub fn Timetable.change(edit self, transfer: Transfer, period: Int) -> Reservati
     _ = @versions.publish()
   } else {
     @tree.hand_over(outgoing.descriptor, cue)
-    hold_old_time(edit @loads, outgoing.reservation, granted.reservation)
+    @loads.add_all(old_time_held(outgoing, granted))
     @devices[transfer.address] = Device { granted, outgoing }
     @versions.publish_waiting(cue.level, transfer.address)
   }
@@ -329,7 +334,7 @@ pub fn Timetable.leave(edit self, address: Address) -> Version fails Refusal
   spec earlier = self
   Device { granted, outgoing } = @device(address)
   if outgoing is some(booking) {
-    release_old_time(edit @loads, booking.reservation, granted.reservation)
+    @loads.subtract_all(old_time_held(booking, granted))
     retire(edit @pool, edit @tree, booking, @versions.next())
     @versions.cancel(granted.cue())
   }
@@ -422,7 +427,7 @@ fn Timetable.finish_change(edit self, address: Address) {
     panic("a device whose change is waiting has both bookings")
   }
 
-  release_old_time(edit @loads, outgoing.reservation, granted.reservation)
+  @loads.subtract_all(old_time_held(outgoing, granted))
   @pool.retire_replaced(outgoing.descriptor, outgoing.reservation.slot())
   @versions.end_wait(granted.cue())
   @devices[address] = Device { granted }
@@ -565,26 +570,7 @@ fn retire(edit pool: Pool, edit tree: Tree, booking: Booking, until: Version) {
   pool.retire(Removal { descriptor: booking.descriptor, slot: booking.reservation.slot(), until })
 }
 
-// Raises a device's time in each frame from its granted turn to the longer of its two turns.
-fn hold_old_time(edit loads: Loads, outgoing: Reservation, granted: Reservation) {
-  claim every frame in 0..loads.frames {
-    loads.time_in(frame) == (old loads).time_in(frame) + outgoing.time_beyond(granted, frame)
-  }
-
-  loads.add(outgoing.slot(), outgoing.transfer.time())
-  if overlap(outgoing, granted) is some((slot, time)) { loads.subtract(slot, time) }
-}
-
-fn release_old_time(edit loads: Loads, outgoing: Reservation, granted: Reservation) {
-  claim every frame in 0..loads.frames {
-    loads.time_in(frame) == (old loads).time_in(frame) - outgoing.time_beyond(granted, frame)
-  }
-
-  if overlap(outgoing, granted) is some((slot, time)) { loads.add(slot, time) }
-  loads.subtract(outgoing.slot(), outgoing.transfer.time())
-}
-
-// The frames that two reservations share, if any, and the shorter of their turns.
-fn overlap(a: Reservation, b: Reservation) -> (Slot, Int)? {
-  (try a.slot().shared_with(b.slot()), min(a.transfer.time(), b.transfer.time()))
+// What raises a device's time in each frame from its granted turn to the longer of its two turns.
+fn old_time_held(outgoing: Booking, granted: Booking) -> List<Turn> {
+  turns.excess([outgoing.turn()], [granted.turn()])
 }
