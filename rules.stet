@@ -11,26 +11,29 @@ pub proof fn each_frame_keeps_the_rules(bus: Timetable, running: Running, frame:
   spec route = bus.tree.route(frame)
   claim bus.tree.is_route(frame, route)
 
-  // It visits each device that's due once, with the transfer that's in force, and no other.
+  // It visits each stream that's due once, with the transfer that's in force, and no other.
   claim every address: Address {
-    is_due = bus.in_force(address, running) is some(own) and frame % own.period == own.phase
-    route.count(each => bus.transfer_at(each, running)?.address == address)
-      == if is_due { 1 } else { 0 }
-  } by {
-    visits_once(bus, running, bus.devices, route, frame, address)
+    every endpoint: Endpoint {
+      is_due =
+        bus.in_force(address, endpoint, running) is some(own) and frame % own.period == own.phase
+      route.count(each => bus.is_visit(each, running, address, endpoint))
+        == if is_due { 1 } else { 0 }
+    }
   }
 
   claim every each in route {
     if bus.transfer_at(each, running) is some(transfer) {
-      bus.in_force(transfer.address, running)?.transfer == transfer
+      bus.in_force(transfer.address, transfer.endpoint, running)?.transfer == transfer
     }
   }
 
   // Once a grant has taken effect, no older one is in force.
   claim every address: Address {
-    if device_at(bus.devices, address)?.granted.reservation is some(granted)
-        and bus.versions.edit_of(granted.version).is_in_effect(running) {
-      bus.in_force(address, running) == granted
+    every endpoint: Endpoint {
+      if bus.reservation(address, endpoint) is some(granted)
+          and bus.versions.edit_of(granted.version).is_in_effect(running) {
+        bus.in_force(address, endpoint, running) == granted
+      }
     }
   }
 
@@ -38,25 +41,37 @@ pub proof fn each_frame_keeps_the_rules(bus: Timetable, running: Running, frame:
   claim route.sum(each => bus.time_at(each, running)) <= bus.config.budget
 
   tree.route_is_right(bus.tree, frame)
-  route_serves_devices(bus, running, frame)
-  takes_reserved_time(bus, running, bus.devices, route, frame)
-  frames_repeat(bus, frame)
 }
 
-// A device runs its latest grant unless its own change is still waiting. No other device matters.
-spec fn Device.in_force(self, running: Running) -> Booking {
-  if @outgoing is some(booking) and not @granted.cue().has_come(running) {
-    booking
+// A device runs its latest grants unless its own switch is still waiting. No other device matters.
+spec fn Device.in_force(self, endpoint: Endpoint, running: Running) -> Booking? {
+  if @waiting is some(switch) and not switch.cue.has_come(running) {
+    @before_switch(endpoint)
   } else {
-    @granted
+    @latest(endpoint)
   }
 }
 
-spec fn Timetable.in_force(self, address: Address, running: Running) -> Reservation? {
-  (try device_at(@devices, address)).in_force(running).reservation
+spec fn Device.before_switch(self, endpoint: Endpoint) -> Booking? {
+  booking_at(@steady, endpoint) else booking_at((try @waiting).outgoing, endpoint)
 }
 
-spec fn device_at(devices: [Device?], address: Int) -> Device? { try devices.get(address) }
+spec fn Timetable.in_force(
+  self,
+  address: Address,
+  endpoint: Endpoint,
+  running: Running,
+) -> Reservation? {
+  (try @devices.get(address)).in_force(endpoint, running)?.reservation
+}
+
+spec fn Timetable.booking(self, address: Address, endpoint: Endpoint) -> Booking? {
+  (try @devices.get(address)).latest(endpoint)
+}
+
+spec fn Timetable.has_streams(self, address: Address) -> Bool {
+  any endpoint: Endpoint { @booking(address, endpoint) is not none }
+}
 
 spec fn Timetable.transfer_at(self, descriptor: Descriptor, running: Running) -> Transfer? {
   opaque
@@ -67,27 +82,42 @@ spec fn Timetable.time_at(self, descriptor: Descriptor, running: Running) -> Int
   if @transfer_at(descriptor, running) is some(transfer) { transfer.time() } else { 0 }
 }
 
-spec fn holds(device: Device?, descriptor: Descriptor) -> Bool {
-  device?.granted.descriptor == descriptor or device?.outgoing?.descriptor == descriptor
+spec fn Timetable.is_visit(
+  self,
+  descriptor: Descriptor,
+  running: Running,
+  address: Address,
+  endpoint: Endpoint,
+) -> Bool {
+  @transfer_at(descriptor, running) is some(transfer)
+    and transfer.address == address
+    and transfer.endpoint == endpoint
 }
 
-spec fn is_held(devices: [Device?], descriptor: Descriptor) -> Bool {
-  any device in devices { holds(device, descriptor) }
+spec fn holds(bookings: [Booking], descriptor: Descriptor) -> Bool {
+  any booking in bookings { booking.descriptor == descriptor }
 }
 
-// The cue of a device's waiting change, if it has one.
-spec fn awaited(device: Device?) -> Cue? {
-  Device { granted, outgoing } = try device
-  if outgoing is none { none } else { granted.cue() }
+spec fn Device.holds(self, descriptor: Descriptor) -> Bool {
+  holds(@steady, descriptor)
+    or (@waiting is some(switch)
+      and (holds(switch.outgoing, descriptor) or holds(switch.incoming, descriptor)))
 }
+
+spec fn is_held(devices: [Device], descriptor: Descriptor) -> Bool {
+  any device in devices { device.holds(descriptor) }
+}
+
+// The cue of a device's waiting switch, if it has one.
+spec fn awaited(devices: [Device], address: Int) -> Cue? { (try devices.get(address)).waiting?.cue }
 
 spec fn Timetable.unless_started(self, cue: Cue?) -> Cue? {
   if (try cue).has_come(@versions.started) { none } else { cue }
 }
 
-spec fn descriptors_held(device: Device?) -> Int {
-  Device { outgoing, .. } = device else return 0
-  if outgoing is none { 1 } else { 2 }
+spec fn descriptors_held(device: Device) -> Int {
+  switch = device.waiting else return device.steady.size
+  device.steady.size + switch.outgoing.size + switch.incoming.size
 }
 
 spec fn Reservation.is_due(self, frame: Int) -> Bool {
@@ -98,38 +128,39 @@ spec fn Reservation.time_in(self, frame: Int) -> Int {
   if @is_due(frame) { @transfer.time() } else { 0 }
 }
 
-spec fn Reservation.time_beyond(self, other: Reservation, frame: Int) -> Int {
-  max(@time_in(frame) - other.time_in(frame), 0)
+spec fn time_of(bookings: [Booking], frame: Int) -> Int {
+  bookings.sum(each => each.reservation.time_in(frame))
 }
 
-// A device whose change is waiting holds the longer of its two turns.
-spec fn time_taken(device: Device?, frame: Int) -> Int {
-  Device { granted, outgoing } = device else return 0
-  time = granted.reservation.time_in(frame)
-  if outgoing is some(booking) { max(time, booking.reservation.time_in(frame)) } else { time }
+// A device whose switch is waiting holds the larger of its old total and its new total.
+spec fn time_taken(device: Device, frame: Int) -> Int {
+  time = time_of(device.steady, frame)
+  switch = device.waiting else return time
+  time + max(time_of(switch.outgoing, frame), time_of(switch.incoming, frame))
 }
 
-spec fn time_reserved(devices: [Device?], frame: Int) -> Int {
+spec fn time_reserved(devices: [Device], frame: Int) -> Int {
   devices.sum(device => time_taken(device, frame))
 }
 
-// What's left of a frame's budget for the device at this address, whose own time counts as free.
-spec fn Timetable.time_free(self, address: Address, frame: Int) -> Int {
-  own = if address < @devices.size { time_taken(@devices[address], frame) } else { 0 }
-  @config.budget - time_reserved(@devices, frame) + own
+// What's left of a frame's budget for a transfer's stream, whose own time counts as free.
+spec fn Timetable.time_free(self, transfer: Transfer, frame: Int) -> Int {
+  free = @config.budget - time_reserved(@devices, frame)
+  own = @booking(transfer.address, transfer.endpoint) else return free
+  free + own.reservation.time_in(frame)
 }
 
-spec fn Timetable.has_room(self, address: Address, slot: Slot, time: Int) -> Bool {
-  every frame in 0..@config.frames { not slot.has(frame) or time <= @time_free(address, frame) }
+spec fn Timetable.has_room(self, transfer: Transfer, slot: Slot, time: Int) -> Bool {
+  every frame in 0..@config.frames { not slot.has(frame) or time <= @time_free(transfer, frame) }
 }
 
 // Whether no other phase has room for a longer turn than this slot has.
-spec fn Timetable.is_lightest(self, address: Address, slot: Slot) -> Bool {
+spec fn Timetable.is_lightest(self, transfer: Transfer, slot: Slot) -> Bool {
   opaque
   every other: Slot {
     every time: FrameTime {
-      if other.period == slot.period and @has_room(address, other, time) {
-        @has_room(address, slot, time)
+      if other.period == slot.period and @has_room(transfer, other, time) {
+        @has_room(transfer, slot, time)
       }
     }
   }
@@ -145,19 +176,17 @@ spec fn Timetable.is_fair(self, refusal: Refusal, transfer: Transfer, period: In
         shortage.frames,
         transfer.time(),
         @config.frames,
-        frame => @time_free(address, frame),
+        frame => @time_free(transfer, frame),
       )
       and every slot: Slot {
-        slot.period != period or not @has_room(address, slot, transfer.time())
+        slot.period != period or not @has_room(transfer, slot, transfer.time())
       }
     :no_descriptor => @free_descriptors() == 0
     :bad_period => not (1 <= period <= @config.frames and period.is_power_of_two())
     :bad_address => address >= @config.addresses
-    :already_joined => device_at(@devices, address) is not none
+    :already_joined => @has_streams(address)
     :not_joined => @reservation(address, transfer.endpoint) is none
-    :change_waiting => device_at(@devices, address) is some(device)
-      and device.outgoing is not none
-      and versions.is_ahead(device.granted.cue())
+    :change_waiting => awaited(@devices, address) is some(cue) and versions.is_ahead(cue)
   }
 }
 
@@ -183,16 +212,31 @@ spec fn Booking.is_in(self, links: Tree, handover: Cue) -> Bool {
       == Contents { transfer: transfer.pack(), from: @cue(), until: no_end, handover }
 }
 
-// Whether a device's first booking is sure to have begun by the next frame, and hands over just as
-// any second one begins.
+spec fn Booking.cue(self) -> Cue { Cue { version: @reservation.version, level: @level } }
+
+// Whether a booking is sure to have begun by the next frame.
+spec fn Booking.has_begun(self, latest: Version, started: Running) -> Bool {
+  @reservation.version <= latest and (@level == 0 or @cue().has_come(started))
+}
+
+spec fn are_in(bookings: [Booking], links: Tree, address: Int, handover: Cue) -> Bool {
+  every each in bookings {
+    each.is_in(links, handover) and each.reservation.transfer.address == address
+  }
+}
+
+// Whether a device's old bookings have all begun, and the outgoing ones hand over just as the
+// incoming ones begin.
 spec fn Device.is_in(self, links: Tree, address: Int, latest: Version, started: Running) -> Bool {
-  first = @outgoing else @granted
-  @granted.is_in(links, no_handover)
-    and (@outgoing is none or first.is_in(links, @granted.cue()))
-    and (first.level == 0 or first.cue().has_come(started))
-    and first.reservation.version <= @granted.reservation.version <= latest
-    and first.reservation.transfer.address == address
-    and @granted.reservation.transfer.address == address
+  are_in(@steady, links, address, no_handover)
+    and (every each in @steady { each.has_begun(latest, started) })
+    and if @waiting is some(switch) {
+      switch.cue.version <= latest
+        and are_in(switch.outgoing, links, address, switch.cue)
+        and are_in(switch.incoming, links, address, no_handover)
+        and (every each in switch.outgoing { each.has_begun(latest, started) })
+        and every each in switch.incoming { each.cue() == switch.cue }
+    }
 }
 
 // Whether a reservation is what was asked for, is on record, and belongs to the latest version.
@@ -203,19 +247,31 @@ spec fn Timetable.has_granted(self, granted: Reservation, transfer: Transfer, pe
     and granted.version == @versions.latest
 }
 
-// Whether a device's new booking begins at a multiple of both its periods, and the old one runs
-// until then. Only a change from period 1 to period 1 doesn't wait.
-spec fn Timetable.is_change_of(self, earlier: Timetable, address: Address) -> Bool {
-  was = device_at(earlier.devices, address)?.granted else return false
-  now = device_at(@devices, address) else return false
-  longer = max(was.reservation.period, now.granted.reservation.period)
-  1 << now.granted.level == longer and now.outgoing == if longer == 1 { none } else { was }
+// Whether the device's other endpoints have the reservations and the descriptors that they had.
+spec fn Timetable.keeps_other_streams_of(self, earlier: Timetable, transfer: Transfer) -> Bool {
+  every other: Endpoint {
+    other == transfer.endpoint
+      or @booking(transfer.address, other) == earlier.booking(transfer.address, other)
+  }
 }
 
-// Whether a device is as it was, but for a change of its own that has stopped waiting.
+// Whether all that a device had been granted runs on until the latest edit's cue. An edit at level
+// 0 doesn't wait.
+spec fn Timetable.has_switched(self, earlier: Timetable, address: Address) -> Bool {
+  device = @devices.get(address) else return false
+  cue = @versions.edit_of(@versions.latest).cue
+  if cue.level == 0 { return device.waiting is none }
+  device.waiting?.cue == cue and every endpoint: Endpoint {
+    device.before_switch(endpoint) == earlier.booking(address, endpoint)
+  }
+}
+
+// Whether a device is as it was, but for a switch of its own that has stopped waiting.
 spec fn Timetable.keeps_device_of(self, earlier: Timetable, address: Address) -> Bool {
-  (was, now) = (device_at(earlier.devices, address), device_at(@devices, address))
-  now == was or (was is some(device) and now == Device { granted: device.granted })
+  identical(@devices.get(address), earlier.devices.get(address))
+    or (awaited(@devices, address) is none and every endpoint: Endpoint {
+      @booking(address, endpoint) == earlier.booking(address, endpoint)
+    })
 }
 
 spec fn Timetable.has_only_finished(self, earlier: Timetable) -> Bool {

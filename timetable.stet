@@ -16,7 +16,7 @@ import ./tree { Contents, Descriptor, Tree }
 import ./turns { Turn }
 import ./versions { Versions }
 
-part rules, proofs/timetable
+part bookings, rules
 
 // The proofs' record of the memory misses no store.
 claim never uses Controller.store except [Memory.store]
@@ -41,14 +41,14 @@ pub data Config {
   budget: FrameTime = 900_000,
   // Devices have the addresses below this.
   addresses: AddressCount = 128,
-  // Each device has one, or two while a change waits. A removed one stays out of use for a while.
+  // Each stream has one, or two while it's being replaced. A removed one is out of use for a while.
   descriptors: u32 = 256,
 }
 
 // The size of the memory that the driver and the controller share.
 pub fn Config.memory_words(self) -> Size { @frames + descriptor_words * Int(@descriptors) }
 
-// The device is visited in the frames whose number leaves `phase` when it's divided by `period`,
+// The stream is visited in the frames whose number leaves `phase` when it's divided by `period`,
 // once `version` has taken effect.
 pub data Reservation { transfer: Transfer, period: Period, phase: Size, version: Version }
 
@@ -94,22 +94,34 @@ fn Shortage.summary(self) -> Text {
   "{stream}a turn takes {@needed.with_commas()} ns, and these frames are too full: {numbers}{rest}"
 }
 
-// A reservation, the descriptor that serves it, and the level of the cue at which it begins.
-type Booking { reservation: Reservation, descriptor: Descriptor, level: Level }
+// A stream that needs a phase and a descriptor, and the slot of any stream that it replaces.
+type Request { transfer: Transfer, period: Period, replaced: Slot? }
 
-fn Booking.cue(self) -> Cue { Cue { version: @reservation.version, level: @level } }
-
-fn Booking.turn(self) -> Turn {
-  Turn { slot: @reservation.slot(), time: @reservation.transfer.time() }
+// The branch whose phases are in step with the replaced stream's.
+fn Request.preferred(self) -> Slot {
+  old_slot = @replaced else return every_frame
+  old_slot.widened_to(min(old_slot.period, @period))
 }
 
-// While a change is waiting, `outgoing` is the booking that still runs.
-type Device { granted: Booking, outgoing: Booking? = none }
+// The shortest period that's a multiple of the old and new periods of each replaced stream.
+fn common_period(requests: [Request]) -> Period {
+  var longest: Period = 1
+  for request in requests {
+    if request.replaced is some(old_slot) {
+      longest = max(longest, max(old_slot.period, request.period))
+    }
+  }
+
+  longest
+}
+
+// Whether each endpoint is in the set.
+type EndpointSet = [Bool; 16]
 
 // A copy would hand out the same descriptors and the same time again.
 pub unique type Timetable {
   pub readonly config: Config,
-  devices: List<Device?>,
+  devices: List<Device>,
   loads: Loads,
   tree: Tree,
   pool: Pool,
@@ -120,12 +132,10 @@ pub unique type Timetable {
   claim every frame in 0..@config.frames { @loads.time_in(frame) == time_reserved(@devices, frame) }
   // No frame is reserved beyond its budget.
   claim every frame in 0..@config.frames { time_reserved(@devices, frame) <= @config.budget }
-  // The links are right, each device's descriptor is linked, and no free descriptor is.
+  // The links are right, each device's descriptors are linked, and no free descriptor is.
   claim @tree.frames == @config.frames and @tree.is_sound() and @pool.agrees_with(@tree)
-  claim every address, entry in @devices {
-    if entry is some(device) {
-      device.is_in(@tree, address, @versions.latest, @versions.started)
-    }
+  claim every address, device in @devices {
+    device.is_in(@tree, address, @versions.latest, @versions.started)
   }
   // Any other descriptor that's linked is retired, and has ended or handed over.
   claim every each: Descriptor {
@@ -138,12 +148,14 @@ pub unique type Timetable {
         and @tree.contents(each).is_over(removal.until, @versions.started)
     }
   }
-  // The changes that are listed as waiting are just those of the devices that have two bookings.
-  claim every address, entry in @devices {
-    if awaited(entry) is some(cue) { @versions.waiter(cue) is some(waiter) and waiter == address }
+  // The edits that are listed as waiting are just the devices' waiting switches.
+  claim every address, device in @devices {
+    if device.waiting is some(switch) {
+      @versions.waiter(switch.cue) is some(waiter) and waiter == address
+    }
   }
   claim every cue: Cue {
-    if @versions.waiter(cue) is some(address) { awaited(device_at(@devices, address)) == cue }
+    if @versions.waiter(cue) is some(address) { awaited(@devices, address) == cue }
   }
   // No descriptor is lost, or reused within the controller's reach.
   claim @pool.size() + @devices.sum(descriptors_held) == @config.descriptors
@@ -183,7 +195,7 @@ pub fn Timetable.new(config: Config = Config {}) -> Timetable uses hardware.Cont
 
   claim before Controller.stop() { Controller.start never called }
   claim Controller.start(config.frames) called and Controller.start.calls.size == 1
-  claim result.config == config and every address: Address { result.reservation(address) is none }
+  claim result.config == config and every address: Address { not result.has_streams(address) }
 
   Controller.stop()
   tree = Tree.new(config.frames, config.descriptors)
@@ -191,21 +203,22 @@ pub fn Timetable.new(config: Config = Config {}) -> Timetable uses hardware.Cont
 
   Timetable {
     config,
-    devices: List<Device?>.filled(config.addresses, none),
+    devices: List.filled(config.addresses, Device {}),
     loads: Loads.new(config.frames),
     tree,
     pool: Pool.new(config.descriptors),
   }
 }
 
-// Admits the device at the transfer's address, in the phase whose busiest frame is lightest. Its
-// turns start with the next frame.
+// Admits the device at the transfer's address with one stream, in the phase whose busiest frame is
+// lightest. Its turns start with the next frame.
 pub fn Timetable.join(edit self, transfer: Transfer, period: Int) -> Reservation fails Refusal
     uses hardware.Controller {
   claim if succeeds {
     @has_granted(result, transfer, period)
+      and @keeps_other_streams_of(old self, transfer)
       and @has_published(old self, 0)
-      and device_at(old @devices, transfer.address) is none
+      and not (old self).has_streams(transfer.address)
   } else {
     Controller.publish never called and @versions.latest == old @versions.latest
   }
@@ -220,37 +233,32 @@ pub fn Timetable.join(edit self, transfer: Transfer, period: Int) -> Reservation
     refusal is not (:not_joined | :change_waiting) and @is_fair(refusal, transfer, period)
   }
 
-  claim if succeeds { @is_lightest(transfer.address, result.slot()) }
+  claim if succeeds { @is_lightest(transfer, result.slot()) }
 
   @finish_changes()
-  spec earlier = self
-  if transfer.address >= @devices.size { fail :bad_address }
-  if @devices[transfer.address] is not none { fail :already_joined }
+  @check_address(transfer.address)
+  if @devices[transfer.address].has_joined() { fail :already_joined }
 
-  slot = find_room(@loads, @config.budget, transfer, @checked_period(period), every_frame)
-  prove @is_lightest(transfer.address, slot)
-  descriptor = acquire_descriptor(edit @pool, edit @tree)
-  cue = Cue { version: @versions.next() }
-  granted = install(edit @tree, edit @loads, transfer, slot, descriptor, cue)
-  @devices[transfer.address] = Device { granted }
-  _ = @versions.publish()
-  proof other_devices_stay(earlier, @tree, @versions.latest, transfer.address)
-  granted.reservation
+  request = Request { transfer, period: @checked_period(period), replaced: none }
+  @switch(transfer.address, [false; 16], [request])
+  @granted(transfer)
 }
 
-// Gives the device at the transfer's address a new transfer and period. Its own old time counts as
-// free. If the change is refused, the old reservation goes on as it was.
+// Replaces the stream at the transfer's address and endpoint, and keeps the device's others. Its
+// own old time counts as free. If the change is refused, the old reservation goes on as it was.
 //
 // The change takes effect at a frame where an old period ends and a new one begins, so each period
-// has exactly one visit. Until then it's waiting: the device holds the longer of its two turns in
-// each frame, and can't change again. It stays in step with its old phase if there's room.
+// has exactly one visit. Until then it's waiting: the stream holds the longer of its two turns in
+// each frame, and the device can't change again. It stays in step with its old phase if there's
+// room.
 pub fn Timetable.change(edit self, transfer: Transfer, period: Int) -> Reservation fails Refusal
     uses hardware.Controller {
   claim if succeeds {
     @has_granted(result, transfer, period)
+      and @keeps_other_streams_of(old self, transfer)
       and (old self).reservation(transfer.address, transfer.endpoint) is some(previous)
       and @has_published(old self, level_of(max(previous.period, result.period)))
-      and @is_change_of(old self, transfer.address)
+      and @has_switched(old self, transfer.address)
   } else {
     Controller.publish never called and @versions.latest == old @versions.latest
   }
@@ -266,84 +274,46 @@ pub fn Timetable.change(edit self, transfer: Transfer, period: Int) -> Reservati
   }
 
   @finish_changes()
-  spec earlier = self
-  device = @device(transfer.address)
-  if @reservation(transfer.address, transfer.endpoint) is none { fail :not_joined }
-  new_period = @checked_period(period)
-  if device.outgoing is not none { fail :change_waiting }
+  @check_address(transfer.address)
+  previous = @reservation(transfer.address, transfer.endpoint) else fail :not_joined
+  request = Request { transfer, period: @checked_period(period), replaced: previous.slot() }
 
-  outgoing = device.granted
-  old_slot = outgoing.reservation.slot()
-  old_time = outgoing.reservation.transfer.time()
-  in_step = old_slot.widened_to(min(old_slot.period, new_period))
-
-  @loads.subtract(old_slot, old_time)
-  prove every frame in 0..@config.frames {
-    @config.budget - @loads.time_in(frame) == earlier.time_free(transfer.address, frame)
-  }
-
-  (slot, descriptor) = {
-    room = find_room(@loads, @config.budget, transfer, new_period, in_step)
-    (room, acquire_descriptor(edit @pool, edit @tree))
-  } catch refusal {
-    @loads.add(old_slot, old_time)
-    fail refusal
-  }
-
-  cue = Cue { version: @versions.next(), level: level_of(max(old_slot.period, new_period)) }
-  granted = install(edit @tree, edit @loads, transfer, slot, descriptor, cue)
-  if cue.level == 0 {
-    // No later edit can overtake this one, so its old time is free at once.
-    retire(edit @pool, edit @tree, outgoing, cue.version)
-    @devices[transfer.address] = Device { granted }
-    _ = @versions.publish()
-  } else {
-    @tree.hand_over(outgoing.descriptor, cue)
-    @loads.add_all(old_time_held(outgoing, granted))
-    @devices[transfer.address] = Device { granted, outgoing }
-    @versions.publish_waiting(cue.level, transfer.address)
-  }
-
-  // Each turn fits beside the other devices' time, so the longer of the two does.
-  prove every frame in 0..@config.frames { @loads.time_in(frame) <= @config.budget }
-  prove every frame in 0..@config.frames { @loads.time_in(frame) == time_reserved(@devices, frame) }
-  proof no_descriptor_is_shared(earlier, transfer.address)
-  proof other_devices_stay(earlier, @tree, @versions.latest, transfer.address)
-  granted.reservation
+  var kept = [true; 16]
+  kept[transfer.endpoint] = false
+  @switch(transfer.address, kept, [request])
+  @granted(transfer)
 }
 
-// Removes a device, and cancels its waiting change. Its time and its address can be given to
-// another at once. The controller may go on visiting it until the version that's returned has taken
-// effect, so keep its buffers until then.
+// Ends all of a device's streams in one frame, and cancels its waiting change or setting. Its time
+// and its address can be given to another at once. The controller may go on visiting it until the
+// version that's returned has taken effect, so keep its buffers until then.
 pub fn Timetable.leave(edit self, address: Address) -> Version fails Refusal
     uses hardware.Controller {
-  claim succeeds == (device_at(old @devices, address) is not none)
+  claim succeeds == (old self).has_streams(address)
   claim Controller.publish.calls.size == if succeeds { 1 } else { 0 }
   claim if succeeds { result == @versions.latest and @has_published(old self, 0) }
-  claim device_at(@devices, address) is none
+  claim not @has_streams(address) and awaited(@devices, address) is none
   claim every other: Address { other == address or @keeps_device_of(old self, other) }
   claim @has_caught_up(old self)
 
   // It cancels no change but the device's own, and not one that's known to have taken effect.
-  claim @versions.keeps_edits_of(
-    old @versions,
-    @unless_started(awaited(device_at(old @devices, address))),
-  )
+  claim @versions.keeps_edits_of(old @versions, @unless_started(awaited(old @devices, address)))
 
   @finish_changes()
-  spec earlier = self
-  Device { granted, outgoing } = @device(address)
-  if outgoing is some(booking) {
-    @loads.subtract_all(old_time_held(booking, granted))
-    retire(edit @pool, edit @tree, booking, @versions.next())
-    @versions.cancel(granted.cue())
+  @check_address(address)
+  if not @devices[address].has_joined() { fail :not_joined }
+
+  Device { steady, waiting } = replace(edit @devices[address], Device {})
+  @loads.subtract_all(turns_of(steady))
+  var ended = steady
+  if waiting is some(switch) {
+    @loads.subtract_all(switch.old_time)
+    @loads.subtract_all(turns_of(switch.incoming))
+    ended += switch.outgoing + switch.incoming
+    @versions.cancel(switch.cue)
   }
 
-  @loads.subtract(granted.reservation.slot(), granted.reservation.transfer.time())
-  retire(edit @pool, edit @tree, granted, @versions.next())
-  @devices[address] = none
-  proof other_devices_stay(earlier, @tree, @versions.latest + 1, address)
-  proof no_descriptor_is_shared(earlier, address)
+  retire(edit @pool, edit @tree, ended, @versions.next())
   @versions.publish()
 }
 
@@ -355,9 +325,7 @@ pub fn Timetable.reclaim(edit self) uses hardware.Controller {
   claim @has_caught_up(old self) and @versions.keeps_edits_of(old @versions, none)
 
   @finish_changes()
-  spec earlier = self
   @pool.reclaim(edit @tree)
-  proof other_devices_stay(earlier, @tree, @versions.latest, none)
 }
 
 pub fn Timetable.free_descriptors(self) -> Size { @pool.free }
@@ -374,8 +342,7 @@ pub fn Timetable.period_for(self, interval: Int) -> Period? {
 
 // The latest that the device was granted at this endpoint, even if that change is still waiting.
 pub fn Timetable.reservation(self, address: Address, endpoint: Endpoint = 0) -> Reservation? {
-  granted = (try (try @devices.get(address))).granted.reservation
-  if granted.transfer.endpoint == endpoint { granted } else { none }
+  (try @devices.get(address)).latest(endpoint)?.reservation
 }
 
 // The time that's reserved in each frame of the frame list, in nanoseconds. A change counts as
@@ -398,7 +365,12 @@ pub fn Timetable.has_taken_effect(self, version: Version) -> Bool uses hardware.
 // Takes back the old time and the old descriptor of each change that has taken effect.
 fn Timetable.finish_changes(edit self) {
   claim @has_only_finished(old self) and @versions.has_only_learned(old @versions)
-  claim every address: Address { @reservation(address) == (old self).reservation(address) }
+  claim every address: Address {
+    every endpoint: Endpoint {
+      @booking(address, endpoint) == (old self).booking(address, endpoint)
+    }
+  }
+
   claim every cue: Cue {
     @versions.waiter(cue) is none
       or (versions.is_ahead(cue) and not cue.has_come(@versions.started))
@@ -416,31 +388,78 @@ fn Timetable.finish_changes(edit self) {
 }
 
 fn Timetable.finish_change(edit self, address: Address) {
-  proved require awaited(device_at(@devices, address)) is some(cue)
-    and cue.has_come(@versions.started)
+  proved require awaited(@devices, address) is some(cue) and cue.has_come(@versions.started)
   claim @has_only_finished(old self)
   claim every cue: Cue {
     @versions.waiter(cue) is none or (old @versions).waiter(cue) is not none
   }
 
-  some(Device { granted, outgoing: some(outgoing) }) = @devices[address] else {
-    panic("a device whose change is waiting has both bookings")
-  }
-
-  @loads.subtract_all(old_time_held(outgoing, granted))
-  @pool.retire_replaced(outgoing.descriptor, outgoing.reservation.slot())
-  @versions.end_wait(granted.cue())
-  @devices[address] = Device { granted }
+  switch =
+    @devices[address].waiting.take() else panic("a device that's listed as waiting has a switch")
+  @loads.subtract_all(switch.old_time)
+  retire_replaced(edit @pool, switch.outgoing)
+  @versions.end_wait(switch.cue)
+  @devices[address].steady += switch.incoming
 }
 
-fn Timetable.device(self, address: Address) -> Device fails Refusal {
+// Keeps a device's streams at these endpoints, and swaps all its others for the requests in one
+// edit. The requests are placed in the order given.
+fn Timetable.switch(edit self, address: Address, kept: EndpointSet, requests: [Request])
+    fails Refusal {
+  if @devices[address].waiting is not none { fail :change_waiting }
+
+  outgoing = @devices[address].steady.filter(each => not kept[each.endpoint()])
+  old_turns = turns_of(outgoing)
+  var new_turns = List<Turn>()
+  @loads.subtract_all(old_turns)
+  {
+    place(edit @loads, edit new_turns, @config.budget, requests)
+    find_descriptors(edit @pool, edit @tree, requests.size)
+  } catch refusal {
+    @loads.subtract_all(new_turns)
+    @loads.add_all(old_turns)
+    fail refusal
+  }
+
+  cue = Cue { version: @versions.next(), level: level_of(common_period(requests)) }
+  incoming = install(edit @pool, edit @tree, requests, new_turns, cue)
+  @devices[address].steady.retain(each => kept[each.endpoint()])
+  if cue.level == 0 {
+    // No later edit can overtake this one, so its old time is free at once.
+    retire(edit @pool, edit @tree, outgoing, cue.version)
+    @devices[address].steady += incoming
+    _ = @versions.publish()
+  } else {
+    hand_over(edit @tree, outgoing, cue)
+    old_time = turns.excess(old_turns, new_turns)
+    @loads.add_all(old_time)
+    @devices[address].waiting = Switch { cue, outgoing, incoming, old_time }
+    @versions.publish_waiting(cue.level, address)
+  }
+}
+
+fn Timetable.granted(self, transfer: Transfer) -> Reservation {
+  @reservation(transfer.address, transfer.endpoint) else panic("the stream has just been granted")
+}
+
+fn Timetable.check_address(self, address: Address) fails Refusal {
   if address >= @devices.size { fail :bad_address }
-  @devices[address] else fail :not_joined
 }
 
 fn Timetable.checked_period(self, period: Int) -> Period fails Refusal {
   if period > @config.frames { fail :bad_period }
   Period.of(period) else fail :bad_period
+}
+
+// Gives each request its time, one after another, and lists their turns in `placed`. If one finds
+// no room, those before it keep their time.
+fn place(edit loads: Loads, edit placed: List<Turn>, budget: FrameTime, requests: [Request])
+    fails Refusal {
+  for request in requests {
+    slot = find_room(loads, budget, request.transfer, request.period, request.preferred())
+    loads.add(slot, request.transfer.time())
+    placed.push(Turn { slot, time: request.transfer.time() })
+  }
 }
 
 // Picks the lightest slot within the preferred branch, or the lightest of all if that has no room.
@@ -504,73 +523,7 @@ fn shortage_of(loads: Loads, budget: FrameTime, endpoint: Endpoint, needed: Int)
   Shortage { endpoint, needed, frames }
 }
 
-fn acquire_descriptor(edit pool: Pool, edit tree: Tree) -> Descriptor fails Refusal {
-  proved require tree.is_sound() and pool.agrees_with(tree)
-  claim tree.is_sound() and pool.agrees_with(tree) and tree.has_only_unlinked(old tree)
-  claim if succeeds { tree.home(result) is none and not pool.has(result) }
-  claim pool.keeps_removals_of(old pool, tree) and pool.has_noted_frame(old pool)
-  claim pool.size() == (old pool).size() - if succeeds { 1 } else { 0 }
-  claim every each: Descriptor {
-    tree.home(each) == (old tree).home(each)
-      or ((old pool).removal_of(each) is some(removal) and versions.is_running(removal.until, 0))
-  }
-
-  claim if succeeds { (old pool).is_out_of_reach(result) }
-  claim every each: Descriptor { not pool.is_free(each) or (old pool).is_out_of_reach(each) }
-  claim if fails refusal { refusal is :no_descriptor and pool.free == 0 }
-
+fn find_descriptors(edit pool: Pool, edit tree: Tree, count: Size) fails Refusal {
   pool.reclaim(edit tree)
-  pool.acquire() else fail :no_descriptor
-}
-
-// Gives a device its time, and a descriptor that begins at the cue.
-fn install(
-  edit tree: Tree,
-  edit loads: Loads,
-  transfer: Transfer,
-  slot: Slot,
-  descriptor: Descriptor,
-  cue: Cue,
-) -> Booking {
-  proved require tree.is_sound() and tree.home(descriptor) is none
-  claim tree.is_sound() and tree.keeps_all_but(old tree, descriptor)
-  claim result.descriptor == descriptor and result.level == cue.level
-  claim result.is_in(tree, no_handover)
-  claim result.reservation
-    == Reservation { transfer, period: slot.period, phase: slot.phase, version: cue.version }
-  claim every frame in 0..loads.frames {
-    loads.time_in(frame) == (old loads).time_in(frame) + result.reservation.time_in(frame)
-  }
-
-  tree.install(descriptor, slot, transfer, cue)
-  loads.add(slot, transfer.time())
-
-  Cue { version, level } = cue
-  reservation = Reservation { transfer, period: slot.period, phase: slot.phase, version }
-  Booking { reservation, descriptor, level }
-}
-
-// Ends a booking's descriptor, as of the version `until`.
-fn retire(edit pool: Pool, edit tree: Tree, booking: Booking, until: Version) {
-  proved require tree.is_sound()
-    and pool.agrees_with(tree)
-    and tree.home(booking.descriptor) == booking.reservation.slot()
-    and pool.removal_of(booking.descriptor) is none
-  claim tree.is_sound() and pool.agrees_with(tree)
-  claim tree.keeps_all_but(old tree, booking.descriptor)
-  claim tree.home(booking.descriptor) == (old tree).home(booking.descriptor)
-  claim tree.contents(booking.descriptor)
-    == Contents { ..(old tree).contents(booking.descriptor), until }
-  claim pool.has_gained(
-    Removal { descriptor: booking.descriptor, slot: booking.reservation.slot(), until },
-    old pool,
-  )
-
-  tree.end(booking.descriptor, until)
-  pool.retire(Removal { descriptor: booking.descriptor, slot: booking.reservation.slot(), until })
-}
-
-// What raises a device's time in each frame from its granted turn to the longer of its two turns.
-fn old_time_held(outgoing: Booking, granted: Booking) -> List<Turn> {
-  turns.excess([outgoing.turn()], [granted.turn()])
+  if pool.free < count { fail :no_descriptor }
 }
