@@ -48,11 +48,18 @@ pub data Config {
 // The size of the memory that the driver and the controller share.
 pub fn Config.memory_words(self) -> Size { @frames + descriptor_words * Int(@descriptors) }
 
+// The period is in frames. A device's *setting* is all of its streams.
+pub data Stream { transfer: Transfer, period: Int }
+
 // The stream is visited in the frames whose number leaves `phase` when it's divided by `period`,
 // once `version` has taken effect.
 pub data Reservation { transfer: Transfer, period: Period, phase: Size, version: Version }
 
 fn Reservation.slot(self) -> Slot { Slot { period: @period, phase: @phase } }
+
+// A setting's reservations, in the order of its streams, and the version that switches to them. The
+// reservation of a stream that was kept has its earlier version.
+pub data Grant { reservations: List<Reservation>, version: Version }
 
 // `free` is what's left of the frame's budget, in nanoseconds.
 pub data FullFrame { frame: Size, free: Int }
@@ -69,6 +76,7 @@ pub type Refusal =
   | already_joined
   | not_joined
   | change_waiting
+  | bad_setting
 
 Refusal is Shown {
   fn text(self) -> Text {
@@ -81,6 +89,7 @@ Refusal is Shown {
       :already_joined => "a device with that address has already joined"
       :not_joined => "no device with that address has joined"
       :change_waiting => "the device's last change hasn't taken effect yet"
+      :bad_setting => "the setting has no streams, more than one address, or an endpoint twice"
     }
   }
 }
@@ -113,6 +122,11 @@ fn common_period(requests: [Request]) -> Period {
   }
 
   longest
+}
+
+// Period 1 is placed first, as it has no choice of phase. Then longer turns go before shorter ones.
+fn Request.rank(self) -> (Bool, Int, Endpoint) {
+  (@period > 1, -@transfer.time(), @transfer.endpoint)
 }
 
 // Whether each endpoint is in the set.
@@ -284,6 +298,24 @@ pub fn Timetable.change(edit self, transfer: Transfer, period: Int) -> Reservati
   @granted(transfer)
 }
 
+// Gives a new or joined device its whole setting. A stream that matches its endpoint's latest grant
+// is kept as it is. The others are placed one at a time, as a change or a join would place them,
+// and the old time of those that are replaced or left out counts as free. If the setting is
+// refused, all of the old one goes on as it was.
+//
+// It all takes effect in one frame, which is a multiple of the old and new periods of each replaced
+// stream. Until then it's waiting, as a change is, and the device holds the larger of its two
+// totals in each frame.
+pub fn Timetable.configure(edit self, streams: [Stream]) -> Grant fails Refusal
+    uses hardware.Controller {
+  @finish_changes()
+  address = address_of(streams) else fail :bad_setting
+  @check_address(address)
+  (kept, requests) = @differences(streams)
+  @switch(address, kept, requests)
+  Grant { reservations: streams.map(each => @granted(each.transfer)), version: @versions.latest }
+}
+
 // Ends all of a device's streams in one frame, and cancels its waiting change or setting. Its time
 // and its address can be given to another at once. The controller may go on visiting it until the
 // version that's returned has taken effect, so keep its buffers until then.
@@ -400,6 +432,35 @@ fn Timetable.finish_change(edit self, address: Address) {
   retire_replaced(edit @pool, switch.outgoing)
   @versions.end_wait(switch.cue)
   @devices[address].steady += switch.incoming
+}
+
+// The device that a setting is for. It's none if the streams don't make up a setting.
+fn address_of(streams: [Stream]) -> Address? {
+  address = (try streams.first()).transfer.address
+  var seen: EndpointSet = [false; 16]
+  for stream in streams {
+    if stream.transfer.address != address or seen[stream.transfer.endpoint] { return none }
+    seen[stream.transfer.endpoint] = true
+  }
+
+  address
+}
+
+// Finds the endpoints that a setting keeps, and puts its other streams in the order of placing.
+fn Timetable.differences(self, streams: [Stream]) -> (EndpointSet, List<Request>) fails Refusal {
+  var kept = [false; 16], requests = List<Request>()
+  for stream in streams {
+    (transfer, period) = (stream.transfer, @checked_period(stream.period))
+    previous = @reservation(transfer.address, transfer.endpoint)
+    if previous?.transfer == transfer and previous?.period == period {
+      kept[transfer.endpoint] = true
+    } else {
+      requests.push(Request { transfer, period, replaced: previous?.slot() })
+    }
+  }
+
+  requests.sort_by(request => request.rank())
+  (kept, requests)
 }
 
 // Keeps a device's streams at these endpoints, and swaps all its others for the requests in one

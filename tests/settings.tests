@@ -1,0 +1,237 @@
+// Devices that have several streams, and switch them all at once. Every call here is made between
+// frames.
+
+import ../hardware { Controller }
+import ../simulator { Frame, Simulator }
+import ../timetable {
+  Address, Config, Endpoint, FullFrame, Grant, Refusal, Shortage, Stream, Timetable, Transfer,
+}
+
+with Controller = Simulator.new(Config {}.memory_words())
+
+const short = Config { frames: 8 }
+
+// A turn takes 9,000 ns, and 780 more for each byte.
+fn moving(address: Address, endpoint: Endpoint, bytes: u16) -> Transfer {
+  Transfer { address, endpoint, speed: :full, bytes }
+}
+
+// Each stream is given as its endpoint, its bytes and its period.
+fn setting(address: Address, streams: [(Endpoint, u16, Int)]) -> List<Stream> {
+  streams.map(((endpoint, bytes, period)) => {
+    Stream { transfer: moving(address, endpoint, bytes), period }
+  })
+}
+
+fn phases(grant: Grant) -> List<Int> { grant.reservations.map(each => each.phase) }
+
+// Runs the controller until it has finished the frame with this number.
+fn run_through(last: u64) -> List<Frame> {
+  var frames = List<Frame>()
+  while Controller.frame() <= last { frames.push(Controller.run_frame()) }
+  frames
+}
+
+// The frame and the bytes of each of a stream's visits.
+fn visits(frames: [Frame], address: Address, endpoint: Endpoint) -> List<(Int, Int)> {
+  frames.flat_map(frame => {
+    own = frame.transfers.filter(each => each.address == address and each.endpoint == endpoint)
+    own.map(each => (frame.number, Int(each.bytes)))
+  })
+}
+
+fn in_each_frame(first: Int, last: Int, bytes: Int) -> List<(Int, Int)> {
+  List.filled_by(last - first + 1, n => (first + n, bytes))
+}
+
+fn even_and_odd(even: Int, odd: Int) -> List<Int> {
+  List.filled_by(8, frame => if frame % 2 == 0 { even } else { odd })
+}
+
+// The refusal of a stream for which each frame has this much free, and none has enough.
+fn all_full(endpoint: Endpoint, needed: Int, free: [Int]) -> Refusal {
+  frames = List.filled_by(8, frame => FullFrame { frame, free: free[frame] })
+  :too_full(Shortage { endpoint, needed, frames })
+}
+
+// A bus that has run frame 0, with a camera as device 1.
+fn camera_bus(config: Config = short) -> Timetable {
+  var bus = Timetable.new(config)
+  expect phases(bus.configure(setting(1, [(1, 900, 2), (2, 100, 1)]))) == [0, 0]
+  expect Controller.run_frame().transfers == [moving(1, 1, 900), moving(1, 2, 100)]
+  bus
+}
+
+test "a setting switches in one frame, and holds the larger total until then" {
+  var bus = camera_bus()
+  grant = bus.configure(setting(1, [(1, 500, 2), (2, 400, 1)]))
+  expect phases(grant) == [0, 0]
+  expect bus.frame_times() == even_and_odd(798_000, 321_000)
+
+  frames = [0, 2, 4, 6].map(frame => FullFrame { frame, free: 102_000 })
+  refusal = Refusal.too_full(Shortage { endpoint: 0, needed: 165_000, frames })
+  expect bus.join(moving(2, 0, 200), 1) fails refusal
+
+  expect Controller.run_frame().transfers == [moving(1, 2, 100)]
+  expect not bus.has_taken_effect(grant.version)
+  expect Controller.run_frame().transfers == [moving(1, 1, 500), moving(1, 2, 400)]
+  expect bus.has_taken_effect(grant.version)
+  expect Controller.run_frame().transfers == [moving(1, 2, 400)]
+  expect bus.join(moving(2, 0, 200), 1) succeeds
+  expect bus.frame_times() == even_and_odd(885_000, 486_000)
+}
+
+test "a setting that's too full names the first stream with no room, and takes nothing" {
+  var bus = camera_bus()
+  refusal = all_full(1, 633_000, even_and_odd(579_000, 579_000))
+  expect bus.configure(setting(1, [(1, 800, 2), (2, 400, 1)])) fails refusal
+  expect "{refusal}"
+    == "endpoint 1: a turn takes 633,000 ns, and these frames are too full: 0, 1, 2, 3, 4, 5, 6, 7"
+
+  second = setting(2, [(1, 100, 1), (2, 1000, 2)])
+  expect bus.configure(second) fails all_full(2, 789_000, even_and_odd(15_000, 726_000))
+  expect bus.reservation(2, 1) is none and bus.reservation(2, 2) is none
+  expect bus.free_descriptors() == 254 and bus.frame_times() == even_and_odd(798_000, 87_000)
+  expect Controller.publish.calls.size == 1
+  for _ in 0..8 {
+    expect Controller.run_frame().transfers == [moving(1, 2, 100)]
+    expect Controller.run_frame().transfers == [moving(1, 1, 900), moving(1, 2, 100)]
+  }
+}
+
+test "added and dropped streams switch with a replaced one, and a kept one delays nothing" {
+  var bus = Timetable.new()
+  first = bus.configure(setting(1, [(1, 512, 2), (3, 8, 1024), (4, 32, 1)]))
+  expect phases(first) == [0, 1, 0]
+  var frames = run_through(0)
+  second = bus.configure(setting(1, [(1, 768, 4), (2, 96, 1), (3, 8, 1024)]))
+  expect phases(second) == [0, 0, 1]
+  expect second.reservations[2] == first.reservations[1]
+  expect bus.reservation(1, 3)?.version == first.version and bus.free_descriptors() == 251
+
+  frames += run_through(1025)
+  expect visits(frames[..12], 1, 1) == [(0, 512), (2, 512), (4, 768), (8, 768)]
+  expect visits(frames, 1, 4) == in_each_frame(0, 3, 32)
+  expect visits(frames, 1, 2) == in_each_frame(4, 1025, 96)
+  expect visits(frames, 1, 3) == [(1, 8), (1025, 8)]
+}
+
+test "longer turns are placed first, then lower endpoints, and the same setting changes nothing" {
+  var bus = Timetable.new(short)
+  streams = setting(1, [(4, 300, 4), (15, 500, 2), (2, 300, 4), (3, 700, 4)])
+  first = bus.configure(streams)
+  expect phases(first) == [2, 1, 2, 0]
+  expect phases(bus.configure(setting(2, [(7, 100, 4), (5, 100, 4)]))) == [3, 1]
+  expect bus.frame_times() == List.filled_by(8, n => if n % 4 == 0 { 555_000 } else { 486_000 })
+
+  _ = run_through(0)
+  again = bus.configure(streams)
+  expect again.reservations == first.reservations and bus.free_descriptors() == 250
+  expect not bus.has_taken_effect(again.version)
+  _ = run_through(1)
+  expect bus.has_taken_effect(again.version)
+}
+
+test "a setting that only adds and drops never waits, and its old time is free at once" {
+  var bus = Timetable.new(short)
+  expect phases(bus.configure(setting(1, [(1, 1000, 4), (2, 8, 8)]))) == [0, 2]
+  var frames = run_through(0)
+  expect phases(bus.configure(setting(1, [(2, 8, 8), (3, 100, 2)]))) == [2, 1]
+  _ = bus.join(moving(2, 0, 1000), 1)
+
+  frames += run_through(16)
+  expect visits(frames, 2, 0) == in_each_frame(1, 16, 1000)
+  expect visits(frames, 1, 1) == [(0, 1000)]
+  expect visits(frames, 1, 2) == [(2, 8), (10, 8)]
+  expect visits(frames, 1, 3) == List.filled_by(8, n => (2 * n + 1, 100))
+}
+
+test "a change keeps the other streams, and a leave ends them all and cancels a setting" {
+  var bus = camera_bus()
+  streams = setting(1, [(1, 500, 2), (2, 400, 1)])
+  _ = bus.change(moving(1, 1, 500), 8)
+  expect bus.change(moving(1, 2, 50), 1) fails :change_waiting
+  expect bus.configure(streams) fails :change_waiting
+  expect bus.change(moving(1, 0, 50), 1) fails :not_joined
+  expect bus.join(moving(1, 0, 50), 1) fails :already_joined
+
+  frames = run_through(8)
+  expect visits(frames, 1, 1) == [(2, 900), (4, 900), (6, 900), (8, 500)]
+  expect visits(frames, 1, 2) == in_each_frame(1, 8, 100)
+
+  cancelled = bus.configure(streams).version
+  _ = bus.leave(1)
+  _ = bus.join(moving(1, 0, 1023), 1)
+  expect not bus.has_taken_effect(cancelled)
+  for now in 9..=17 {
+    expect Controller.run_frame().transfers == [moving(1, 0, 1023)]
+    expect bus.has_taken_effect(cancelled)
+    bus.reclaim()
+    if now == 11 { expect bus.free_descriptors() == 255 }
+  }
+}
+
+test "a setting needs a descriptor for each stream that it replaces or adds" {
+  var bus = camera_bus(Config { ..short, descriptors: 3 })
+  expect bus.configure(setting(1, [(1, 800, 2), (2, 400, 1)])) fails :too_full(_)
+  expect bus.configure(setting(1, [(1, 500, 2), (2, 400, 1)])) fails :no_descriptor
+  expect bus.free_descriptors() == 1 and bus.frame_times() == even_and_odd(798_000, 87_000)
+
+  _ = bus.configure(setting(1, [(1, 500, 2), (2, 100, 1)]))
+  frames = run_through(6)
+  expect visits(frames, 1, 1) == [(2, 500), (4, 500), (6, 500)]
+  expect visits(frames, 1, 2) == in_each_frame(1, 6, 100)
+}
+
+test "a setting is checked as a whole, then its address, and then all its periods" {
+  var bus = Timetable.new(short)
+  expect bus.configure([]) fails :bad_setting
+  expect bus.configure(setting(1, [(1, 8, 8)]) + setting(2, [(2, 8, 8)])) fails :bad_setting
+  expect bus.configure(setting(128, [(1, 8, 3), (1, 8, 3)])) fails :bad_setting
+  expect bus.configure(setting(128, [(1, 8, 3)])) fails :bad_address
+  expect bus.configure(setting(1, [(1, 2000, 1), (2, 8, 3)])) fails :bad_period
+}
+
+test "a device can use all 16 endpoints" {
+  var bus = Timetable.new(short)
+  streams = List.filled_by(16, n => Stream { transfer: moving(1, Endpoint(n), 8), period: 8 })
+  expect phases(bus.configure(streams)) == [0, 4, 2, 6, 1, 5, 3, 7, 0, 4, 2, 6, 1, 5, 3, 7]
+  expect bus.frame_times() == List.filled(8, 30_480)
+  expect run_through(7).all(frame => frame.time() == 30_480)
+}
+
+test "while a setting waits, the other calls go by that setting" {
+  var bus = camera_bus()
+  streams = setting(1, [(1, 500, 8), (3, 100, 1)])
+  grant = bus.configure(streams)
+  expect bus.reservation(1, 2) is none and bus.reservation(1, 3) == grant.reservations[1]
+  expect bus.change(moving(1, 2, 100), 1) fails :not_joined
+  expect bus.change(moving(1, 3, 100), 1) fails :change_waiting
+  expect bus.join(moving(1, 0, 100), 1) fails :already_joined
+  expect bus.configure(streams) fails :change_waiting
+  expect bus.configure(setting(1, [(1, 2000, 1)])) fails :change_waiting
+  expect bus.configure(setting(1, [(1, 8, 3)])) fails :bad_period
+}
+
+test "a setting that replaces only period 1 with period 1 never waits" {
+  var bus = camera_bus()
+  _ = bus.configure(setting(1, [(2, 50, 1), (3, 8, 8)]))
+  _ = bus.configure(setting(1, [(2, 60, 1)]))
+  _ = bus.join(moving(2, 0, 1000), 1)
+  expect run_through(8).all(frame => frame.transfers == [moving(1, 2, 60), moving(2, 0, 1000)])
+}
+
+test "dropping a stream needs no descriptor" {
+  var bus = camera_bus(Config { ..short, descriptors: 2 })
+  _ = bus.configure(setting(1, [(2, 100, 1)]))
+  expect run_through(8).all(frame => frame.transfers == [moving(1, 2, 100)])
+}
+
+test "even a bad setting frees the old time of one that has taken effect" {
+  var bus = camera_bus()
+  _ = bus.configure(setting(1, [(1, 100, 2)]))
+  _ = run_through(2)
+  expect bus.frame_times() == even_and_odd(798_000, 87_000)
+  expect bus.configure([]) fails :bad_setting
+  expect bus.frame_times() == even_and_odd(87_000, 0)
+}
