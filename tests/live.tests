@@ -5,21 +5,22 @@ import random
 import ../hardware { Controller }
 import ../simulator
 import ../timetable {
-  Config, FullFrame, Refusal, Reservation, Shortage, Timetable, Transfer, Version,
+  Config, Endpoint, FullFrame, Grant, Refusal, Reservation, Shortage, Stream, Timetable, Transfer,
+  Version,
 }
 import ./restless { Pace, Restless }
 
 // Each run provides its own. This one only tells the helpers below which fake the port has.
 with Controller = Restless.new(0, 1, :steady, 0)
 
-// A reservation, and the frames in which it has to run. `admission` tells a device from one that
-// had the same address earlier.
+// A reservation, and the frames in which it has to run. `admission` tells a stream from one that
+// had the same address and endpoint earlier, and was dropped or left.
 data Stint {
   admission: Int,
   reservation: Reservation,
   from: Int,
   until: Int = Int.max_value(),
-  // The longer period of the change that ends it.
+  // The edit that ends it takes effect at a multiple of this.
   alignment: Int = 1,
   holds_time: Bool = true,
   descriptor: Recovery = :in_use,
@@ -33,6 +34,8 @@ type Recovery = in_use | removed_in(Int) | reclaimed_in(Int) | back
 type Model {
   config: Config,
   stints: List<Stint> = [],
+  // What each device had before its latest grant.
+  old_settings: Map<u16, List<Stint>> = Map(),
   // For each version, the frame in which its edit takes effect.
   starts: List<Int> = [-1],
 }
@@ -43,28 +46,37 @@ fn is_due(reservation: Reservation, frame: Int) -> Bool {
 
 fn Stint.address(self) -> u16 { @reservation.transfer.address }
 
-// Where the device's latest grant is, unless it has left.
-fn Model.find(self, address: u16) -> Int? {
-  @stints.find_where(stint => stint.address() == address and stint.descriptor is :in_use)
+fn stream_of(transfer: Transfer) -> (u16, Endpoint) { (transfer.address, transfer.endpoint) }
+
+// The stints of a device's latest setting, unless it has left.
+fn Model.setting(self, address: u16) -> List<Stint> {
+  @stints.filter(stint => stint.address() == address and stint.descriptor is :in_use)
+}
+
+fn at_endpoint(setting: [Stint], endpoint: Endpoint) -> Stint? {
+  setting.first_where(stint => stint.reservation.transfer.endpoint == endpoint)
+}
+
+fn add_turn(edit times: [Int], reservation: Reservation) {
+  time = reservation.transfer.time()
+  for frame in reservation.phase..times.size by reservation.period { times[frame] += time }
 }
 
 // The time in each frame, leaving out the device at this address. Each other device holds the
-// longest of its turns there.
+// larger of its latest setting's total and, while that waits, its old one's.
 fn Model.times_without(self, address: u16?) -> List<Int> {
-  held = @stints.filter(stint => stint.holds_time and stint.address() != address)
-  devices = held.group_by(stint => stint.address()).values()
-  List.filled_by(@config.frames, frame => devices.sum(own => longest_turn(own, frame)))
-}
+  var times = List.filled(@config.frames, 0)
+  for other in u16(0)..u16(@config.addresses) {
+    if other == address { continue }
+    var with_old = copy times
+    for stint in @setting(other) { add_turn(edit times, stint.reservation) }
+    if not @is_waiting(other) { continue }
 
-fn longest_turn(stints: [Stint], frame: Int) -> Int {
-  var longest = 0
-  for stint in stints {
-    if is_due(stint.reservation, frame) {
-      longest = max(longest, stint.reservation.transfer.time())
-    }
+    for stint in @old_settings[other] { add_turn(edit with_old, stint.reservation) }
+    for frame, time in with_old { times[frame] = max(times[frame], time) }
   }
 
-  longest
+  times
 }
 
 // Follows a call that was made when the next frame was `called_before`. It has to have freed the
@@ -78,7 +90,9 @@ fn Model.finish_changes(edit self, called_before: Int) {
 }
 
 fn Model.is_waiting(self, address: u16) -> Bool {
-  @stints.count(stint => stint.holds_time and stint.address() == address) > 1
+  @stints.any(
+    stint => stint.holds_time and stint.address() == address and stint.descriptor is not :in_use
+  )
 }
 
 fn busiest(times: [Int], period: Int, phase: Int) -> Int {
@@ -87,34 +101,64 @@ fn busiest(times: [Int], period: Int, phase: Int) -> Int {
   most
 }
 
-// The phases that a request may be given: the lightest that have room, and are in step if any are.
-fn Model.best_phases(self, transfer: Transfer, period: Int) -> List<Int> {
-  times = @times_without(transfer.address)
+// The lightest phase that has room, and is in step with the replaced stream if any such is.
+fn Model.best_phase(self, times: [Int], stream: Stream, replaced: Reservation?) -> Int? {
+  Stream { transfer, period } = stream
   var phases = List.filled_by(period, phase => phase)
   phases.retain(phase => busiest(times, period, phase) + transfer.time() <= @config.budget)
-  if @find(transfer.address) is some(at) {
-    before = @stints[at].reservation
+  if replaced is some(before) {
     shorter = min(period, before.period)
     in_step = phases.filter(phase => phase % shorter == before.phase % shorter)
     if not in_step.is_empty() { phases = in_step }
   }
 
-  least = phases.map(phase => busiest(times, period, phase)).min()
-  phases.filter(phase => busiest(times, period, phase) == least)
+  phases.min_by(phase => (busiest(times, period, phase), tie_rank(phase)))
 }
 
 // Ties go in the order 0, 4, 2, 6, 1 and so on, which is that of the phases' bits read backward.
 fn tie_rank(phase: Int) -> u32 { u32(phase).reverse_bits() }
 
-fn Model.shortage(self, transfer: Transfer) -> Shortage {
+fn Model.shortage(self, times: [Int], transfer: Transfer) -> Shortage {
   var frames = List<FullFrame>()
-  for frame, time in @times_without(transfer.address) {
+  for frame, time in times {
     if time + transfer.time() > @config.budget {
       frames.push(FullFrame { frame, free: @config.budget - time })
     }
   }
 
-  Shortage { needed: transfer.time(), frames }
+  Shortage { endpoint: transfer.endpoint, needed: transfer.time(), frames }
+}
+
+// What a device should be told if it asks for this setting. A change is a setting too, but its
+// stream is replaced even by an equal one. This leaves out the need for descriptors.
+fn Model.plan(self, streams: [Stream], changed: Endpoint?) -> Grant fails Refusal {
+  address = streams[0].transfer.address
+  if @is_waiting(address) { fail :change_waiting }
+
+  (before, version) = (@setting(address), u64(@starts.size))
+  var times = @times_without(address), granted = Map<Endpoint, Reservation>()
+  for stint in before {
+    Reservation { transfer, period, .. } = stint.reservation
+    if streams.has(Stream { transfer, period }) and transfer.endpoint != changed {
+      granted[transfer.endpoint] = stint.reservation
+      add_turn(edit times, stint.reservation)
+    }
+  }
+
+  // Each sort is stable, so the last counts for most.
+  var rest = streams.filter(each => not granted.has(each.transfer.endpoint))
+  rest.sort_by(each => each.transfer.endpoint)
+  rest.sort_with((a, b) => a.transfer.time() > b.transfer.time())
+  rest.sort_by(each => min(each.period, 2))
+  for stream in rest {
+    Stream { transfer, period } = stream
+    replaced = at_endpoint(before, transfer.endpoint)?.reservation
+    phase = @best_phase(times, stream, replaced) else fail :too_full(@shortage(times, transfer))
+    granted[transfer.endpoint] = Reservation { transfer, period, phase, version }
+    add_turn(edit times, granted[transfer.endpoint])
+  }
+
+  Grant { reservations: streams.map(each => granted[each.transfer.endpoint]), version }
 }
 
 // Records an edit whose call has just returned, and gives the frame in which it takes effect. It
@@ -126,52 +170,84 @@ fn Model.record(edit self, version: Version, alignment: Int = 1) -> Int {
   start
 }
 
-// Has the device join, or change if it has joined already.
-fn request(edit bus: Timetable, edit model: Model, transfer: Transfer, period: Int) {
-  known = model.find(transfer.address)
+// Follows a grant whose call has just returned.
+fn Model.switch(edit self, address: u16, grant: Grant) {
+  before = @setting(address)
+  fresh = grant.reservations.filter(each => each.version == grant.version)
+  var alignment = 1
+  for reservation in fresh {
+    if at_endpoint(before, reservation.transfer.endpoint) is some(replaced) {
+      alignment = max(alignment, max(replaced.reservation.period, reservation.period))
+    }
+  }
+
+  from = @record(grant.version, alignment)
+  for edit stint in @stints {
+    if before.has(stint) and not grant.reservations.has(stint.reservation) {
+      stint = Stint {
+        ..stint,
+        until: from,
+        alignment,
+        holds_time: alignment > 1,
+        descriptor: :removed_in(from),
+      }
+    }
+  }
+
+  for reservation in fresh {
+    admission = at_endpoint(before, reservation.transfer.endpoint)?.admission else @stints.size
+    @stints.push(Stint { admission, reservation, from })
+  }
+
+  @old_settings[address] = before
+}
+
+// Makes a call that asks for this setting, and compares its answer with the model's.
+fn request(
+  edit bus: Timetable,
+  edit model: Model,
+  streams: [Stream],
+  changed: Endpoint?,
+  call: fn(edit Timetable) -> Grant fails Refusal,
+) {
   next_frame = Controller.next_frame()
-  reservation = {
-    if known is none { bus.join(transfer, period) } else { bus.change(transfer, period) }
-  } catch refusal {
+  grant = call(edit bus) catch refusal {
     model.finish_changes(next_frame)
-    if model.is_waiting(transfer.address) {
-      expect refusal is :change_waiting
-    } else if model.best_phases(transfer, period).is_empty() {
-      expect refusal == Refusal.too_full(model.shortage(transfer))
-    } else {
-      expect refusal is :no_descriptor and bus.free_descriptors() == 0
+    planned = model.plan(streams, changed) catch reason {
+      expect refusal == reason
+      return
     }
 
+    needed = planned.reservations.count(each => each.version == planned.version)
+    expect refusal is :no_descriptor and bus.free_descriptors() < needed
     return
   }
 
   model.finish_changes(next_frame)
-  phases = model.best_phases(transfer, period)
-  expect not model.is_waiting(transfer.address)
-  expect reservation.transfer == transfer and reservation.period == period
-  expect reservation.phase == phases.min_by(phase => tie_rank(phase))
-  if known is some(at) {
-    earlier = model.stints[at]
-    alignment = max(earlier.reservation.period, period)
-    from = model.record(reservation.version, alignment)
-    model.stints[at] = Stint {
-      ..earlier,
-      until: from,
-      alignment,
-      holds_time: alignment > 1,
-      descriptor: :removed_in(from),
+  expect grant == model.plan(streams, changed)
+  model.switch(streams[0].transfer.address, grant)
+}
+
+// Has the device join, or change one of its streams if it has joined already.
+fn join_or_change(edit bus: Timetable, edit model: Model, stream: Stream) {
+  Stream { transfer, period } = stream
+  before = model.setting(transfer.address).map(stint => stint.reservation)
+  others = before.filter(each => each.transfer.endpoint != transfer.endpoint)
+  streams = others.map(each => Stream { transfer: each.transfer, period: each.period }) + [stream]
+  request(edit bus, edit model, streams, transfer.endpoint, (edit driver) => {
+    granted = if before.is_empty() {
+      driver.join(transfer, period)
+    } else {
+      driver.change(transfer, period)
     }
 
-    model.stints.push(Stint { admission: earlier.admission, reservation, from })
-  } else {
-    from = model.record(reservation.version)
-    model.stints.push(Stint { admission: model.stints.size, reservation, from })
-  }
+    Grant { reservations: others + [granted], version: granted.version }
+  })
 }
 
 fn leave(edit bus: Timetable, edit model: Model, address: u16) {
   next_frame = Controller.next_frame()
-  if model.find(address) is none {
+  if model.setting(address).is_empty() {
     expect bus.leave(address) fails :not_joined
     model.finish_changes(next_frame)
     return
@@ -205,19 +281,60 @@ fn reclaim(edit bus: Timetable, edit model: Model) {
   expect bus.free_descriptors() >= Int(model.config.descriptors) - out
 }
 
-fn random_transfer(edit rng: random.Rng, address: u16) -> Transfer {
-  hubs = u8(rng.below(3))
-  match rng.below(3) {
-    0 => Transfer { address, speed: :low, bytes: u16(rng.below(9)), hubs }
-    1 => Transfer { address, speed: :full, bytes: u16(rng.below(1024)), hubs }
-    else => Transfer { address, speed: :high, bytes: u16(rng.below(4) * 10_000), hubs }
+// The stream's bytes are divided by `share`, so that several can fit.
+fn random_stream(
+  edit rng: random.Rng,
+  address: u16,
+  endpoint: Endpoint,
+  level: Int,
+  share: Int = 1,
+) -> Stream {
+  (speed, bytes) = match rng.below(3) {
+    0 => (hardware.Speed.low, rng.below(9))
+    1 => (hardware.Speed.full, rng.below(1024))
+    else => (hardware.Speed.high, rng.below(4) * 10_000)
   }
+
+  transfer = Transfer {
+    address,
+    endpoint,
+    speed,
+    bytes: u16(bytes / share),
+    hubs: u8(rng.below(3)),
+  }
+
+  Stream { transfer, period: 1 << rng.below(level + 1) }
+}
+
+// Keeps, replaces or drops each of a device's streams, and adds some, in any order.
+fn random_setting(edit rng: random.Rng, before: [Stint], address: u16, level: Int) -> List<Stream> {
+  share = 1 << rng.below(5)
+  var streams = List<Stream>()
+  while streams.is_empty() {
+    for endpoint in u8(0)..16 {
+      var stream = random_stream(edit rng, address, endpoint, level, share)
+      if at_endpoint(before, endpoint) is some(stint) {
+        if rng.below(4) == 0 { continue }
+        if rng.below(2) == 0 { stream.transfer = stint.reservation.transfer }
+        if rng.below(3) > 0 { stream.period = stint.reservation.period }
+      } else if rng.below(32) >= share {
+        continue
+      }
+
+      streams.insert(rng.below(streams.size + 1), stream)
+    }
+  }
+
+  streams
 }
 
 fn expect_same_books(bus: Timetable, model: Model) {
   expect bus.frame_times() == model.times_without(none)
   for address in u16(0)..u16(model.config.addresses) {
-    expect bus.reservation(address) == model.find(address).map(at => model.stints[at].reservation)
+    setting = model.setting(address)
+    for endpoint in u8(0)..16 {
+      expect bus.reservation(address, endpoint) == at_endpoint(setting, endpoint)?.reservation
+    }
   }
 }
 
@@ -229,33 +346,33 @@ fn expect_true_answer(bus: Timetable, model: Model, version: Int) {
   expect answer == had_started or answer == (start < Controller.next_frame())
 }
 
-// Each frame keeps to its budget, and has just the turns of the stints that are running and due.
+// Each frame keeps to its budget, and has just the turns of the stints that are running and due. So
+// it never has part of a setting.
 fn expect_sound_frames(log: [simulator.Frame], model: Model) {
   for now, frame in log {
     expect frame.time() <= model.config.budget
     due = model.stints.filter(
       each => each.from <= now < each.until and is_due(each.reservation, now)
     )
-    expect frame.transfers.sorted_by(transfer => transfer.address)
-      == due.map(stint => stint.reservation.transfer).sorted_by(transfer => transfer.address)
+    expect frame.transfers.sorted_by(stream_of)
+      == due.map(stint => stint.reservation.transfer).sorted_by(stream_of)
   }
 }
 
-// Follows each device as it would see things, with no thought of phases. Whenever one of its
-// periods begins, that has to hold exactly one visit and end as the next begins, unless the device
-// leaves.
+// Follows each stream as it would see things, with no thought of phases. Whenever one of its
+// periods begins, that has to hold exactly one visit and end as the next begins, unless it's
+// dropped or its device leaves.
 fn expect_one_visit_a_period(log: [simulator.Frame], model: Model) {
   departures = Map.of(model.stints, stint => (stint.admission, min(stint.until, log.size)))
   var period_ends = Map<Int, Int>()
   for stint in model.stints {
-    period = stint.reservation.period
+    (period, stream) = (stint.reservation.period, stream_of(stint.reservation.transfer))
     for now in stint.from.round_up(period)..min(stint.until, log.size) by period {
       if period_ends.put(stint.admission, now + period) is some(end) { expect now == end }
       if now + period > departures[stint.admission] { continue }
 
       frames = log[now..now + period]
-      expect frames.sum(frame => frame.transfers.count(each => each.address == stint.address()))
-        == 1
+      expect frames.sum(frame => frame.transfers.count(each => stream_of(each) == stream)) == 1
     }
   }
 }
@@ -269,17 +386,20 @@ fn run_traffic(level: Int, addresses: Int, spares: Int, pace: Pace, moves: Int, 
     var bus = Timetable.new(config)
     for _ in 0..moves {
       address = u16(rng.below(addresses))
-      match rng.below(9) {
+      before = model.setting(address)
+      match rng.below(12) {
         0 | 1 => leave(edit bus, edit model, address)
         2 => reclaim(edit bus, edit model)
         // Without a pause, a change of a long period would never take effect.
         3 => Controller.run_frames(rng.below(2 << rng.below(level + 1)))
-        else => request(
-          edit bus,
-          edit model,
-          random_transfer(edit rng, address),
-          1 << rng.below(level + 1),
-        )
+        4..=8 => {
+          endpoint = rng.choice(before)?.reservation.transfer.endpoint else u8(rng.below(16))
+          join_or_change(edit bus, edit model, random_stream(edit rng, address, endpoint, level))
+        }
+        else => {
+          streams = random_setting(edit rng, before, address, level)
+          request(edit bus, edit model, streams, none, (edit driver) => driver.configure(streams))
+        }
       }
 
       expect_same_books(bus, model)
@@ -298,8 +418,8 @@ fn run_traffic(level: Int, addresses: Int, spares: Int, pace: Pace, moves: Int, 
       Controller.run_frames(config.frames)
     }
 
-    devices = model.stints.count(stint => stint.descriptor is :in_use)
-    expect bus.free_descriptors() == Int(config.descriptors) - devices
+    in_use = model.stints.count(stint => stint.descriptor is :in_use)
+    expect bus.free_descriptors() == Int(config.descriptors) - in_use
   }
 
   expect_sound_frames(controller.log, model)
@@ -309,20 +429,22 @@ fn run_traffic(level: Int, addresses: Int, spares: Int, pace: Pace, moves: Int, 
 type Level = Int where 0 <= it <= 4
 type Addresses = Int where 1 <= it <= 8
 type Spares = Int where 0 <= it <= 5
+type Doublings = Int where 0 <= it <= 4
 
 test "the rules hold while devices join, change and leave during traffic" (
   seed: u64,
   level: Level,
   addresses: Addresses,
   spares: Spares,
+  doublings: Doublings,
   pace: Pace,
 ) {
-  run_traffic(level, addresses, spares, pace, 225, seed)
+  run_traffic(level, addresses, spares << doublings, pace, 300, seed)
 }
 
 // These runs are too slow for there to be many of them.
 test "the rules hold during traffic on each longer frame list" {
   set_time_limit(120s)
   level = each(5..16)
-  run_traffic(level, 8, each(2, 24), each(Pace.all), 225, u64(level))
+  run_traffic(level, 8, each(2, 64), each(Pace.all), 300, u64(level))
 }
