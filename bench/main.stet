@@ -3,7 +3,7 @@
 
 import random
 import ../hardware { Controller, Level, Period, Version }
-import ../timetable { Config, Refusal, Timetable, Transfer }
+import ../timetable { Config, Refusal, Stream, Timetable, Transfer }
 
 const rounds = 200_000
 
@@ -69,6 +69,18 @@ fn measure(config: Config, lowest_level: Int) {
         _ = bus.change(too_long, 8) catch :too_full(_) { continue }
       }
     })
+
+    // Nearly every one of these replaces all of device 0's streams.
+    for size in [2, 16] {
+      settings = List.filled_by(rounds / size, round => List.filled_by(size, n => {
+        (transfer, period) = requests[round * size + n]
+        Stream { transfer: Transfer { ..transfer, address: 0, endpoint: u8(n) }, period }
+      }))
+
+      time("setting of {size}", settings.size, () => {
+        for streams in settings { _ = bus.configure(streams) }
+      })
+    }
   }
 }
 
