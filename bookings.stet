@@ -7,6 +7,10 @@ type Booking { reservation: Reservation, descriptor: Descriptor, level: Level }
 
 fn Booking.endpoint(self) -> Endpoint { @reservation.transfer.endpoint }
 
+fn Booking.turn(self) -> Turn {
+  Turn { slot: @reservation.slot(), time: @reservation.transfer.time() }
+}
+
 // A change or a setting that's waiting. At its cue, `outgoing` all stop and `incoming` all begin.
 // Until then the device holds `old_time`, on top of the time of its latest grants.
 type Switch { cue: Cue, outgoing: List<Booking>, incoming: List<Booking>, old_time: List<Turn> }
@@ -25,11 +29,10 @@ fn booking_at(bookings: [Booking], endpoint: Endpoint) -> Booking? {
   bookings[try bookings.find_where(each => each.endpoint() == endpoint)]
 }
 
-fn turns_of(bookings: [Booking]) -> List<Turn> {
-  bookings.map(each => Turn {
-    slot: each.reservation.slot(),
-    time: each.reservation.transfer.time(),
-  })
+fn turns_of(bookings: [Booking]) -> List<Turn> { bookings.map(each => each.turn()) }
+
+fn release_time(edit loads: Loads, bookings: [Booking]) {
+  for booking in bookings { loads.subtract(booking.turn().slot, booking.turn().time) }
 }
 
 // Gives each request a free descriptor, in the slot where it was placed, that begins at the cue.

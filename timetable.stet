@@ -140,6 +140,8 @@ pub unique type Timetable {
   tree: Tree,
   pool: Pool,
   versions: Versions = Versions.new(),
+  // The turns that a request has placed so far. It's only a field so that its memory is reused.
+  placed: List<Turn> = [],
 }
   claim @devices.size == @config.addresses and @loads.frames == @config.frames
   // The loads are just what the devices have reserved, so no time is lost or given out twice.
@@ -335,17 +337,16 @@ pub fn Timetable.leave(edit self, address: Address) -> Version fails Refusal
   @check_address(address)
   if not @devices[address].has_joined() { fail :not_joined }
 
-  Device { steady, waiting } = replace(edit @devices[address], Device {})
-  @loads.subtract_all(turns_of(steady))
-  var ended = steady
-  if waiting is some(switch) {
+  if @devices[address].waiting.take() is some(switch) {
     @loads.subtract_all(switch.old_time)
-    @loads.subtract_all(turns_of(switch.incoming))
-    ended += switch.outgoing + switch.incoming
+    retire(edit @pool, edit @tree, switch.outgoing, @versions.next())
     @versions.cancel(switch.cue)
+    @devices[address].steady += switch.incoming
   }
 
-  retire(edit @pool, edit @tree, ended, @versions.next())
+  release_time(edit @loads, @devices[address].steady)
+  retire(edit @pool, edit @tree, @devices[address].steady, @versions.next())
+  @devices[address].steady.clear()
   @versions.publish()
 }
 
@@ -471,19 +472,19 @@ fn Timetable.switch(edit self, address: Address, kept: EndpointSet, requests: [R
 
   outgoing = @devices[address].steady.filter(each => not kept[each.endpoint()])
   old_turns = turns_of(outgoing)
-  var new_turns = List<Turn>()
+  @placed.clear()
   @loads.subtract_all(old_turns)
   {
-    place(edit @loads, edit new_turns, @config.budget, requests)
+    place(edit @loads, edit @placed, @config.budget, requests)
     find_descriptors(edit @pool, edit @tree, requests.size)
   } catch refusal {
-    @loads.subtract_all(new_turns)
+    @loads.subtract_all(@placed)
     @loads.add_all(old_turns)
     fail refusal
   }
 
   cue = Cue { version: @versions.next(), level: level_of(common_period(requests)) }
-  incoming = install(edit @pool, edit @tree, requests, new_turns, cue)
+  incoming = install(edit @pool, edit @tree, requests, @placed, cue)
   @devices[address].steady.retain(each => kept[each.endpoint()])
   if cue.level == 0 {
     // No later edit can overtake this one, so its old time is free at once.
@@ -492,7 +493,7 @@ fn Timetable.switch(edit self, address: Address, kept: EndpointSet, requests: [R
     _ = @versions.publish()
   } else {
     hand_over(edit @tree, outgoing, cue)
-    old_time = turns.excess(old_turns, new_turns)
+    old_time = turns.excess(old_turns, @placed)
     @loads.add_all(old_time)
     @devices[address].waiting = Switch { cue, outgoing, incoming, old_time }
     @versions.publish_waiting(cue.level, address)

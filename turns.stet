@@ -17,7 +17,9 @@ pub fn excess(before: [Turn], after: [Turn]) -> List<Turn> {
     total(result, frame) == max(total(before, frame) - total(after, frame), 0)
   }
 
-  var difference = copy before
+  var difference = List<Turn>()
+  difference.reserve(before.size + after.size)
+  difference.extend(before)
   for turn in after { difference.push(Turn { ..turn, time: -turn.time }) }
   difference.sort_by(turn => turn.slot.period)
   positive_part(difference)
