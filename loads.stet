@@ -26,6 +26,16 @@ pub spec fn Loads.is_under(self, slot: Slot, limit: Int) -> Bool {
   every frame in 0..@frames { not slot.has(frame) or @time_in(frame) <= limit }
 }
 
+// Whether no other phase of the slot's period has a lighter busiest frame.
+pub spec fn Loads.is_lightest(self, slot: Slot) -> Bool {
+  opaque
+  every other: Slot {
+    every limit: Int {
+      if other.period == slot.period and @is_under(other, limit) { @is_under(slot, limit) }
+    }
+  }
+}
+
 // A slot, and the time that's reserved in its busiest frame.
 pub data Candidate { slot: Slot, busiest: Int }
 

@@ -90,11 +90,19 @@ pub fn Pool.acquire(edit self) -> Descriptor? {
     identical(self, old self)
   }
 
+  claim every each: Descriptor { not @is_free(each) or (old self).is_free(each) }
+
   if @free == 0 { return none }
   @free -= 1
   first = @spare.pop_front()
   prove every i in 0..@spare.size { @spare[i] == (old @spare)[i + 1] }
   first
+}
+
+pub spec fn Pool.has_handed_out(self, count: Int, earlier: Pool) -> Bool {
+  @size() == earlier.size() - count
+    and @free == earlier.free - count
+    and every each: Descriptor { not @is_free(each) or earlier.is_free(each) }
 }
 
 // Takes back a descriptor that's still linked. Removals have to come in the order of their

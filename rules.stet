@@ -19,6 +19,8 @@ pub proof fn each_frame_keeps_the_rules(bus: Timetable, running: Running, frame:
       route.count(each => bus.is_visit(each, running, address, endpoint))
         == if is_due { 1 } else { 0 }
     }
+  } by {
+    visits_once(bus, running, frame, address)
   }
 
   claim every each in route {
@@ -35,25 +37,65 @@ pub proof fn each_frame_keeps_the_rules(bus: Timetable, running: Running, frame:
         bus.in_force(address, endpoint, running) == granted
       }
     }
+  } by {
+    grants_take_over(bus, running, address)
+  }
+
+  // A waiting switch is wholly in force just when its version has taken effect.
+  claim every device in bus.devices {
+    if device.waiting is some(switch) {
+      has_switched = bus.versions.edit_of(switch.cue.version).is_in_effect(running)
+      device.in_force(running)
+        == if has_switched { device.new_setting() } else { device.old_setting() }
+    }
   }
 
   // That takes no more than the budget.
   claim route.sum(each => bus.time_at(each, running)) <= bus.config.budget
 
   tree.route_is_right(bus.tree, frame)
+  route_serves_streams(bus, running, frame)
+  takes_reserved_time(bus, running, frame)
+  frames_repeat(bus, frame)
 }
 
-// A device runs its latest grants unless its own switch is still waiting. No other device matters.
-spec fn Device.in_force(self, endpoint: Endpoint, running: Running) -> Booking? {
+// A device runs the whole of its latest setting, or while its own switch is still waiting, the
+// whole of the one before. No other device matters.
+spec fn Device.in_force(self, running: Running) -> [Booking] {
   if @waiting is some(switch) and not switch.cue.has_come(running) {
-    @before_switch(endpoint)
+    @old_setting()
   } else {
-    @latest(endpoint)
+    @new_setting()
   }
 }
 
-spec fn Device.before_switch(self, endpoint: Endpoint) -> Booking? {
-  booking_at(@steady, endpoint) else booking_at((try @waiting).outgoing, endpoint)
+spec fn Device.old_setting(self) -> [Booking] {
+  if @waiting is some(switch) { @steady + switch.outgoing } else { @steady }
+}
+
+spec fn Device.new_setting(self) -> [Booking] {
+  if @waiting is some(switch) { @steady + switch.incoming } else { @steady }
+}
+
+spec fn kept_of(bookings: [Booking], kept: EndpointSet) -> [Booking] {
+  bookings.filter(each => kept[each.endpoint()])
+}
+
+spec fn rest_of(bookings: [Booking], kept: EndpointSet) -> [Booking] {
+  bookings.filter(each => not kept[each.endpoint()])
+}
+
+// Whether no endpoint has more than one of the bookings.
+spec fn is_one_each(bookings: [Booking]) -> Bool {
+  opaque
+  every j in 0..bookings.size {
+    every i in 0..j { bookings[i].endpoint() != bookings[j].endpoint() }
+  }
+}
+
+spec fn entry_at(setting: [Booking], endpoint: Endpoint) -> Booking? {
+  opaque
+  setting[try setting.find_where(each => each.reservation.transfer.endpoint == endpoint)]
 }
 
 spec fn Timetable.in_force(
@@ -62,11 +104,11 @@ spec fn Timetable.in_force(
   endpoint: Endpoint,
   running: Running,
 ) -> Reservation? {
-  (try @devices.get(address)).in_force(endpoint, running)?.reservation
+  entry_at((try @devices.get(address)).in_force(running), endpoint)?.reservation
 }
 
 spec fn Timetable.booking(self, address: Address, endpoint: Endpoint) -> Booking? {
-  (try @devices.get(address)).latest(endpoint)
+  entry_at((try @devices.get(address)).new_setting(), endpoint)
 }
 
 spec fn Timetable.has_streams(self, address: Address) -> Bool {
@@ -95,16 +137,19 @@ spec fn Timetable.is_visit(
 }
 
 spec fn holds(bookings: [Booking], descriptor: Descriptor) -> Bool {
+  opaque
   any booking in bookings { booking.descriptor == descriptor }
 }
 
 spec fn Device.holds(self, descriptor: Descriptor) -> Bool {
+  opaque
   holds(@steady, descriptor)
     or (@waiting is some(switch)
       and (holds(switch.outgoing, descriptor) or holds(switch.incoming, descriptor)))
 }
 
 spec fn is_held(devices: [Device], descriptor: Descriptor) -> Bool {
+  opaque
   any device in devices { device.holds(descriptor) }
 }
 
@@ -129,6 +174,10 @@ spec fn Reservation.time_in(self, frame: Int) -> Int {
 }
 
 spec fn time_of(bookings: [Booking], frame: Int) -> Int {
+  opaque
+
+  claim result >= 0
+
   bookings.sum(each => each.reservation.time_in(frame))
 }
 
@@ -150,45 +199,212 @@ spec fn Timetable.time_free(self, transfer: Transfer, frame: Int) -> Int {
   free + own.reservation.time_in(frame)
 }
 
-spec fn Timetable.has_room(self, transfer: Transfer, slot: Slot, time: Int) -> Bool {
-  every frame in 0..@config.frames { not slot.has(frame) or time <= @time_free(transfer, frame) }
+// The same for a device that keeps just these endpoints.
+spec fn Timetable.time_left(self, address: Address, kept: EndpointSet, frame: Int) -> Int {
+  free = @config.budget - time_reserved(@devices, frame)
+  device = @devices.get(address) else return free
+  free + time_of(rest_of(device.steady, kept), frame)
 }
 
-// Whether no other phase has room for a longer turn than this slot has.
-spec fn Timetable.is_lightest(self, transfer: Transfer, slot: Slot) -> Bool {
+spec fn has_room(slot: Slot, time: Int, frames: Int, free: fn(Int) -> Int) -> Bool {
+  every frame in 0..frames { not slot.has(frame) or time <= free(frame) }
+}
+
+// Whether no other phase has room for a longer turn than this slot has, leaving out the device's
+// own time.
+spec fn Timetable.is_lightest(self, address: Address, slot: Slot) -> Bool {
   opaque
   every other: Slot {
     every time: FrameTime {
-      if other.period == slot.period and @has_room(transfer, other, time) {
-        @has_room(transfer, slot, time)
+      if other.period == slot.period and @has_room_for(address, other, time) {
+        @has_room_for(address, slot, time)
       }
     }
   }
 }
 
-// Whether the reason that a refusal gives is true.
+spec fn Timetable.has_room_for(self, address: Address, slot: Slot, time: Int) -> Bool {
+  opaque
+  has_room(slot, time, @config.frames, frame => @time_for(address, frame))
+}
+
+// What the other devices leave of a frame's budget.
+spec fn Timetable.time_for(self, address: Address, frame: Int) -> Int {
+  own = if address < @devices.size { time_taken(@devices[address], frame) } else { 0 }
+  @config.budget - time_reserved(@devices, frame) + own
+}
+
+// Whether no phase has room for a stream, and the shortage says just why.
+spec fn is_shortage(
+  shortage: Shortage,
+  transfer: Transfer,
+  period: Int,
+  frames: Int,
+  free: fn(Int) -> Int,
+) -> Bool {
+  shortage.endpoint == transfer.endpoint
+    and shortage.needed == transfer.time()
+    and names_full_frames(shortage.frames, transfer.time(), frames, free)
+    and every slot: Slot {
+      slot.period != period or not has_room(slot, transfer.time(), frames, free)
+    }
+}
+
+// Whether these are turns for the first of the requests.
+spec fn are_placed(placed: [Turn], requests: [Request]) -> Bool {
+  placed.size <= requests.size and every at, turn in placed {
+    turn.slot.period == requests[at].period and turn.time == requests[at].transfer.time()
+  }
+}
+
+// Whether the reason that `switch` gives for a refusal is true.
+spec fn Timetable.is_fair_to_switch(
+  self,
+  refusal: Refusal,
+  address: Address,
+  kept: EndpointSet,
+  requests: [Request],
+) -> Bool {
+  opaque
+  if awaited(@devices, address) is not none { return refusal is :change_waiting }
+  match refusal {
+    :too_full(shortage) => are_placed(@placed, requests)
+      and requests.get(@placed.size) is some(next)
+      and is_shortage(
+        shortage,
+        next.transfer,
+        next.period,
+        @config.frames,
+        frame => @time_left(address, kept, frame) - total(@placed, frame),
+      )
+    :no_descriptor => @free_descriptors() < requests.size
+    else => false
+  }
+}
+
+// The same for a join or a change.
 spec fn Timetable.is_fair(self, refusal: Refusal, transfer: Transfer, period: Int) -> Bool {
   address = transfer.address
   match refusal {
-    :too_full(shortage) => shortage.endpoint == transfer.endpoint
-      and shortage.needed == transfer.time()
-      and names_full_frames(
-        shortage.frames,
-        transfer.time(),
-        @config.frames,
-        frame => @time_free(transfer, frame),
-      )
-      and every slot: Slot {
-        slot.period != period or not @has_room(transfer, slot, transfer.time())
-      }
+    :too_full(shortage) => @is_too_full(shortage, transfer, period)
     :no_descriptor => @free_descriptors() == 0
-    :bad_period => not (1 <= period <= @config.frames and period.is_power_of_two())
+    :bad_period => not @config.allows(period)
     :bad_address => address >= @config.addresses
     :already_joined => @has_streams(address)
     :not_joined => @reservation(address, transfer.endpoint) is none
     :bad_setting => false
     :change_waiting => awaited(@devices, address) is some(cue) and versions.is_ahead(cue)
   }
+}
+
+spec fn Timetable.is_too_full(self, shortage: Shortage, transfer: Transfer, period: Int) -> Bool {
+  opaque
+  is_shortage(shortage, transfer, period, @config.frames, frame => @time_free(transfer, frame))
+}
+
+// Whether a setting's refusal gives the first reason that applies.
+spec fn Timetable.is_fair_to_setting(self, refusal: Refusal, streams: [Stream]) -> Bool {
+  if not is_setting(streams) {
+    refusal is :bad_setting
+  } else if streams[0].transfer.address >= @config.addresses {
+    refusal is :bad_address
+  } else if any each in streams { not @config.allows(each.period) } {
+    refusal is :bad_period
+  } else if awaited(@devices, streams[0].transfer.address) is some(cue) {
+    refusal is :change_waiting and versions.is_ahead(cue)
+  } else {
+    any kept: EndpointSet {
+      any requests: List<Request> {
+        is_plan(@devices, streams, kept, requests)
+          and are_in_order(requests)
+          and @is_fair_to_switch(refusal, streams[0].transfer.address, kept, requests)
+      }
+    }
+  }
+}
+
+spec fn Config.allows(self, period: Int) -> Bool {
+  1 <= period <= @frames and period.is_power_of_two()
+}
+
+spec fn is_setting(streams: [Stream]) -> Bool {
+  streams.size > 0 and every j, each in streams {
+    each.transfer.address == streams[0].transfer.address
+      and every i in 0..j { streams[i].transfer.endpoint != each.transfer.endpoint }
+  }
+}
+
+// The latest grant at a stream's endpoint.
+spec fn Stream.previous(self, devices: [Device]) -> Booking? {
+  opaque
+  entry_at((try devices.get(@transfer.address)).new_setting(), @transfer.endpoint)
+}
+
+spec fn Stream.is_kept(self, devices: [Device]) -> Bool {
+  opaque
+  @previous(devices)?.reservation is some(was)
+    and was.transfer == @transfer
+    and was.period == @period
+}
+
+// The longer of a replaced stream's two periods. A kept or added stream delays nothing.
+spec fn Stream.waits_for(self, devices: [Device]) -> Int {
+  opaque
+  was = @previous(devices) else return 1
+  if @is_kept(devices) { 1 } else { max(was.reservation.period, @period) }
+}
+
+spec fn Request.is_for(self, stream: Stream, devices: [Device]) -> Bool {
+  opaque
+  was = stream.previous(devices)?.reservation
+  not stream.is_kept(devices)
+    and @transfer == stream.transfer
+    and @period == stream.period
+    and @replaced?.period == was?.period
+    and @replaced?.phase == was?.phase
+}
+
+// Whether `kept` has just the endpoints of a setting's kept streams, and the requests are its
+// others.
+spec fn is_plan(
+  devices: [Device],
+  streams: [Stream],
+  kept: EndpointSet,
+  requests: [Request],
+) -> Bool {
+  opaque
+  (every each in streams { kept[each.transfer.endpoint] == each.is_kept(devices) })
+    and (every endpoint: Endpoint {
+      has_endpoint(streams, endpoint) == (kept[endpoint] or is_requested(requests, endpoint))
+    })
+    and every request in requests {
+      every each in streams {
+        each.transfer.endpoint != request.transfer.endpoint or request.is_for(each, devices)
+      }
+    }
+}
+
+spec fn has_endpoint(streams: [Stream], endpoint: Endpoint) -> Bool {
+  opaque
+  any each in streams { each.transfer.endpoint == endpoint }
+}
+
+spec fn is_requested(requests: [Request], endpoint: Endpoint) -> Bool {
+  opaque
+  any each in requests { each.transfer.endpoint == endpoint }
+}
+
+spec fn are_in_order(requests: [Request]) -> Bool {
+  opaque
+  every j in 0..requests.size {
+    every i in 0..j { not requests[j].goes_before(requests[i]) }
+  }
+}
+
+spec fn Request.goes_before(self, other: Request) -> Bool {
+  if (@period == 1) != (other.period == 1) { return @period == 1 }
+  if @transfer.time() != other.transfer.time() { return @transfer.time() > other.transfer.time() }
+  @transfer.endpoint < other.transfer.endpoint
 }
 
 // Whether these are just the frames below `end` that are too full, in order, with what each has
@@ -229,6 +445,7 @@ spec fn are_in(bookings: [Booking], links: Tree, address: Int, handover: Cue) ->
 // Whether a device's old bookings have all begun, and the outgoing ones hand over just as the
 // incoming ones begin.
 spec fn Device.is_in(self, links: Tree, address: Int, latest: Version, started: Running) -> Bool {
+  opaque
   are_in(@steady, links, address, no_handover)
     and (every each in @steady { each.has_begun(latest, started) })
     and if @waiting is some(switch) {
@@ -248,6 +465,48 @@ spec fn Timetable.has_granted(self, granted: Reservation, transfer: Transfer, pe
     and granted.version == @versions.latest
 }
 
+// Whether a device has just the streams that it asked for, and the grant says so. A kept one has
+// its old booking. The others belong to the latest version, which waits for just the replaced ones.
+spec fn Timetable.has_configured(
+  self,
+  earlier: Timetable,
+  streams: [Stream],
+  grant: Grant,
+) -> Bool {
+  opaque
+  address = streams.first()?.transfer.address else return false
+  period = 1 << @versions.edit_of(grant.version).cue.level
+  grant.version == @versions.latest
+    and grant.reservations.size == streams.size
+    and (every at, each in streams {
+      @has_stream(earlier, each, grant.reservations[at], grant.version)
+    })
+    and (every endpoint: Endpoint {
+      @booking(address, endpoint) is none or has_endpoint(streams, endpoint)
+    })
+    and (every each in streams { each.waits_for(earlier.devices) <= period })
+    and any each in streams { each.waits_for(earlier.devices) == period }
+}
+
+spec fn Timetable.has_stream(
+  self,
+  earlier: Timetable,
+  stream: Stream,
+  granted: Reservation,
+  version: Version,
+) -> Bool {
+  opaque
+  now = @booking(stream.transfer.address, stream.transfer.endpoint) else return false
+  now.reservation == granted
+    and granted.transfer == stream.transfer
+    and granted.period == stream.period
+    and if stream.is_kept(earlier.devices) {
+      now == stream.previous(earlier.devices)
+    } else {
+      granted.version == version
+    }
+}
+
 // Whether the device's other endpoints have the reservations and the descriptors that they had.
 spec fn Timetable.keeps_other_streams_of(self, earlier: Timetable, transfer: Transfer) -> Bool {
   every other: Endpoint {
@@ -263,7 +522,7 @@ spec fn Timetable.has_switched(self, earlier: Timetable, address: Address) -> Bo
   cue = @versions.edit_of(@versions.latest).cue
   if cue.level == 0 { return device.waiting is none }
   device.waiting?.cue == cue and every endpoint: Endpoint {
-    device.before_switch(endpoint) == earlier.booking(address, endpoint)
+    entry_at(device.old_setting(), endpoint) == earlier.booking(address, endpoint)
   }
 }
 

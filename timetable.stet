@@ -13,10 +13,10 @@ import ./memory { Memory }
 import ./pool { Pool, Removal }
 import ./slots { Slot, every_frame, level_of }
 import ./tree { Contents, Descriptor, Tree }
-import ./turns { Turn }
+import ./turns { Turn, total }
 import ./versions { Versions }
 
-part bookings, rules
+part bookings, rules, proofs/bookings, proofs/edits, proofs/requests, proofs/timetable
 
 // The proofs' record of the memory misses no store.
 claim never uses Controller.store except [Memory.store]
@@ -114,6 +114,9 @@ fn Request.preferred(self) -> Slot {
 
 // The shortest period that's a multiple of the old and new periods of each replaced stream.
 fn common_period(requests: [Request]) -> Period {
+  claim every each in requests { each.longer_period() <= result }
+  claim result == 1 or any each in requests { each.longer_period() == result }
+
   var longest: Period = 1
   for request in requests {
     if request.replaced is some(old_slot) {
@@ -175,28 +178,28 @@ pub unique type Timetable {
   }
   // No descriptor is lost, or reused within the controller's reach.
   claim @pool.size() + @devices.sum(descriptors_held) == @config.descriptors
-  claim every pub method {
+  claim every method {
     @spares_descriptors_of(old self) and @pool.has_noted_frame(old @pool)
   }
-  claim every pub method {
+  claim every method {
     before Tree.unlink(_, _, _) { Controller.frame never called }
   }
   // A version is whole before it's published.
-  claim every pub method {
+  claim every method {
     before Controller.store(_, _) { Controller.publish never called }
   }
   // No descriptor is made to begin, end or hand over at a published version, even for a moment.
-  claim every pub method {
+  claim every method {
     before Controller.store(at, word) {
       not (old @tree).is_backdated(at, word, old @versions.latest + 1)
     }
   }
   // No call alters a version that the controller may still run, or stops the controller.
-  claim every pub method { @keeps_versions_of(old self) }
-  claim every pub method {
+  claim every method { @keeps_versions_of(old self) }
+  claim every method {
     Controller.stop never called and Controller.start never called
   }
-  claim every pub method { @versions.has_only_learned(old @versions) }
+  claim every method { @versions.has_only_learned(old @versions) }
 
 // Restarts the controller with an empty schedule.
 pub fn Timetable.new(config: Config = Config {}) -> Timetable uses hardware.Controller {
@@ -217,9 +220,11 @@ pub fn Timetable.new(config: Config = Config {}) -> Timetable uses hardware.Cont
   tree = Tree.new(config.frames, config.descriptors)
   Controller.start(config.frames)
 
+  devices = List.filled(config.addresses, Device {})
+  proof empty_devices_take_no_time(devices)
   Timetable {
     config,
-    devices: List.filled(config.addresses, Device {}),
+    devices,
     loads: Loads.new(config.frames),
     tree,
     pool: Pool.new(config.descriptors),
@@ -249,14 +254,17 @@ pub fn Timetable.join(edit self, transfer: Transfer, period: Int) -> Reservation
     refusal is not (:not_joined | :change_waiting) and @is_fair(refusal, transfer, period)
   }
 
-  claim if succeeds { @is_lightest(transfer, result.slot()) }
+  claim if succeeds { @is_lightest(transfer.address, result.slot()) }
 
   @finish_changes()
   @check_address(transfer.address)
   if @devices[transfer.address].has_joined() { fail :already_joined }
 
   request = Request { transfer, period: @checked_period(period), replaced: none }
+  spec earlier = self
+  proof new_device_is_empty(earlier, transfer.address, [false; 16])
   @switch(transfer.address, [false; 16], [request])
+  proof lightest_stays(earlier, self, transfer.address)
   @granted(transfer)
 }
 
@@ -310,12 +318,35 @@ pub fn Timetable.change(edit self, transfer: Transfer, period: Int) -> Reservati
 // totals in each frame.
 pub fn Timetable.configure(edit self, streams: [Stream]) -> Grant fails Refusal
     uses hardware.Controller {
+  claim if succeeds {
+    is_setting(streams)
+      and @has_configured(old self, streams, result)
+      and @has_switched(old self, streams[0].transfer.address)
+      and @has_published(old self, @versions.edit_of(result.version).cue.level)
+  } else {
+    Controller.publish never called and @versions.latest == old @versions.latest
+  }
+
+  claim every other: Address {
+    (succeeds and streams.first()?.transfer.address == other) or @keeps_device_of(old self, other)
+  }
+
+  claim @has_caught_up(old self) and @versions.keeps_edits_of(old @versions, none)
+  claim if fails refusal { @is_fair_to_setting(refusal, streams) }
+
   @finish_changes()
   address = address_of(streams) else fail :bad_setting
   @check_address(address)
   (kept, requests) = @differences(streams)
+  spec earlier = self
   @switch(address, kept, requests)
-  Grant { reservations: streams.map(each => @granted(each.transfer)), version: @versions.latest }
+  grant = Grant {
+    reservations: streams.map(each => @granted(each.transfer)),
+    version: @versions.latest,
+  }
+
+  proof setting_is_granted(old self, earlier, self, streams, kept, requests, grant)
+  grant
 }
 
 // Ends all of a device's streams in one frame, and cancels its waiting change or setting. Its time
@@ -337,6 +368,8 @@ pub fn Timetable.leave(edit self, address: Address) -> Version fails Refusal
   @check_address(address)
   if not @devices[address].has_joined() { fail :not_joined }
 
+  spec earlier = self
+  proof device_can_retire(earlier, address)
   if @devices[address].waiting.take() is some(switch) {
     @loads.subtract_all(switch.old_time)
     retire(edit @pool, edit @tree, switch.outgoing, @versions.next())
@@ -344,9 +377,17 @@ pub fn Timetable.leave(edit self, address: Address) -> Version fails Refusal
     @devices[address].steady += switch.incoming
   }
 
+  prove identical(@devices[address].steady, earlier.devices[address].new_setting())
   release_time(edit @loads, @devices[address].steady)
+  prove every frame in 0..@config.frames {
+    @config.budget - @loads.time_in(frame) == earlier.time_for(address, frame)
+  }
+
   retire(edit @pool, edit @tree, @devices[address].steady, @versions.next())
   @devices[address].steady.clear()
+  prove has_only_ended(earlier, @tree, @versions.latest + 1)
+  proof totals_follow_edit(earlier.devices, address, @devices)
+  proof leaving_is_sound(earlier, address, @devices[address], @tree, @pool)
   @versions.publish()
 }
 
@@ -358,7 +399,9 @@ pub fn Timetable.reclaim(edit self) uses hardware.Controller {
   claim @has_caught_up(old self) and @versions.keeps_edits_of(old @versions, none)
 
   @finish_changes()
+  spec earlier = self
   @pool.reclaim(edit @tree)
+  proof reclaiming_is_sound(earlier, @tree, @pool)
 }
 
 pub fn Timetable.free_descriptors(self) -> Size { @pool.free }
@@ -427,19 +470,30 @@ fn Timetable.finish_change(edit self, address: Address) {
     @versions.waiter(cue) is none or (old @versions).waiter(cue) is not none
   }
 
+  spec earlier = self
+  proof device_can_retire(earlier, address)
   switch =
     @devices[address].waiting.take() else panic("a device that's listed as waiting has a switch")
   @loads.subtract_all(switch.old_time)
-  retire_replaced(edit @pool, switch.outgoing)
+  retire_replaced(edit @pool, @tree, switch.outgoing)
   @versions.end_wait(switch.cue)
   @devices[address].steady += switch.incoming
+  proof totals_follow_edit(earlier.devices, address, @devices)
+  proof finishing_is_sound(earlier, address, @devices[address], @pool)
 }
 
 // The device that a setting is for. It's none if the streams don't make up a setting.
 fn address_of(streams: [Stream]) -> Address? {
+  claim result == if is_setting(streams) { streams[0].transfer.address } else { none }
+
   address = (try streams.first()).transfer.address
   var seen: EndpointSet = [false; 16]
-  for stream in streams {
+  for done, stream in streams {
+    invariant done == 0 or is_setting(streams[..done])
+    invariant every endpoint: Endpoint {
+      seen[endpoint] == any i in 0..done { streams[i].transfer.endpoint == endpoint }
+    }
+
     if stream.transfer.address != address or seen[stream.transfer.endpoint] { return none }
     seen[stream.transfer.endpoint] = true
   }
@@ -449,18 +503,43 @@ fn address_of(streams: [Stream]) -> Address? {
 
 // Finds the endpoints that a setting keeps, and puts its other streams in the order of placing.
 fn Timetable.differences(self, streams: [Stream]) -> (EndpointSet, List<Request>) fails Refusal {
+  proved require is_setting(streams)
+  claim succeeds == every each in streams { @config.allows(each.period) }
+  claim if fails refusal { refusal is :bad_period }
+  claim if succeeds {
+    is_plan(@devices, streams, result.0, result.1)
+      and are_in_order(result.1)
+      and are_apart(result.1, streams[0].transfer.address, result.0)
+  }
+
   var kept = [false; 16], requests = List<Request>()
-  for stream in streams {
+  for done, stream in streams {
+    invariant every i in 0..done { @config.allows(streams[i].period) }
+    invariant is_plan(@devices, streams[..done], kept, requests)
+    invariant are_apart(requests, streams[0].transfer.address, kept)
+
     (transfer, period) = (stream.transfer, @checked_period(stream.period))
     previous = @reservation(transfer.address, transfer.endpoint)
     if previous?.transfer == transfer and previous?.period == period {
+      proof plan_keeps_next(@devices, streams, done, kept, requests)
       kept[transfer.endpoint] = true
     } else {
-      requests.push(Request { transfer, period, replaced: previous?.slot() })
+      request = Request { transfer, period, replaced: previous?.slot() }
+      proof plan_requests_next(@devices, streams, done, kept, requests, request)
+      requests.push(request)
     }
   }
 
+  spec unsorted = requests
   requests.sort_by(request => request.rank())
+  proof plan_survives_sorting(
+    @devices,
+    streams,
+    streams[0].transfer.address,
+    kept,
+    unsorted,
+    requests,
+  )
   (kept, requests)
 }
 
@@ -468,36 +547,113 @@ fn Timetable.differences(self, streams: [Stream]) -> (EndpointSet, List<Request>
 // edit. The requests are placed in the order given.
 fn Timetable.switch(edit self, address: Address, kept: EndpointSet, requests: [Request])
     fails Refusal {
+  proved require address < @devices.size and are_apart(requests, address, kept)
+  claim if succeeds {
+    is_outcome(
+      @devices[address].new_setting(),
+      (old @devices)[address].new_setting(),
+      kept,
+      requests,
+      @versions.latest,
+    )
+  }
+
+  claim if succeeds {
+    @has_published(old self, level_of(common_period(requests))) and @has_switched(old self, address)
+  } else {
+    Controller.publish never called and @versions.latest == old @versions.latest
+  }
+
+  claim if succeeds
+      and (old @devices)[address].steady.is_empty()
+      and requests is [only]
+      and only.replaced is none {
+    @reservation(address, only.transfer.endpoint) is some(granted)
+      and granted.phase < granted.period
+      and (old self).is_lightest(address, granted.slot())
+  }
+
+  claim if fails refusal {
+    identical(@devices, old @devices) and @is_fair_to_switch(refusal, address, kept, requests)
+  }
+
+  claim identical(@devices, (old @devices).with_item_at(address, @devices[address]))
+  claim @versions.keeps_edits_of(old @versions, none)
+  claim every cue: Cue {
+    cue.version > old @versions.latest or @versions.waiter(cue) == (old @versions).waiter(cue)
+  }
+
   if @devices[address].waiting is not none { fail :change_waiting }
 
+  spec earlier = self
+  proof bookings_split(@devices[address].steady, kept)
   outgoing = @devices[address].steady.filter(each => not kept[each.endpoint()])
   old_turns = turns_of(outgoing)
   @placed.clear()
   @loads.subtract_all(old_turns)
+  proof lightest_has_most_room(earlier, address, @loads)
+  prove every frame in 0..@config.frames {
+    @config.budget - @loads.time_in(frame) == earlier.time_left(address, kept, frame)
+  }
+
   {
     place(edit @loads, edit @placed, @config.budget, requests)
     find_descriptors(edit @pool, edit @tree, requests.size)
   } catch refusal {
     @loads.subtract_all(@placed)
     @loads.add_all(old_turns)
+    proof reclaiming_is_sound(earlier, @tree, @pool)
     fail refusal
   }
 
   cue = Cue { version: @versions.next(), level: level_of(common_period(requests)) }
   incoming = install(edit @pool, edit @tree, requests, @placed, cue)
+  spec installed = (@tree, @pool)
+  proof grants_are_requests(incoming, requests, @placed, cue, address, kept)
+  proof switch_is_prepared(earlier, address, kept, incoming, cue, @tree, @pool)
+  proof settings_follow_switch(
+    earlier.devices[address].steady,
+    incoming,
+    requests,
+    @placed,
+    cue,
+    address,
+    kept,
+  )
   @devices[address].steady.retain(each => kept[each.endpoint()])
   if cue.level == 0 {
     // No later edit can overtake this one, so its old time is free at once.
     retire(edit @pool, edit @tree, outgoing, cue.version)
     @devices[address].steady += incoming
     _ = @versions.publish()
+    proof switching_at_once_is_sound(
+      earlier,
+      address,
+      kept,
+      incoming,
+      @devices[address],
+      installed.0,
+      installed.1,
+      @tree,
+      @pool,
+    )
   } else {
     hand_over(edit @tree, outgoing, cue)
     old_time = turns.excess(old_turns, @placed)
     @loads.add_all(old_time)
     @devices[address].waiting = Switch { cue, outgoing, incoming, old_time }
     @versions.publish_waiting(cue.level, address)
+    proof waiting_is_sound(earlier, address, kept, @devices[address], installed.0, @tree, @pool)
   }
+
+  // Each total fits beside the other devices' time, so the larger of the two does.
+  prove every frame in 0..@config.frames { @loads.time_in(frame) <= @config.budget }
+  prove every frame in 0..@config.frames {
+    @loads.time_in(frame) - time_taken(@devices[address], frame)
+      == @config.budget - earlier.time_for(address, frame)
+  }
+
+  proof totals_follow_edit(earlier.devices, address, @devices)
 }
 
 fn Timetable.granted(self, transfer: Transfer) -> Reservation {
@@ -517,7 +673,39 @@ fn Timetable.checked_period(self, period: Int) -> Period fails Refusal {
 // no room, those before it keep their time.
 fn place(edit loads: Loads, edit placed: List<Turn>, budget: FrameTime, requests: [Request])
     fails Refusal {
-  for request in requests {
+  proved require placed.is_empty()
+  proved require every frame in 0..loads.frames { loads.time_in(frame) <= budget }
+  claim are_placed(placed, requests) and succeeds == (placed.size == requests.size)
+  claim every frame in 0..loads.frames {
+    (old loads).time_in(frame) + total(placed, frame) == loads.time_in(frame) <= budget
+  }
+
+  claim if placed.size > 0 and requests.first() is some(first) and first.replaced is none {
+    (old loads).is_lightest(placed[0].slot)
+  }
+
+  claim if fails refusal {
+    refusal is :too_full(shortage)
+      and requests.get(placed.size) is some(next)
+      and is_shortage(
+        shortage,
+        next.transfer,
+        next.period,
+        loads.frames,
+        frame => budget - loads.time_in(frame),
+      )
+  }
+
+  for done, request in requests {
+    invariant placed.size == done and are_placed(placed, requests)
+    invariant every frame in 0..loads.frames {
+      (old loads).time_in(frame) + total(placed, frame) == loads.time_in(frame) <= budget
+    }
+
+    invariant if done > 0 and requests[0].replaced is none {
+      (old loads).is_lightest(placed[0].slot)
+    }
+
     slot = find_room(loads, budget, request.transfer, request.period, request.preferred())
     loads.add(slot, request.transfer.time())
     placed.push(Turn { slot, time: request.transfer.time() })
@@ -586,6 +774,18 @@ fn shortage_of(loads: Loads, budget: FrameTime, endpoint: Endpoint, needed: Int)
 }
 
 fn find_descriptors(edit pool: Pool, edit tree: Tree, count: Size) fails Refusal {
+  proved require tree.is_sound() and pool.agrees_with(tree)
+  claim tree.is_sound() and pool.agrees_with(tree) and tree.has_only_unlinked(old tree)
+  claim pool.keeps_descriptors_of(old pool, tree) and pool.has_noted_frame(old pool)
+  claim every each: Descriptor {
+    tree.home(each) == (old tree).home(each)
+      or ((old pool).removal_of(each) is some(removal) and versions.is_running(removal.until, 0))
+  }
+
+  claim every each: Descriptor { not pool.is_free(each) or (old pool).is_out_of_reach(each) }
+  claim succeeds == (pool.free >= count)
+  claim if fails refusal { refusal is :no_descriptor }
+
   pool.reclaim(edit tree)
   if pool.free < count { fail :no_descriptor }
 }
