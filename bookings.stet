@@ -30,10 +30,6 @@ type Device { steady: List<Booking> = [], waiting: Switch? = none }
 fn Device.has_joined(self) -> Bool {
   claim result == any endpoint: Endpoint { entry_at(@new_setting(), endpoint) is not none }
 
-  prove if @new_setting().first() is some(first) {
-    entry_at(@new_setting(), first.endpoint()) is not none
-  }
-
   not @steady.is_empty() or @waiting is not none
 }
 

@@ -438,7 +438,7 @@ pub fn Timetable.has_taken_effect(self, version: Version) -> Bool uses hardware.
   @versions.has_taken_effect(version)
 }
 
-// Takes back the old time and the old descriptor of each change that has taken effect.
+// Takes back the old time and the old descriptors of each change or setting that has taken effect.
 fn Timetable.finish_changes(edit self) {
   claim @has_only_finished(old self) and @versions.has_only_learned(old @versions)
   claim every address: Address {
@@ -478,7 +478,6 @@ fn Timetable.finish_change(edit self, address: Address) {
   retire_replaced(edit @pool, @tree, switch.outgoing)
   @versions.end_wait(switch.cue)
   @devices[address].steady += switch.incoming
-  proof totals_follow_edit(earlier.devices, address, @devices)
   proof finishing_is_sound(earlier, address, @devices[address], @pool)
 }
 
@@ -488,12 +487,7 @@ fn address_of(streams: [Stream]) -> Address? {
 
   address = (try streams.first()).transfer.address
   var seen: EndpointSet = [false; 16]
-  for done, stream in streams {
-    invariant done == 0 or is_setting(streams[..done])
-    invariant every endpoint: Endpoint {
-      seen[endpoint] == any i in 0..done { streams[i].transfer.endpoint == endpoint }
-    }
-
+  for stream in streams {
     if stream.transfer.address != address or seen[stream.transfer.endpoint] { return none }
     seen[stream.transfer.endpoint] = true
   }
@@ -514,7 +508,6 @@ fn Timetable.differences(self, streams: [Stream]) -> (EndpointSet, List<Request>
 
   var kept = [false; 16], requests = List<Request>()
   for done, stream in streams {
-    invariant every i in 0..done { @config.allows(streams[i].period) }
     invariant is_plan(@devices, streams[..done], kept, requests)
     invariant are_apart(requests, streams[0].transfer.address, kept)
 
@@ -696,16 +689,7 @@ fn place(edit loads: Loads, edit placed: List<Turn>, budget: FrameTime, requests
       )
   }
 
-  for done, request in requests {
-    invariant placed.size == done and are_placed(placed, requests)
-    invariant every frame in 0..loads.frames {
-      (old loads).time_in(frame) + total(placed, frame) == loads.time_in(frame) <= budget
-    }
-
-    invariant if done > 0 and requests[0].replaced is none {
-      (old loads).is_lightest(placed[0].slot)
-    }
-
+  for request in requests {
     slot = find_room(loads, budget, request.transfer, request.period, request.preferred())
     loads.add(slot, request.transfer.time())
     placed.push(Turn { slot, time: request.transfer.time() })

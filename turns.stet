@@ -38,6 +38,7 @@ fn positive_part(turns: [Turn]) -> List<Turn> {
 
   var part = List<Turn>()
   for done, turn in turns {
+    // `part` is the answer for the turns so far.
     invariant every frame: Size { total(part, frame) == max(total(turns[..done], frame), 0) }
 
     so_far = total_over(turns[..done], turn.slot)

@@ -102,9 +102,6 @@ proof fn bookings_join(first: [Booking], second: [Booking]) {
   }
 
   claim if is_one_each(first + second) { is_one_each(first) and is_one_each(second) }
-
-  prove every at, each in first { (first + second)[at] == each }
-  prove every at, each in second { (first + second)[first.size + at] == each }
 }
 
 // Bookings at kept endpoints can't clash with those at the others.
@@ -140,10 +137,7 @@ proof fn bookings_split(setting: [Booking], kept: EndpointSet) {
     entries_are_members(second)
     members_are_entries(setting)
     members_are_entries(first)
-    members_are_entries(second)
   }
-
-  endpoints_stay_apart(first, second, kept)
 }
 
 // A descriptor's words say whose it is.

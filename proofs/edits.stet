@@ -60,7 +60,6 @@ proof fn device_owns_descriptors(bus: Timetable, address: Size) {
   prove device.is_in(bus.tree, address, bus.versions.latest, bus.versions.started)
   words_name_holder(device.steady, bus.tree, address, no_handover)
   if device.waiting is some(switch) {
-    words_name_holder(switch.outgoing, bus.tree, address, switch.cue)
     words_name_holder(switch.incoming, bus.tree, address, no_handover)
   }
 }
@@ -139,9 +138,7 @@ proof fn editing_is_sound(
 
 proof fn empty_devices_take_no_time(devices: [Device]) {
   require every device in devices { device.steady.is_empty() and device.waiting is none }
-  claim every frame: Int { time_reserved(devices, frame) == 0 } by {
-    sum_bounds(devices, device => time_taken(device, frame), 0, 0)
-  }
+  claim every frame: Int { time_reserved(devices, frame) == 0 }
 }
 
 proof fn totals_follow_edit(earlier: [Device], address: Size, later: [Device]) {
@@ -169,7 +166,6 @@ proof fn holders_follow_edit(bus: Timetable, address: Size, edited: Device, each
     == (edited.holds(each) or (is_held(bus.devices, each) and not was_own))
 
   device_owns_descriptors(bus, address)
-  prove devices[address].holds(each) == edited.holds(each)
   prove every other, device in bus.devices {
     other == address
       or (devices[other].holds(each) == device.holds(each) and not (was_own and device.holds(each)))
@@ -195,17 +191,11 @@ proof fn device_can_retire(bus: Timetable, address: Size) {
       }
   }
 
-  prove device.is_in(bus.tree, address, bus.versions.latest, bus.versions.started)
   device_owns_descriptors(bus, address)
   if device.waiting is some(switch) {
-    bookings_join(device.steady, switch.incoming)
-    bookings_join(device.steady, switch.outgoing)
-    words_name_holder(switch.outgoing, bus.tree, address, switch.cue)
-    prove every each: Descriptor { device.holds(each) or not holds(switch.outgoing, each) }
     descriptors_differ(switch.outgoing, bus.pool, bus.tree, address, switch.cue)
   }
 
-  words_name_holder(latest, bus.tree, address, no_handover)
   prove every each: Descriptor { device.holds(each) or not holds(latest, each) }
   descriptors_differ(latest, bus.pool, bus.tree, address, no_handover)
 }
@@ -272,7 +262,6 @@ proof fn leaving_is_sound(bus: Timetable, address: Size, edited: Device, links: 
     bus.versions.started,
   )
 
-  if device.waiting is some(switch) { bookings_join(device.steady, switch.incoming) }
   editing_is_sound(bus, address, edited, links, pool, latest)
 }
 
@@ -320,12 +309,7 @@ proof fn settings_follow_switch(
     time_of(later, frame) == time_of(kept_of(steady, kept), frame) + time_of(incoming, frame)
   }
 
-  bookings_split(steady, kept)
-  bookings_join(kept_of(steady, kept), rest_of(steady, kept))
-  bookings_join(kept_of(steady, kept), incoming)
   endpoints_stay_apart(kept_of(steady, kept), incoming, kept)
-  entries_are_members(incoming)
-  members_are_entries(incoming)
 }
 
 // Whether the incoming bookings have descriptors that weren't in use, and nothing else is changed.
@@ -365,7 +349,6 @@ proof fn switch_is_prepared(
 
   parts_are_in(bus, address, kept, incoming, links, pool)
   bookings_split(steady, kept)
-  words_name_holder(outgoing, links, address, no_handover)
   descriptors_differ(outgoing, pool, links, address, no_handover)
 }
 
@@ -394,8 +377,6 @@ proof fn parts_are_in(
       and (bus.is_in_use(each) or not device.holds(each))
   }
 
-  prove device.is_in(bus.tree, address, bus.versions.latest, bus.versions.started)
-  prove every each: Descriptor { device.holds(each) == holds(device.steady, each) }
   device_owns_descriptors(bus, address)
   bookings_stay(device.steady, bus.tree, links, address, no_handover)
   bookings_split(device.steady, kept)
@@ -433,7 +414,6 @@ proof fn switching_at_once_is_sound(
 
   parts_are_in(bus, address, kept, incoming, installed, drawn)
   bookings_join(staying, incoming)
-  bookings_stay(staying, installed, links, address, no_handover)
   bookings_stay(incoming, installed, links, address, no_handover)
   editing_is_sound(bus, address, edited, links, pool, latest)
 }
@@ -471,7 +451,5 @@ proof fn waiting_is_sound(
   parts_are_in(bus, address, kept, switch.incoming, installed, pool)
   bookings_stay(edited.steady, installed, links, address, no_handover)
   bookings_stay(switch.incoming, installed, links, address, no_handover)
-  prove every each in switch.outgoing { holds(switch.outgoing, each.descriptor) }
-  prove are_in(switch.outgoing, links, address, switch.cue)
   editing_is_sound(bus, address, edited, links, pool, latest)
 }

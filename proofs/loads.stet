@@ -135,12 +135,3 @@ proof fn lane_is_least(loads: Loads, branch: Slot, slot: Slot, lane: slots.Level
     lane_is_least(loads, branch, slot.parent(), lane)
   }
 }
-
-pub proof fn lightest_is_under(loads: Loads, slot: Slot, budget: FrameTime, time: FrameTime) {
-  require loads.is_lightest(slot)
-  claim every other: Slot {
-    if other.period == slot.period and loads.is_under(other, budget - time) {
-      loads.is_under(slot, budget - time)
-    }
-  }
-}

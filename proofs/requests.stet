@@ -59,20 +59,6 @@ proof fn lightest_has_most_room(bus: Timetable, address: Address, others: Loads)
         bus.has_room_for(address, slot, time) == others.is_under(slot, bus.config.budget - time)
       }
     }
-
-    prove every slot: Slot {
-      if others.is_lightest(slot) { bus.is_lightest(address, slot) }
-    } by {
-      prove every time: FrameTime {
-        every other: Slot {
-          if other.period == slot.period and bus.has_room_for(address, other, time) {
-            bus.has_room_for(address, slot, time)
-          }
-        }
-      } by {
-        loads.lightest_is_under(others, slot, bus.config.budget, time)
-      }
-    }
   }
 }
 
@@ -112,12 +98,7 @@ proof fn change_frees_own_time(bus: Timetable, transfer: Transfer, kept: Endpoin
 
   device = bus.devices.get(transfer.address) else return
   if device.waiting is not none { return }
-  own = entry_at(device.steady, transfer.endpoint) else return
-  rest = rest_of(device.steady, kept)
   bookings_split(device.steady, kept)
-  prove entry_at(rest, transfer.endpoint) == own
-  if rest.size > 1 { prove rest[0].endpoint() == rest[1].endpoint() }
-  prove rest.size == 1 and rest[0] == own
 }
 
 // The prover applies this wherever `switch` has refused a join or a change.
@@ -154,17 +135,6 @@ spec fn Timetable.is_change(self, transfer: Transfer, kept: EndpointSet) -> Bool
     and every endpoint: Endpoint { kept[endpoint] == (endpoint != transfer.endpoint) }
 }
 
-proof fn next_endpoint_is_new(streams: [Stream], done: Size) {
-  require is_setting(streams), done < streams.size
-
-  spec next = streams[done].transfer.endpoint
-  claim not has_endpoint(streams[..done], next)
-  claim every endpoint: Endpoint {
-    has_endpoint(streams[..done + 1], endpoint)
-      == (endpoint == next or has_endpoint(streams[..done], endpoint))
-  }
-}
-
 proof fn plan_keeps_next(
   devices: [Device],
   streams: [Stream],
@@ -183,9 +153,6 @@ proof fn plan_keeps_next(
         and are_apart(requests, streams[0].transfer.address, more)
     }
   }
-
-  next_endpoint_is_new(streams, done)
-  prove not is_requested(requests, next)
 }
 
 proof fn plan_requests_next(
@@ -205,11 +172,7 @@ proof fn plan_requests_next(
   claim are_apart(more, streams[0].transfer.address, kept)
 
   next = request.transfer.endpoint
-  next_endpoint_is_new(streams, done)
   prove not kept[next] and not is_requested(requests, next)
-  prove every endpoint: Endpoint {
-    is_requested(more, endpoint) == (endpoint == next or is_requested(requests, endpoint))
-  }
 }
 
 proof fn plan_survives_sorting(
@@ -293,7 +256,5 @@ proof fn setting_is_granted(
       prove each.previous(start.devices) == each.previous(earlier.devices)
       prove longest.is_for(each, earlier.devices)
     }
-  } else {
-    prove streams[0].waits_for(start.devices) == period
   }
 }

@@ -71,10 +71,8 @@ proof fn descriptor_serves_stream(
   claim serves(bus, running, frame, descriptor)
 
   if bus.transfer_at(descriptor, running) is none { return }
-  prove is_held(bus.devices, descriptor)
   if bus.devices.find_where(device => device.holds(descriptor)) is some(address) {
     device_runs_setting(bus.devices[address], bus.tree, address, bus.versions.started, running)
-    members_are_entries(bus.devices[address].in_force(running))
   }
 }
 
@@ -111,7 +109,6 @@ proof fn stream_is_on_route(
   if address >= bus.devices.size { return }
   tree.route_is_right(bus.tree, frame)
   device_runs_setting(bus.devices[address], bus.tree, address, bus.versions.started, running)
-  entries_are_members(bus.devices[address].in_force(running))
 }
 
 proof fn counts_one(
@@ -165,7 +162,6 @@ proof fn takes_reserved_time(bus: Timetable, running: Running, frame: Size) {
     pays_for(all, frame, each, bus.time_at(each, running))
   } by {
     if bus.transfer_at(each, running) is some(transfer) {
-      entries_are_members(bus.devices[transfer.address].in_force(running))
       all_has_each(bus.devices, running, transfer.address)
     }
   }
@@ -226,10 +222,6 @@ proof fn takes_booked_time(
   if bookings.find_where(
     each => each.descriptor == last and each.reservation.time_in(frame) == time
   ) is some(at) {
-    prove every other, each in bookings {
-      other == at or bookings.without(at)[if other < at { other } else { other - 1 }] == each
-    }
-
     takes_booked_time(bus, running, bookings.without(at), route[..route.size - 1], frame)
   } else {
     takes_booked_time(bus, running, bookings, route[..route.size - 1], frame)
@@ -242,8 +234,9 @@ proof fn frames_repeat(bus: Timetable, frame: Size) {
   prove every address, device in bus.devices {
     time_taken(device, frame) == time_taken(device, frame % bus.config.frames)
   } by {
-    prove device.is_in(bus.tree, address, bus.versions.latest, bus.versions.started)
     turns_repeat(device.steady, bus.tree, address, no_handover, frame)
+
+    // Both sides of a waiting switch count toward the time that the device holds.
     if device.waiting is some(switch) {
       turns_repeat(switch.outgoing, bus.tree, address, switch.cue, frame)
       turns_repeat(switch.incoming, bus.tree, address, no_handover, frame)
