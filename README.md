@@ -5,7 +5,7 @@ The periodic schedule of a host controller driver, as a Stet package. It gives m
 Add it with `stet add PATH_TO_THIS_FOLDER bus/timetable`. This program runs on the simulated controller that comes with it:
 
 ```stet
-import bus/timetable { Config, Timetable, Transfer }
+import bus/timetable { Config, Stream, Timetable, Transfer }
 import bus/timetable/hardware { Controller }
 import bus/timetable/simulator { Simulator }
 
@@ -13,10 +13,12 @@ fn main() {
   config = Config {}  // 1,024 frames, with 900 us of each to give out, and 128 addresses
   var controller = Simulator.new(config.memory_words())
   mouse = Transfer { address: 1, speed: :low, bytes: 4, hubs: 1 }
+  video = Transfer { address: 2, endpoint: 1, speed: :full, bytes: 1000 }
+  sound = Transfer { address: 2, endpoint: 2, speed: :full, bytes: 96 }
 
   with Controller = edit controller {
     var bus = Timetable.new(config)
-    _ = bus.join(Transfer { address: 2, speed: :full, bytes: 1023 }, period: 2)
+    _ = bus.configure([Stream { transfer: video, period: 2 }, Stream { transfer: sound, period: 1 }])
     Console.print("the mouse has phase {bus.join(mouse, period: 8).phase}")
 
     // This doesn't fit, so the mouse keeps its turn in every eighth frame.
@@ -29,59 +31,71 @@ fn main() {
 ```text
 the mouse has phase 1
 a turn takes 109,000 ns, and these frames are too full: 0, 2, 4, 6, 8, 10, 12, 14 and 504 more
-[2]
-[1]
+[2, 2]
+[1, 2]
 ```
+
+A *stream* is a transfer and its period. A device's *setting* is all its streams, at most one for each endpoint from 0 to 15. A transfer that names no endpoint has 0.
 
 | Call | What it does |
 |-|-|
 | `Timetable.new(config)` | Restarts the controller with an empty schedule. It's your duty to drop any earlier `Timetable`: using one writes over the new schedule, and devices lose their turns with no error. |
-| `join(transfer, period)` | Admits a device, in the phase whose busiest frame is lightest. The period is a power of two, in frames. |
-| `change(transfer, period)` | Gives a device a new transfer or period. |
-| `leave(address)` | Removes a device, and cancels its waiting change. All its time, and its address, can be given to another at once. |
+| `join(transfer, period)` | Admits a device with one stream, in the phase whose busiest frame is lightest. The period is a power of two, in frames. |
+| `change(transfer, period)` | Replaces the stream at the transfer's endpoint, even with an equal one, and keeps the rest. |
+| `configure(streams)` | Gives a new or joined device its whole setting. Its `Grant` has the `reservations`, in the order given, and one new `version`. |
+| `leave(address)` | Ends all a device's streams in one frame, and cancels its waiting change or setting. All its time, and its address, can be given to another at once. |
 | `reclaim()` | Takes back old time and removed descriptors as the controller moves on. Call it about once a frame. |
-| `has_taken_effect(version)` | Says whether the edit that returned this version has taken effect, even if later ones have overtaken it. A cancelled change has once the leave has. Keep a device's old buffers until it's true. |
+| `has_taken_effect(version)` | Says whether the edit that returned this version has taken effect, even if later ones have overtaken it. A cancelled change or setting has once the leave has. Keep a device's old buffers until it's true. |
 | `period_for(interval)` | Rounds the interval that a device asks for down to a period. |
-| `reservation(address)`, `frame_times()`, `free_descriptors()` | Report a device's latest grant, the time that's held, and what's left. |
+| `reservation(address, endpoint = 0)`, `frame_times()`, `free_descriptors()` | Report a stream's latest grant, the time that's held, and what's left. |
 
 No call waits for the controller, and no device waits for another. A join or a leave takes effect by the first frame that begins after the call returns. A change takes effect in a frame that's a multiple of both its periods, by the first such frame that begins after the call returns, and needs no further call.
 
-Until then the change is *waiting*. The old reservation runs, the device holds the longer of its old and new turns in each frame, and a second change is refused with `:change_waiting`. The first request or `reclaim` after it takes effect finds the old time free. A change from period 1 to period 1 never counts as waiting.
+Until then the change is *waiting*. The old reservation runs, the stream holds the longer of its old and new turns in each frame, and another change or setting for that device is refused with `:change_waiting`. The first request or `reclaim` after it takes effect finds the old time free. A change from period 1 to period 1 never counts as waiting.
 
-A refused request fails with a `Refusal`, and `:too_full` lists every frame that lacks room, with the time it has left. For a change, the device's own old time counts as free.
+A refused request fails with a `Refusal`. `:too_full` gives the stream's endpoint, and lists every frame that lacks room, with the time it has left. For a change, the stream's own old time counts as free.
 
 For real hardware, provide the `Controller` port. hardware.stet describes the controller, its memory and its timings. `stet build demo/main.stet -o tmp/demo` builds a demo that draws each frame as devices come and go.
 
+### Switching a setting
+A stream that matches its endpoint's latest grant, in transfer and period, is *kept*, with its whole reservation and its descriptor. One that differs is *replaced*, one at an unused endpoint is *added*, and an old one that's left out is *dropped*.
+- **Phases.** The old time of replaced and dropped streams counts as free. Replaced and added streams are placed one at a time, as a change or a join would place them: period 1 first, then the longer turn, then the lower endpoint. No other arrangement is tried.
+- **Timing.** The whole setting takes effect in one frame, a multiple of the old and new periods of every replaced stream. It waits for that frame as a change does. The old setting runs, and in each frame the device holds the larger of its old and new totals. If it replaces nothing, or only period 1 with period 1, it never counts as waiting.
+- **Refusals.** The first that applies is given: `:bad_setting` (no streams, more than one address, or an endpoint twice), `:bad_address`, `:bad_period`, `:change_waiting`, `:too_full` and `:no_descriptor`. A shortage is for the first stream that finds no room, with the free times as they stood when it was tried. Each replaced or added stream needs a free descriptor.
+
 ## How it works
-- **The tree.** A frame's links lead from its longest period to its shortest, so a device has one descriptor however many frames it's in, and there are no placeholders (tree.stet).
+- **The tree.** A frame's links lead from its longest period to its shortest, so a stream has one descriptor however many frames it's in, and there are no placeholders (tree.stet).
 - **Live edits.** Each descriptor says at which versions of the schedule it begins and ends, and the controller only moves to a new version between frames. One register write publishes an edit, so no frame sees half of one (hardware.stet).
 - **Waiting changes.** The controller keeps a running version for each power of two, which only moves on in the frames that are multiples of it. A change's two descriptors go by the one for its longer period, so it waits for its own frame while other edits pass it (versions.stet).
+- **Settings.** All of a setting's new descriptors begin, and all its old ones stop, at the same running version, so no frame can have some of each (bookings.stet). A join and a change are switched by the same code. The extra time that a waiting device holds is kept as a short list of repeating turns, and not for each frame (turns.stet).
 - **Reuse.** A removed descriptor is unlinked once its removal has taken effect, and is free once that frame has too (pool.stet).
 - **Balance.** A second tree holds the loads, so finding the lightest phase takes one step for each doubling of the period (loads.stet).
 
-In bench/main.stet, a rate change takes 0.3 to 0.8 us with anything from 4 to 65,536 devices, apart from the hardware's own delays. Listing 1,024 full frames in a refusal takes 3 us. On a nearly empty bus, one edit may write every link of the frame list. Recording a waiting change, or cancelling one, may allocate memory.
+In bench/main.stet, a rate change takes 0.4 to 0.8 us with anything from 4 to 65,536 devices, and a setting about as much for each stream that it replaces, apart from the hardware's own delays. Listing 1,024 full frames in a refusal takes 3 us. On a nearly empty bus, one edit may write every link of the frame list. Any request may allocate memory, and so may a `reclaim` that finds a change has taken effect.
 
 ## What's proved
 These hold for every `Config` and any sequence of calls. The claims are in timetable.stet and rules.stet, and beside the code that they're about. proofs/ has the lemmas.
 
 **Visits and the budget**
-- After each call, a frame's links in the shared memory lead to an end. Whichever waiting changes have taken effect, a frame that begins then visits each device that's due exactly once, with the transfer that's in force, and no other device. Those visits fit the budget.
-- What's in force for a device is its latest grant, unless its own change is still waiting, and then it's the one before. No other device's edit comes into it.
+- After each call, a frame's links in the shared memory lead to an end. Whichever waiting changes and settings have taken effect, a frame that begins then visits each stream that's in force and due exactly once, and no other. Those visits fit the budget.
+- What's in force for a device is the whole of its latest setting, unless its own change or setting is still waiting, and then it's the whole of the one before. No other device's edit comes into it.
 - No call changes the turns of a frame that began before it, unless the controller has said that it has moved past that frame's versions.
-- A rate change's old descriptor stops just where its new one begins, at a multiple of both periods.
-- If `has_taken_effect` says yes, the controller has reached that edit, or the leave that cancelled it. If it says no, it hadn't when the call began. Once a device's latest grant has taken effect, no older one is in force.
+- The old descriptors of a change or a setting all stop just where its new ones all begin. That goes by the longest old or new period of a replaced stream, and by no kept, added or dropped stream.
+- If `has_taken_effect` says yes, the controller has reached that edit, or the leave that cancelled it. If it says no, it hadn't when the call began. Once a stream's latest grant has taken effect, no older one is in force.
 
 **Descriptors**
 - A descriptor is only unlinked once the controller has said that it has ended or been replaced. It's then neither freed nor changed until the frame counter differs from what was read after the unlinking.
 - No free descriptor is linked, and none is lost or given to two devices.
 
 **Requests**
-- A refused request publishes nothing, and leaves every reservation and its visits as they were. The only time that it frees is the old time of changes that have taken effect.
-- A join or a change that's granted records what was asked for, and publishes just one version. No request alters another device's reservation.
-- After any request or `reclaim`, an earlier change only holds its old time, or causes a `:change_waiting` refusal, if the controller said during that call that it hadn't taken effect.
+- A refused request publishes nothing, and leaves every reservation and its visits as they were. The only time that it frees is the old time of changes and settings that have taken effect.
+- A join, a change or a setting that's granted records what was asked for, and publishes just one version. No request alters another device's reservations, and a change keeps its own device's other streams.
+- After a setting, the device has just those streams, and their reservations come back in the order given. A kept one has the reservation and the descriptor that it had.
+- After any request or `reclaim`, an earlier change or setting only holds its old time, or causes a `:change_waiting` refusal, if the controller said during that call that it hadn't taken effect.
 - A join or a change is only refused for a reason that's true. `:too_full` means that no phase has room, and it lists just the frames that are too full, in order, with the time that each has left.
-- A join gets a phase with as much room as any. A second device can't join at its address, and it's never refused when it leaves.
-- `frame_times` gives the reservations' totals, counting the longer turn of a waiting change, and `period_for` gives the longest period that fits.
+- A setting is refused for the first reason that applies. `:too_full` says the same of the first stream, in the order above, that has no room beside the turns already placed. Which phases those turns were given is only tested.
+- A join gets a phase with as much room as any. No device can join at an address that has a stream. A device is never refused when it leaves, and then has no streams.
+- `frame_times` gives the reservations' totals, counting the larger of a waiting device's two, and `period_for` gives the longest period that fits.
 
 **The order of writes**
 - A descriptor's words are all written, with no provisional values, before any link to it. Linking or unlinking it writes only a link's final value. A version is published after the call's last write.
@@ -96,11 +110,11 @@ These hold for every `Config` and any sequence of calls. The claims are in timet
 - They don't show that a call returns. Indexes and arithmetic that aren't proved safe are checked at run time, and so is running out of version numbers.
 
 ## What's only tested
-- While edits overlap the controller's walk, each device is visited exactly once in each period, no frame goes over its budget, and no descriptor is reused within reach.
-- Each edit takes effect in the frame that's given above, whatever other devices do. `has_taken_effect` is true from that frame on, and the old transfer is never carried out again.
-- A removed descriptor does come back, without waiting for another device's change. The proof of a `:no_descriptor` refusal only says that none was free.
+- While edits overlap the controller's walk, each stream is visited exactly once in each period, no device runs part of a setting, no frame goes over its budget, and no descriptor is reused within reach.
+- Each edit takes effect in the frame that's given above, whatever other devices do. `has_taken_effect` is true from that frame on, and the old transfers are never carried out again.
+- A removed descriptor does come back, without waiting for another device's change. The proof of a `:no_descriptor` refusal only says that too few were free.
 - Every write falls within `Config.memory_words()`.
-- A change stays in step with its old phase if there's room, and takes the lightest such phase. Ties go as NOTES.md says.
+- A replaced stream stays in step with its old phase if there's room, and takes the lightest such phase. A setting's added stream takes the lightest of all, and a granted setting's streams are placed in the order above. Ties go as NOTES.md says.
 - The simulator, and the text of a `:too_full` refusal.
 
-tests/live.tests checks random requests against a plain model, on every length of frame list from 1 to 32,768, with the controller running on by a random amount between any two of the driver's calls to it. The model works out each edit's frame from that device's own calls. In each frame that an edit overlaps, it also follows every other way that the controller's reads could have fallen among that frame's writes. It has up to 8 devices, and above 16 frames it makes only six runs for each length. test/largest.stet checks the visits and the budget with 65,536 devices in 32,768 frames, editing between frames.
+tests/live.tests checks random requests against a plain model, on every length of frame list from 1 to 32,768, with the controller running on by a random amount between any two of the driver's calls to it. The model works out each edit's frame from that device's own calls. In each frame that an edit overlaps, it also follows every other way that the controller's reads could have fallen among that frame's writes. It has up to 8 devices, each with any of the 16 endpoints, and above 16 frames it makes only six runs for each length. test/largest.stet checks the visits and the budget with 65,536 devices in 32,768 frames, editing between frames. test/largest_settings.stet does that with 16 streams for each device.
