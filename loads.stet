@@ -155,6 +155,9 @@ pub fn Loads.lightest(self, period: Period, branch: Slot = every_frame) -> Candi
   Candidate { slot, busiest: @inherited(branch) + Int(@rows[branch.index()][lane]) }
 }
 
+// The time that's reserved in the busiest frame. Period 1 has just one slot, which has every frame.
+pub fn Loads.busiest(self) -> Int { @lightest(1).busiest }
+
 // The time that a slot's ancestors have in each of its frames.
 fn Loads.inherited(self, descendant: Slot) -> Int {
   claim result == time_above(@own, descendant)

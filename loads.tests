@@ -44,6 +44,7 @@ test "the tree agrees with a total for each frame" (top: SmallLevel, steps: List
     }
 
     expect loads.by_frame().map(time => Int(time)) == plain.times
+    expect loads.busiest() == plain.times.max()
     for level in 0..=top {
       for branch_level in 0..=level {
         expect_lightest(loads, plain, 1 << level, slot_from(branch_level, pick))

@@ -37,7 +37,7 @@ pub type AddressCount = Int where 0 <= it <= 1 << 16
 pub data Config {
   // The length of the frame list, which is also the longest period.
   frames: Period = 1024,
-  // How much of each frame may be reserved, in nanoseconds.
+  // How much of each frame may be reserved, in nanoseconds. `set_budget` changes a timetable's.
   budget: FrameTime = 900_000,
   // Devices have the addresses below this.
   addresses: AddressCount = 128,
@@ -68,6 +68,13 @@ pub data FullFrame { frame: Size, free: Int }
 // than `needed` nanoseconds free when it was tried, in order.
 pub data Shortage { endpoint: Endpoint = 0, needed: Int, frames: List<FullFrame> }
 
+// `total` is the time that's reserved in the frame, in nanoseconds.
+pub data BusyFrame { frame: Size, total: Int }
+
+// A budget was too low. `needed` is the busiest frame's total, and `frames` has every frame of the
+// frame list that's over that budget, in order.
+pub data Overload { needed: Int, frames: List<BusyFrame> }
+
 pub type Refusal =
   | too_full(Shortage)
   | no_descriptor
@@ -77,6 +84,7 @@ pub type Refusal =
   | not_joined
   | change_waiting
   | bad_setting
+  | over_budget(Overload)
 
 Refusal is Shown {
   fn text(self) -> Text {
@@ -90,17 +98,27 @@ Refusal is Shown {
       :not_joined => "no device with that address has joined"
       :change_waiting => "the device's last change hasn't taken effect yet"
       :bad_setting => "the setting has no streams, more than one address, or an endpoint twice"
+      :over_budget(overload) => overload.summary()
     }
   }
 }
 
-// Names the first few frames, and counts the rest.
 fn Shortage.summary(self) -> Text {
-  named = @frames.first_items(8)
-  numbers = named.map(each => "{each.frame}").join(", ")
-  rest = if @frames.size > named.size { " and {@frames.size - named.size} more" } else { "" }
   stream = if @endpoint == 0 { "" } else { "endpoint {@endpoint}: " }
-  "{stream}a turn takes {@needed.with_commas()} ns, and these frames are too full: {numbers}{rest}"
+  frames = describe_frames(@frames, each => each.frame)
+  "{stream}a turn takes {@needed.with_commas()} ns, and {frames}"
+}
+
+fn Overload.summary(self) -> Text {
+  "the bus needs {@needed.with_commas()} ns, and {describe_frames(@frames, each => each.frame)}"
+}
+
+// Names the first few frames, and counts the rest.
+fn describe_frames<T>(frames: [T], number_of: fn(T) -> Size) -> Text {
+  named = frames.first_items(8)
+  numbers = named.map(each => "{number_of(each)}").join(", ")
+  rest = if frames.size > named.size { " and {frames.size - named.size} more" } else { "" }
+  "these frames are too full: {numbers}{rest}"
 }
 
 // A stream that needs a phase and a descriptor, and the slot of any stream that it replaces.
@@ -389,6 +407,17 @@ pub fn Timetable.leave(edit self, address: Address) -> Version fails Refusal
   proof totals_follow_edit(earlier.devices, address, @devices)
   proof leaving_is_sound(earlier, address, @devices[address], @tree, @pool)
   @versions.publish()
+}
+
+// Sets how much of each frame may be reserved, in nanoseconds, from the next frame on. Nobody is
+// moved or dropped, so it's refused if any frame holds more than that.
+//
+// A device whose change or setting is waiting still runs its old one, so it counts for the larger
+// of its two totals in each frame.
+pub fn Timetable.set_budget(edit self, budget: FrameTime) fails Refusal uses hardware.Controller {
+  @finish_changes()
+  if @loads.busiest() > budget { fail :over_budget(overload_of(@loads, budget)) }
+  @config.budget = budget
 }
 
 // Frees the old time of the changes that have taken effect, unlinks removed descriptors, and frees
@@ -755,6 +784,15 @@ fn shortage_of(loads: Loads, budget: FrameTime, endpoint: Endpoint, needed: Int)
   }
 
   Shortage { endpoint, needed, frames }
+}
+
+fn overload_of(loads: Loads, budget: FrameTime) -> Overload {
+  var frames = List<BusyFrame>()
+  for frame, reserved in loads.by_frame() {
+    if reserved > budget { frames.push(BusyFrame { frame, total: reserved }) }
+  }
+
+  Overload { needed: loads.busiest(), frames }
 }
 
 fn find_descriptors(edit pool: Pool, edit tree: Tree, count: Size) fails Refusal {
