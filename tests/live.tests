@@ -5,8 +5,8 @@ import random
 import ../hardware { Controller }
 import ../simulator
 import ../timetable {
-  Config, Endpoint, FullFrame, Grant, Refusal, Reservation, Shortage, Stream, Timetable, Transfer,
-  Version,
+  BusyFrame, Config, Endpoint, FrameTime, FullFrame, Grant, Overload, Refusal, Reservation,
+  Shortage, Stream, Timetable, Transfer, Version,
 }
 import ./restless { Pace, Restless }
 
@@ -38,6 +38,8 @@ type Model {
   old_settings: Map<u16, List<Stint>> = Map(),
   // For each version, the frame in which its edit takes effect.
   starts: List<Int> = [-1],
+  // Each earlier budget, and the first frame that it didn't apply to.
+  old_budgets: List<(FrameTime, Int)> = [],
 }
 
 fn is_due(reservation: Reservation, frame: Int) -> Bool {
@@ -264,6 +266,29 @@ fn leave(edit bus: Timetable, edit model: Model, address: u16) {
   }
 }
 
+fn set_budget(edit bus: Timetable, edit model: Model, budget: FrameTime) {
+  next_frame = Controller.next_frame()
+  var refusal: Refusal? = none
+  bus.set_budget(budget) catch reason { refusal = reason }
+  model.finish_changes(next_frame)
+
+  times = model.times_without(none)
+  var frames = List.filled_by(times.size, frame => BusyFrame { frame, total: times[frame] })
+  frames.retain(each => each.total > budget)
+  if frames.is_empty() {
+    expect refusal is none
+    model.old_budgets.push((model.config.budget, Controller.next_frame()))
+    model.config.budget = budget
+  } else {
+    expect refusal == Refusal.over_budget(Overload { needed: busiest(times, 1, 0), frames })
+    expect budget < model.config.budget
+  }
+}
+
+fn Model.budget_in(self, frame: Int) -> FrameTime {
+  @old_budgets.first_where(((_, until)) => frame < until)?.0 else @config.budget
+}
+
 // Once its removal has taken effect, a descriptor is back after two calls in different frames.
 fn reclaim(edit bus: Timetable, edit model: Model) {
   (next_frame, finished) = (Controller.next_frame(), Controller.log.size)
@@ -328,7 +353,20 @@ fn random_setting(edit rng: random.Rng, before: [Stint], address: u16, level: In
   streams
 }
 
+// It's the highest there is, any at all, or within a nanosecond of some frame's total.
+fn random_budget(edit rng: random.Rng, times: [Int]) -> FrameTime {
+  total = match rng.below(4) {
+    0 => return hardware.frame_nanoseconds
+    1 => return rng.below(hardware.frame_nanoseconds)
+    2 => times[rng.below(times.size)]
+    else => busiest(times, 1, 0)
+  }
+
+  FrameTime.of(total + rng.below(3) - 1) else total
+}
+
 fn expect_same_books(bus: Timetable, model: Model) {
+  expect bus.config == model.config
   expect bus.frame_times() == model.times_without(none)
   for address in u16(0)..u16(model.config.addresses) {
     setting = model.setting(address)
@@ -350,7 +388,7 @@ fn expect_true_answer(bus: Timetable, model: Model, version: Int) {
 // it never has part of a setting.
 fn expect_sound_frames(log: [simulator.Frame], model: Model) {
   for now, frame in log {
-    expect frame.time() <= model.config.budget
+    expect frame.time() <= model.budget_in(now)
     due = model.stints.filter(
       each => each.from <= now < each.until and is_due(each.reservation, now)
     )
@@ -377,14 +415,30 @@ fn expect_one_visit_a_period(log: [simulator.Frame], model: Model) {
   }
 }
 
+// A moving budget is set between some of the other moves.
+type Budget = fixed | moving
+
 // Makes this many random moves on a bus with 2^level frames, and checks all that comes of them.
-fn run_traffic(level: Int, addresses: Int, spares: Int, pace: Pace, moves: Int, seed: u64) {
+fn run_traffic(
+  level: Int,
+  addresses: Int,
+  spares: Int,
+  pace: Pace,
+  budget: Budget,
+  moves: Int,
+  seed: u64,
+) {
   config = Config { frames: 1 << level, addresses, descriptors: u32(addresses + spares) }
   var controller = Restless.new(config.memory_words(), config.frames, pace, seed)
   var model = Model { config }, rng = random.new(~seed)
   with Controller = edit controller {
     var bus = Timetable.new(config)
     for _ in 0..moves {
+      if budget is :moving and rng.below(4) == 0 {
+        set_budget(edit bus, edit model, random_budget(edit rng, model.times_without(none)))
+        expect_same_books(bus, model)
+      }
+
       address = u16(rng.below(addresses))
       before = model.setting(address)
       match rng.below(12) {
@@ -439,12 +493,15 @@ test "the rules hold while devices join, change and leave during traffic" (
   doublings: Doublings,
   pace: Pace,
 ) {
-  run_traffic(level, addresses, spares << doublings, pace, 300, seed)
+  set_time_limit(120s)
+  for budget in Budget.all {
+    run_traffic(level, addresses, spares << doublings, pace, budget, 300, seed)
+  }
 }
 
 // These runs are too slow for there to be many of them.
 test "the rules hold during traffic on each longer frame list" {
   set_time_limit(120s)
   level = each(5..16)
-  run_traffic(level, 8, each(2, 64), each(Pace.all), 300, u64(level))
+  run_traffic(level, 8, each(2, 64), each(Pace.all), each(Budget.all), 300, u64(level))
 }
