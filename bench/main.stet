@@ -70,6 +70,16 @@ fn measure(config: Config, lowest_level: Int) {
       }
     })
 
+    time("budget", rounds, () => {
+      for round in 0..rounds { bus.set_budget(config.budget + 1 - round % 2) }
+    })
+
+    time("refused budget", 2000, () => {
+      for _ in 0..2000 {
+        bus.set_budget(0) catch :over_budget(_) { continue }
+      }
+    })
+
     // Nearly every one of these replaces all of device 0's streams.
     for size in [2, 16] {
       settings = List.filled_by(rounds / size, round => List.filled_by(size, n => {

@@ -1,11 +1,11 @@
 // Gives a device at every address a stream at every endpoint, in the longest frame list. It
-// replaces every setting during traffic, and then removes the devices while each has a setting
-// waiting.
+// replaces every setting during traffic, and then lowers the budget and removes the devices while
+// each has a setting waiting.
 
 import random
 import ../hardware { Controller }
 import ../simulator { Simulator }
-import ../timetable { Config, Endpoint, Stream, Timetable, Transfer }
+import ../timetable { BusyFrame, Config, Endpoint, Overload, Stream, Timetable, Transfer }
 
 const endpoints = 16
 const config = Config { frames: 32_768, addresses: 65_536, descriptors: 2 * 16 * 65_536 }
@@ -33,6 +33,20 @@ fn Plan.setting(self, address: Int, bytes: u16) -> List<Stream> {
     transfer = Transfer { address: u16(address), endpoint: Endpoint(n), speed: :high, bytes }
     Stream { transfer, period: @periods[bytes][n] }
   })
+}
+
+// An exact fit is granted, and a budget of 0 gets the longest refusal that there can be.
+fn check_budgets(edit bus: Timetable) {
+  times = bus.frame_times()
+  needed = times.max() else panic("the frame list isn't empty")
+  bus.set_budget(needed)
+
+  frames = List.filled_by(config.frames, frame => BusyFrame { frame, total: times[frame] })
+  bus.set_budget(0) catch :over_budget(overload) {
+    if overload != (Overload { needed, frames }) { panic("a refused budget has the wrong totals") }
+  }
+
+  if bus.config.budget != needed { panic("the exact fit isn't in force") }
 }
 
 fn main() {
@@ -73,7 +87,9 @@ fn main() {
 
   with Controller = edit controller {
     for address, plan in plans { _ = bus.configure(plan.setting(address, 0)) }
+    check_budgets(edit bus)
     for address in 0..config.addresses { _ = bus.leave(u16(address)) }
+    bus.set_budget(0)
   }
 
   for _ in 0..2 {
