@@ -156,7 +156,12 @@ pub fn Loads.lightest(self, period: Period, branch: Slot = every_frame) -> Candi
 }
 
 // The time that's reserved in the busiest frame. Period 1 has just one slot, which has every frame.
-pub fn Loads.busiest(self) -> Int { @lightest(1).busiest }
+pub fn Loads.busiest(self) -> Int {
+  claim every frame in 0..@frames { @time_in(frame) <= result }
+  claim any frame in 0..@frames { @time_in(frame) == result }
+
+  @lightest(1).busiest
+}
 
 // The time that a slot's ancestors have in each of its frames.
 fn Loads.inherited(self, descendant: Slot) -> Int {

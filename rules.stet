@@ -419,6 +419,21 @@ spec fn names_full_frames(named: [FullFrame], needed: Int, end: Int, free: fn(In
     }
 }
 
+// Whether an overload gives the busiest frame's total, and just the frames below `end` that are
+// over the budget, in order, with their totals.
+spec fn is_overload(overload: Overload, budget: Int, end: Int, time_in: fn(Int) -> Int) -> Bool {
+  named = overload.frames
+  (every frame in 0..end { time_in(frame) <= overload.needed })
+    and (any frame in 0..end { time_in(frame) == overload.needed })
+    and (every i in 1..named.size { named[i - 1].frame < named[i].frame })
+    and (every each in named {
+      each.frame < end and each.total == time_in(each.frame) and each.total > budget
+    })
+    and every frame in 0..end {
+      time_in(frame) <= budget or any each in named { each.frame == frame }
+    }
+}
+
 // Whether a booking's descriptor is linked in its slot, and has its transfer, its cue and no end.
 spec fn Booking.is_in(self, links: Tree, handover: Cue) -> Bool {
   Reservation { transfer, period, phase, .. } = @reservation

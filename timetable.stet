@@ -169,6 +169,8 @@ pub unique type Timetable {
   claim every frame in 0..@config.frames { @loads.time_in(frame) == time_reserved(@devices, frame) }
   // No frame is reserved beyond its budget.
   claim every frame in 0..@config.frames { time_reserved(@devices, frame) <= @config.budget }
+  // A budget stays in force until the next is set.
+  claim every method except [set_budget] { @config == old @config }
   // The links are right, each device's descriptors are linked, and no free descriptor is.
   claim @tree.frames == @config.frames and @tree.is_sound() and @pool.agrees_with(@tree)
   claim every address, device in @devices {
@@ -415,6 +417,20 @@ pub fn Timetable.leave(edit self, address: Address) -> Version fails Refusal
 // A device whose change or setting is waiting still runs its old one, so it counts for the larger
 // of its two totals in each frame.
 pub fn Timetable.set_budget(edit self, budget: FrameTime) fails Refusal uses hardware.Controller {
+  claim succeeds == every frame in 0..@config.frames { time_reserved(@devices, frame) <= budget }
+  claim if budget >= old @config.budget { succeeds }
+  claim @config == if succeeds { Config { ..old @config, budget } } else { old @config }
+  claim if fails refusal {
+    refusal is :over_budget(overload)
+      and is_overload(overload, budget, @config.frames, frame => time_reserved(@devices, frame))
+  }
+
+  // It disturbs nobody, whether it's granted or refused.
+  claim Controller.store never called and Controller.publish never called
+  claim @versions.latest == old @versions.latest and @pool.free == old @pool.free
+  claim @has_only_finished(old self)
+  claim @has_caught_up(old self) and @versions.keeps_edits_of(old @versions, none)
+
   @finish_changes()
   if @loads.busiest() > budget { fail :over_budget(overload_of(@loads, budget)) }
   @config.budget = budget
@@ -787,6 +803,8 @@ fn shortage_of(loads: Loads, budget: FrameTime, endpoint: Endpoint, needed: Int)
 }
 
 fn overload_of(loads: Loads, budget: FrameTime) -> Overload {
+  claim is_overload(result, budget, loads.frames, frame => loads.time_in(frame))
+
   var frames = List<BusyFrame>()
   for frame, reserved in loads.by_frame() {
     if reserved > budget { frames.push(BusyFrame { frame, total: reserved }) }
