@@ -44,6 +44,7 @@ A *stream* is a transfer and its period. A device's *setting* is all its streams
 | `change(transfer, period)` | Replaces the stream at the transfer's endpoint, even with an equal one, and keeps the rest. |
 | `configure(streams)` | Gives a new or joined device its whole setting. Its `Grant` has the `reservations`, in the order given, and one new `version`. |
 | `leave(address)` | Ends all a device's streams in one frame, and cancels its waiting change or setting. All its time, and its address, can be given to another at once. |
+| `set_budget(budget)` | Sets how much of each frame may be reserved, from 0 to 1,000,000 ns. It's refused with `:over_budget` if any frame holds more than that. |
 | `reclaim()` | Takes back old time and removed descriptors as the controller moves on. Call it about once a frame. |
 | `has_taken_effect(version)` | Says whether the edit that returned this version has taken effect, even if later ones have overtaken it. A cancelled change or setting has once the leave has. Keep a device's old buffers until it's true. |
 | `period_for(interval)` | Rounds the interval that a device asks for down to a period. |
@@ -63,6 +64,13 @@ A stream that matches its endpoint's latest grant, in transfer and period, is *k
 - **Timing.** The whole setting takes effect in one frame, a multiple of the old and new periods of every replaced stream. It waits for that frame as a change does. The old setting runs, and in each frame the device holds the larger of its old and new totals. If it replaces nothing, or only period 1 with period 1, it never counts as waiting.
 - **Refusals.** The first that applies is given: `:bad_setting` (no streams, more than one address, or an endpoint twice), `:bad_address`, `:bad_period`, `:change_waiting`, `:too_full` and `:no_descriptor`. A shortage is for the first stream that finds no room, with the free times as they stood when it was tried. Each replaced or added stream needs a free descriptor.
 
+### Setting the budget
+A new budget applies from the first frame that begins after `set_budget` returns. `config.budget` gives it at once, and every later request goes by it. The call makes no version, needs no descriptor, and moves or drops nobody. A higher budget, or the same one, is always granted.
+
+`:over_budget` holds an `Overload`. Its `needed` is the busiest frame's total, which is the lowest budget that would have been granted. Its `frames` lists each `frame` that's over the budget that was asked for, in order, with its `total`.
+
+A device whose change or setting is waiting counts for the larger of its old and new totals, since the old one still runs. So if you shrink a stream to make room, lower the budget once `has_taken_effect` is true. That needs no `reclaim`.
+
 ## How it works
 - **The tree.** A frame's links lead from its longest period to its shortest, so a stream has one descriptor however many frames it's in, and there are no placeholders (tree.stet).
 - **Live edits.** Each descriptor says at which versions of the schedule it begins and ends, and the controller only moves to a new version between frames. One register write publishes an edit, so no frame sees half of one (hardware.stet).
@@ -71,13 +79,13 @@ A stream that matches its endpoint's latest grant, in transfer and period, is *k
 - **Reuse.** A removed descriptor is unlinked once its removal has taken effect, and is free once that frame has too (pool.stet).
 - **Balance.** A second tree holds the loads, so finding the lightest phase takes one step for each doubling of the period (loads.stet).
 
-In bench/main.stet, a rate change takes 0.4 to 0.8 us with anything from 4 to 65,536 devices, and a setting about as much for each stream that it replaces, apart from the hardware's own delays. Listing 1,024 full frames in a refusal takes 3 us. On a nearly empty bus, one edit may write every link of the frame list. Any request may allocate memory, and so may a `reclaim` that finds a change has taken effect.
+In bench/main.stet, a rate change takes 0.4 to 0.8 us with anything from 4 to 65,536 devices, and a setting about as much for each stream that it replaces, apart from the hardware's own delays. Granting a budget takes about 10 ns, apart from any old time that it frees. Listing 1,024 full frames in a refusal takes 3 us. On a nearly empty bus, one edit may write every link of the frame list. Any request may allocate memory, and so may a `reclaim` that finds a change has taken effect.
 
 ## What's proved
 These hold for every `Config` and any sequence of calls. The claims are in timetable.stet and rules.stet, and beside the code that they're about. proofs/ has the lemmas.
 
 **Visits and the budget**
-- After each call, a frame's links in the shared memory lead to an end. Whichever waiting changes and settings have taken effect, a frame that begins then visits each stream that's in force and due exactly once, and no other. Those visits fit the budget.
+- After each call, a frame's links in the shared memory lead to an end. Whichever waiting changes and settings have taken effect, a frame that begins then visits each stream that's in force and due exactly once, and no other. Those visits fit the latest budget that was granted.
 - What's in force for a device is the whole of its latest setting, unless its own change or setting is still waiting, and then it's the whole of the one before. No other device's edit comes into it.
 - No call changes the turns of a frame that began before it, unless the controller has said that it has moved past that frame's versions.
 - The old descriptors of a change or a setting all stop just where its new ones all begin. That goes by the longest old or new period of a replaced stream, and by no kept, added or dropped stream.
@@ -95,6 +103,8 @@ These hold for every `Config` and any sequence of calls. The claims are in timet
 - A join or a change is only refused for a reason that's true. `:too_full` means that no phase has room, and it lists just the frames that are too full, in order, with the time that each has left.
 - A setting is refused for the first reason that applies. `:too_full` says the same of the first stream, in the order above, that has no room beside the turns already placed. Which phases those turns were given is only tested.
 - A join gets a phase with as much room as any. No device can join at an address that has a stream. A device is never refused when it leaves, and then has no streams.
+- A budget is granted just when no frame holds more than it, and so always if it's no lower than the last. `:over_budget` gives the busiest frame's total, and lists just the frames that are over, in order, with their totals.
+- A granted budget is in `config` at once. A refused one leaves `config` as it was, and so does every other call. Either way, `set_budget` writes nothing to the shared memory, publishes nothing, takes no descriptor and changes no reservation.
 - `frame_times` gives the reservations' totals, counting the larger of a waiting device's two, and `period_for` gives the longest period that fits.
 
 **The order of writes**
@@ -115,6 +125,6 @@ These hold for every `Config` and any sequence of calls. The claims are in timet
 - A removed descriptor does come back, without waiting for another device's change. The proof of a `:no_descriptor` refusal only says that too few were free.
 - Every write falls within `Config.memory_words()`.
 - A replaced stream stays in step with its old phase if there's room, and takes the lightest such phase. A setting's added stream takes the lightest of all, and a granted setting's streams are placed in the order above. Ties go as NOTES.md says.
-- The simulator, and the text of a `:too_full` refusal.
+- The simulator, and the texts of `:too_full` and `:over_budget` refusals.
 
-tests/live.tests checks random requests against a plain model, on every length of frame list from 1 to 32,768, with the controller running on by a random amount between any two of the driver's calls to it. The model works out each edit's frame from that device's own calls. In each frame that an edit overlaps, it also follows every other way that the controller's reads could have fallen among that frame's writes. It has up to 8 devices, each with any of the 16 endpoints, and above 16 frames it makes only six runs for each length. test/largest.stet checks the visits and the budget with 65,536 devices in 32,768 frames, editing between frames. test/largest_settings.stet does that with 16 streams for each device.
+tests/live.tests checks random requests against a plain model, on every length of frame list from 1 to 32,768, with the controller running on by a random amount between any two of the driver's calls to it. Half of its runs keep setting the budget, and check each frame against the one that applied when it began. The model works out each edit's frame from that device's own calls. In each frame that an edit overlaps, it also follows every other way that the controller's reads could have fallen among that frame's writes. It has up to 8 devices, each with any of the 16 endpoints, and above 16 frames it makes only twelve runs for each length. test/largest.stet checks the visits and the budget with 65,536 devices in 32,768 frames, editing between frames. test/largest_settings.stet does that with 16 streams for each device.
