@@ -92,20 +92,22 @@ These hold for every `Config` and any sequence of calls. The claims are in timet
 - If `has_taken_effect` says yes, the controller has reached that edit, or the leave that cancelled it. If it says no, it hadn't when the call began. Once a stream's latest grant has taken effect, no older one is in force.
 
 **Descriptors**
-- A descriptor is only unlinked once the controller has said that it has ended or been replaced. It's then neither freed nor changed until the frame counter differs from what was read after the unlinking.
+- After each call, a descriptor is still linked, unless the controller has said that it has ended or been replaced. Once unlinked, it's neither freed nor changed until the controller's frame counter has moved on.
 - No free descriptor is linked, and none is lost or given to two devices.
 
 **Requests**
 - A refused request publishes nothing, and leaves every reservation and its visits as they were. The only time that it frees is the old time of changes and settings that have taken effect.
 - A join, a change or a setting that's granted records what was asked for, and publishes just one version. No request alters another device's reservations, and a change keeps its own device's other streams.
 - After a setting, the device has just those streams, and their reservations come back in the order given. A kept one has the reservation and the descriptor that it had.
-- After any request or `reclaim`, an earlier change or setting only holds its old time, or causes a `:change_waiting` refusal, if the controller said during that call that it hadn't taken effect.
+- Each request and each `reclaim` asks the controller about the waiting changes and settings. Only those that haven't taken effect go on holding their old time, or cause a `:change_waiting` refusal.
 - A join or a change is only refused for a reason that's true. `:too_full` means that no phase has room, and it lists just the frames that are too full, in order, with the time that each has left.
-- A setting is refused for the first reason that applies. `:too_full` says the same of the first stream, in the order above, that has no room beside the turns already placed. Which phases those turns were given is only tested.
+- A setting is refused for the first reason that applies, though it's only tested that `:too_full` comes before `:no_descriptor`.
+- A setting's `:too_full` names the first stream, in the order above, that has no room beside those already placed, and lists its frames as a join's does. Which phases the earlier streams were given is only tested.
 - A join gets a phase with as much room as any. No device can join at an address that has a stream. A device is never refused when it leaves, and then has no streams.
 - A budget is granted just when no frame holds more than it, and so always if it's no lower than the last. `:over_budget` gives the busiest frame's total, and lists just the frames that are over, in order, with their totals.
 - A granted budget is in `config` at once. A refused one leaves `config` as it was, and so does every other call. Either way, `set_budget` writes nothing to the shared memory, publishes nothing, takes no descriptor and changes no reservation.
-- `frame_times` gives the reservations' totals, counting the larger of a waiting device's two, and `period_for` gives the longest period that fits.
+- `frame_times` gives the time that's held in each frame. A waiting device counts for the larger of its old and new totals, and still does after its change has taken effect, until the next request or `reclaim`.
+- `period_for` gives the longest period that fits both the interval and the frame list.
 
 **The order of writes**
 - A descriptor's words are all written, with no provisional values, before any link to it. Linking or unlinking it writes only a link's final value. A version is published after the call's last write.
@@ -113,7 +115,7 @@ These hold for every `Config` and any sequence of calls. The claims are in timet
 - `Timetable.new` stops the controller, clears the whole frame list, and only then starts it. No other call stops it.
 
 ### Where the proofs stop
-- They're about the memory between calls, and the order of the writes. They don't follow a controller that's partway through a frame while the driver writes. That the facts above add up to the rules for such a controller is only tested.
+- They're about the memory between calls, and the order of the writes. They don't follow a controller that's partway through a frame while the driver writes. For example, they would let a call unlink a running stream's descriptor and link it again. So it's only tested that such a frame keeps the rules.
 - They take the controller to work as hardware.stet says, and nothing else to write its memory, such as an earlier `Timetable`.
 - They speak of the versions that the controller is running, and not of frame numbers. That it moves on in the frames that hardware.stet gives, and never goes back, is taken on trust.
 - They count time by `Transfer.time`. It's proved that a transfer survives being packed into its descriptor, but its timings are only tested.
@@ -125,6 +127,6 @@ These hold for every `Config` and any sequence of calls. The claims are in timet
 - A removed descriptor does come back, without waiting for another device's change. The proof of a `:no_descriptor` refusal only says that too few were free.
 - Every write falls within `Config.memory_words()`.
 - A replaced stream stays in step with its old phase if there's room, and takes the lightest such phase. A setting's added stream takes the lightest of all, and a granted setting's streams are placed in the order above. Ties go as NOTES.md says.
-- The simulator, and the texts of `:too_full` and `:over_budget` refusals.
+- The simulator, and the texts of `:too_full` and `:over_budget` refusals. No refusal's text is proved.
 
 tests/live.tests checks random requests against a plain model, on every length of frame list from 1 to 32,768, with the controller running on by a random amount between any two of the driver's calls to it. Half of its runs keep setting the budget, and check each frame against the one that applied when it began. The model works out each edit's frame from that device's own calls. In each frame that an edit overlaps, it also follows every other way that the controller's reads could have fallen among that frame's writes. It has up to 8 devices, each with any of the 16 endpoints, and above 16 frames it makes only twelve runs for each length. test/largest.stet checks the visits and the budget with 65,536 devices in 32,768 frames, editing between frames. test/largest_settings.stet does that with 16 streams for each device.
