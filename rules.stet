@@ -292,7 +292,7 @@ spec fn Timetable.is_fair(self, refusal: Refusal, transfer: Transfer, period: In
     :bad_address => address >= @config.addresses
     :already_joined => @has_streams(address)
     :not_joined => @reservation(address, transfer.endpoint) is none
-    :bad_setting | :over_budget(_) => false
+    :bad_setting | :over_budget(_) | :bad_route => false
     :change_waiting => awaited(@devices, address) is some(cue) and versions.is_ahead(cue)
   }
 }

@@ -85,6 +85,7 @@ pub type Refusal =
   | change_waiting
   | bad_setting
   | over_budget(Overload)
+  | bad_route
 
 Refusal is Shown {
   fn text(self) -> Text {
@@ -99,6 +100,7 @@ Refusal is Shown {
       :change_waiting => "the device's last change hasn't taken effect yet"
       :bad_setting => "the setting has no streams, more than one address, or an endpoint twice"
       :over_budget(overload) => overload.summary()
+      :bad_route => "a device has one speed and one count of hubs until it leaves"
     }
   }
 }
