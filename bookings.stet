@@ -26,6 +26,8 @@ type Device { steady: List<Booking> = [], waiting: Switch? = none }
   } else {
     is_one_each(@steady)
   }
+  // All its streams have one speed and one count of hubs, even those that are on their way out.
+  claim share_route(@new_setting(), @new_setting()) and share_route(@old_setting(), @new_setting())
 
 fn Device.has_joined(self) -> Bool {
   claim result == any endpoint: Endpoint { entry_at(@new_setting(), endpoint) is not none }

@@ -93,6 +93,20 @@ spec fn is_one_each(bookings: [Booking]) -> Bool {
   }
 }
 
+spec fn is_same_route(first: Transfer, second: Transfer) -> Bool {
+  first.speed == second.speed and first.hubs == second.hubs
+}
+
+// Whether each of the first bookings has the speed and the hubs of each of the second.
+spec fn share_route(first: [Booking], second: [Booking]) -> Bool {
+  opaque
+  every one in first {
+    every other in second {
+      is_same_route(one.reservation.transfer, other.reservation.transfer)
+    }
+  }
+}
+
 spec fn entry_at(setting: [Booking], endpoint: Endpoint) -> Booking? {
   opaque
   setting[try setting.find_where(each => each.reservation.transfer.endpoint == endpoint)]
@@ -292,8 +306,25 @@ spec fn Timetable.is_fair(self, refusal: Refusal, transfer: Transfer, period: In
     :bad_address => address >= @config.addresses
     :already_joined => @has_streams(address)
     :not_joined => @reservation(address, transfer.endpoint) is none
-    :bad_setting | :over_budget(_) | :bad_route => false
+    :bad_route => @is_off_route(transfer)
+    :bad_setting | :over_budget(_) => false
     :change_waiting => awaited(@devices, address) is some(cue) and versions.is_ahead(cue)
+  }
+}
+
+// Whether a transfer differs from any of its device's latest grants, in speed or hubs.
+spec fn Timetable.is_off_route(self, transfer: Transfer) -> Bool {
+  opaque
+  @devices.get(transfer.address) is some(device)
+    and any own in device.new_setting() { not is_same_route(transfer, own.reservation.transfer) }
+}
+
+// Whether a setting's streams differ in that way from their device's, or from each other.
+spec fn Timetable.mixes_routes(self, streams: [Stream]) -> Bool {
+  opaque
+  any each in streams {
+    @is_off_route(each.transfer)
+      or any other in streams { not is_same_route(each.transfer, other.transfer) }
   }
 }
 
@@ -310,6 +341,8 @@ spec fn Timetable.is_fair_to_setting(self, refusal: Refusal, streams: [Stream]) 
     refusal is :bad_address
   } else if any each in streams { not @config.allows(each.period) } {
     refusal is :bad_period
+  } else if @mixes_routes(streams) {
+    refusal is :bad_route
   } else if awaited(@devices, streams[0].transfer.address) is some(cue) {
     refusal is :change_waiting and versions.is_ahead(cue)
   } else {
@@ -547,6 +580,14 @@ spec fn Timetable.keeps_device_of(self, earlier: Timetable, address: Address) ->
     or (awaited(@devices, address) is none and every endpoint: Endpoint {
       @booking(address, endpoint) == earlier.booking(address, endpoint)
     })
+}
+
+// Whether each device's streams have the speed and the hubs of all that it had earlier.
+spec fn Timetable.keeps_routes_of(self, earlier: Timetable) -> Bool {
+  every address, device in @devices {
+    earlier.devices.get(address) is some(was)
+      and share_route(was.new_setting(), device.new_setting())
+  }
 }
 
 spec fn Timetable.has_only_finished(self, earlier: Timetable) -> Bool {

@@ -173,6 +173,8 @@ pub unique type Timetable {
   claim every frame in 0..@config.frames { time_reserved(@devices, frame) <= @config.budget }
   // A budget stays in force until the next is set.
   claim every method except [set_budget] { @config == old @config }
+  // A device keeps its speed and its hubs for as long as it has streams.
+  claim every method { @keeps_routes_of(old self) }
   // The links are right, each device's descriptors are linked, and no free descriptor is.
   claim @tree.frames == @config.frames and @tree.is_sound() and @pool.agrees_with(@tree)
   claim every address, device in @devices {
@@ -273,7 +275,8 @@ pub fn Timetable.join(edit self, transfer: Transfer, period: Int) -> Reservation
   claim @has_caught_up(old self) and @versions.keeps_edits_of(old @versions, none)
 
   claim if fails refusal {
-    refusal is not (:not_joined | :change_waiting) and @is_fair(refusal, transfer, period)
+    refusal is not (:not_joined | :bad_route | :change_waiting)
+      and @is_fair(refusal, transfer, period)
   }
 
   claim if succeeds { @is_lightest(transfer.address, result.slot()) }
@@ -318,6 +321,11 @@ pub fn Timetable.change(edit self, transfer: Transfer, period: Int) -> Reservati
   claim if fails refusal {
     refusal is not :already_joined and @is_fair(refusal, transfer, period)
   }
+
+  claim (fails :bad_route)
+    == ((old self).reservation(transfer.address, transfer.endpoint) is some(previous)
+      and @config.allows(period)
+      and not is_same_route(transfer, previous.transfer))
 
   @finish_changes()
   @check_address(transfer.address)

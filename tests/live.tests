@@ -6,7 +6,7 @@ import ../hardware { Controller }
 import ../simulator
 import ../timetable {
   BusyFrame, Config, Endpoint, FrameTime, FullFrame, Grant, Overload, Refusal, Reservation,
-  Shortage, Stream, Timetable, Transfer, Version,
+  Shortage, Speed, Stream, Timetable, Transfer, Version,
 }
 import ./restless { Pace, Restless }
 
@@ -49,6 +49,12 @@ fn is_due(reservation: Reservation, frame: Int) -> Bool {
 fn Stint.address(self) -> u16 { @reservation.transfer.address }
 
 fn stream_of(transfer: Transfer) -> (u16, Endpoint) { (transfer.address, transfer.endpoint) }
+
+data Route { speed: Speed, hubs: u8 }
+
+fn route_of(transfer: Transfer) -> Route { Route { speed: transfer.speed, hubs: transfer.hubs } }
+
+fn Stint.route(self) -> Route { route_of(@reservation.transfer) }
 
 // The stints of a device's latest setting, unless it has left.
 fn Model.setting(self, address: u16) -> List<Stint> {
@@ -135,9 +141,11 @@ fn Model.shortage(self, times: [Int], transfer: Transfer) -> Shortage {
 // stream is replaced even by an equal one. This leaves out the need for descriptors.
 fn Model.plan(self, streams: [Stream], changed: Endpoint?) -> Grant fails Refusal {
   address = streams[0].transfer.address
+  (before, version) = (@setting(address), u64(@starts.size))
+  routes = before.map(stint => stint.route()) + streams.map(each => route_of(each.transfer))
+  if Set.of(routes).size > 1 { fail :bad_route }
   if @is_waiting(address) { fail :change_waiting }
 
-  (before, version) = (@setting(address), u64(@starts.size))
   var times = @times_without(address), granted = Map<Endpoint, Reservation>()
   for stint in before {
     Reservation { transfer, period, .. } = stint.reservation
@@ -306,38 +314,43 @@ fn reclaim(edit bus: Timetable, edit model: Model) {
   expect bus.free_descriptors() >= Int(model.config.descriptors) - out
 }
 
+fn random_route(edit rng: random.Rng) -> Route {
+  Route { speed: Speed.all[rng.below(3)], hubs: u8(rng.below(3)) }
+}
+
+// A new device asks for any route, and a joined one nearly always for its own.
+fn likely_route(edit rng: random.Rng, before: [Stint]) -> Route {
+  if before.is_empty() or rng.below(16) == 0 { random_route(edit rng) } else { before[0].route() }
+}
+
 // The stream's bytes are divided by `share`, so that several can fit.
 fn random_stream(
   edit rng: random.Rng,
   address: u16,
   endpoint: Endpoint,
+  route: Route,
   level: Int,
   share: Int = 1,
 ) -> Stream {
-  (speed, bytes) = match rng.below(3) {
-    0 => (hardware.Speed.low, rng.below(9))
-    1 => (hardware.Speed.full, rng.below(1024))
-    else => (hardware.Speed.high, rng.below(4) * 10_000)
+  Route { speed, hubs } = route
+  bytes = match speed {
+    :low => rng.below(9)
+    :full => rng.below(1024)
+    :high => rng.below(4) * 10_000
   }
 
-  transfer = Transfer {
-    address,
-    endpoint,
-    speed,
-    bytes: u16(bytes / share),
-    hubs: u8(rng.below(3)),
-  }
-
+  transfer = Transfer { address, endpoint, speed, bytes: u16(bytes / share), hubs }
   Stream { transfer, period: 1 << rng.below(level + 1) }
 }
 
-// Keeps, replaces or drops each of a device's streams, and adds some, in any order.
+// Keeps, replaces or drops each of a device's streams, and adds some, in any order. Now and then,
+// one of them has a route of its own.
 fn random_setting(edit rng: random.Rng, before: [Stint], address: u16, level: Int) -> List<Stream> {
-  share = 1 << rng.below(5)
+  (route, share) = (likely_route(edit rng, before), 1 << rng.below(5))
   var streams = List<Stream>()
   while streams.is_empty() {
     for endpoint in u8(0)..16 {
-      var stream = random_stream(edit rng, address, endpoint, level, share)
+      var stream = random_stream(edit rng, address, endpoint, route, level, share)
       if at_endpoint(before, endpoint) is some(stint) {
         if rng.below(4) == 0 { continue }
         if rng.below(2) == 0 { stream.transfer = stint.reservation.transfer }
@@ -348,6 +361,12 @@ fn random_setting(edit rng: random.Rng, before: [Stint], address: u16, level: In
 
       streams.insert(rng.below(streams.size + 1), stream)
     }
+  }
+
+  if rng.below(16) == 0 {
+    edit stray = streams[rng.below(streams.size)]
+    other = random_route(edit rng)
+    stray = random_stream(edit rng, address, stray.transfer.endpoint, other, level, share)
   }
 
   streams
@@ -448,7 +467,9 @@ fn run_traffic(
         3 => Controller.run_frames(rng.below(2 << rng.below(level + 1)))
         4..=8 => {
           endpoint = rng.choice(before)?.reservation.transfer.endpoint else u8(rng.below(16))
-          join_or_change(edit bus, edit model, random_stream(edit rng, address, endpoint, level))
+          route = likely_route(edit rng, before)
+          stream = random_stream(edit rng, address, endpoint, route, level)
+          join_or_change(edit bus, edit model, stream)
         }
         else => {
           streams = random_setting(edit rng, before, address, level)
