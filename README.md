@@ -37,6 +37,8 @@ a turn takes 109,000 ns, and these frames are too full: 0, 2, 4, 6, 8, 10, 12, 1
 
 A *stream* is a transfer and its period. A device's *setting* is all its streams, at most one for each endpoint from 0 to 15. A transfer that names no endpoint has 0.
 
+A device has one speed and one count of hubs, from its admission until it leaves, even at high speed, where hubs add no time. A change or a setting is refused with `:bad_route` if any of its streams differs from those, and so is a new device's setting if its streams differ from each other. A transfer that leaves out `hubs` has 0, so give them in every request. After a leave, the address can be used at once with any speed and hubs.
+
 | Call | What it does |
 |-|-|
 | `Timetable.new(config)` | Restarts the controller with an empty schedule. It's your duty to drop any earlier `Timetable`: using one writes over the new schedule, and devices lose their turns with no error. |
@@ -62,7 +64,7 @@ For real hardware, provide the `Controller` port. hardware.stet describes the co
 A stream that matches its endpoint's latest grant, in transfer and period, is *kept*, with its whole reservation and its descriptor. One that differs is *replaced*, one at an unused endpoint is *added*, and an old one that's left out is *dropped*.
 - **Phases.** The old time of replaced and dropped streams counts as free. Replaced and added streams are placed one at a time, as a change or a join would place them: period 1 first, then the longer turn, then the lower endpoint. No other arrangement is tried.
 - **Timing.** The whole setting takes effect in one frame, a multiple of the old and new periods of every replaced stream. It waits for that frame as a change does. The old setting runs, and in each frame the device holds the larger of its old and new totals. If it replaces nothing, or only period 1 with period 1, it never counts as waiting.
-- **Refusals.** The first that applies is given: `:bad_setting` (no streams, more than one address, or an endpoint twice), `:bad_address`, `:bad_period`, `:change_waiting`, `:too_full` and `:no_descriptor`. A shortage is for the first stream that finds no room, with the free times as they stood when it was tried. Each replaced or added stream needs a free descriptor.
+- **Refusals.** The first that applies is given: `:bad_setting` (no streams, more than one address, or an endpoint twice), `:bad_address`, `:bad_period`, `:bad_route`, `:change_waiting`, `:too_full` and `:no_descriptor`. A shortage is for the first stream that finds no room, with the free times as they stood when it was tried. Each replaced or added stream needs a free descriptor.
 
 ### Setting the budget
 A new budget applies from the first frame that begins after `set_budget` returns. `config.budget` gives it at once, and every later request goes by it. The call makes no version, needs no descriptor, and moves or drops nobody. A higher budget, or the same one, is always granted.

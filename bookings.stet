@@ -27,7 +27,12 @@ type Device { steady: List<Booking> = [], waiting: Switch? = none }
     is_one_each(@steady)
   }
   // All its streams have one speed and one count of hubs, even those that are on their way out.
-  claim share_route(@new_setting(), @new_setting()) and share_route(@old_setting(), @new_setting())
+  claim if @waiting is some(switch) {
+    share_route(@steady + switch.incoming, @steady + switch.incoming)
+      and share_route(@steady + switch.outgoing, @steady + switch.incoming)
+  } else {
+    share_route(@steady, @steady)
+  }
 
 fn Device.has_joined(self) -> Bool {
   claim result == any endpoint: Endpoint { entry_at(@new_setting(), endpoint) is not none }
@@ -40,6 +45,15 @@ fn Device.latest(self, endpoint: Endpoint) -> Booking? {
   claim result == entry_at(@new_setting(), endpoint)
 
   booking_at(@steady, endpoint) else booking_at((try @waiting).incoming, endpoint)
+}
+
+// Whether each request has the device's speed and hubs, or for a new device, the first request's.
+fn Device.accepts_routes(self, requests: [Request]) -> Bool {
+  claim result == are_on_route(requests, @new_setting())
+
+  booking = @steady.first() else @waiting?.incoming.first()
+  known = booking?.reservation.transfer else requests.first()?.transfer else return true
+  requests.all(each => each.transfer.speed == known.speed and each.transfer.hubs == known.hubs)
 }
 
 fn booking_at(bookings: [Booking], endpoint: Endpoint) -> Booking? {

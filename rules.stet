@@ -306,24 +306,24 @@ spec fn Timetable.is_fair(self, refusal: Refusal, transfer: Transfer, period: In
     :bad_address => address >= @config.addresses
     :already_joined => @has_streams(address)
     :not_joined => @reservation(address, transfer.endpoint) is none
-    :bad_route => @is_off_route(transfer)
+    :bad_route => is_off_route(@devices, transfer)
     :bad_setting | :over_budget(_) => false
     :change_waiting => awaited(@devices, address) is some(cue) and versions.is_ahead(cue)
   }
 }
 
 // Whether a transfer differs from any of its device's latest grants, in speed or hubs.
-spec fn Timetable.is_off_route(self, transfer: Transfer) -> Bool {
+spec fn is_off_route(devices: [Device], transfer: Transfer) -> Bool {
   opaque
-  @devices.get(transfer.address) is some(device)
+  devices.get(transfer.address) is some(device)
     and any own in device.new_setting() { not is_same_route(transfer, own.reservation.transfer) }
 }
 
 // Whether a setting's streams differ in that way from their device's, or from each other.
-spec fn Timetable.mixes_routes(self, streams: [Stream]) -> Bool {
+spec fn mixes_routes(devices: [Device], streams: [Stream]) -> Bool {
   opaque
   any each in streams {
-    @is_off_route(each.transfer)
+    is_off_route(devices, each.transfer)
       or any other in streams { not is_same_route(each.transfer, other.transfer) }
   }
 }
@@ -341,7 +341,7 @@ spec fn Timetable.is_fair_to_setting(self, refusal: Refusal, streams: [Stream]) 
     refusal is :bad_address
   } else if any each in streams { not @config.allows(each.period) } {
     refusal is :bad_period
-  } else if @mixes_routes(streams) {
+  } else if mixes_routes(@devices, streams) {
     refusal is :bad_route
   } else if awaited(@devices, streams[0].transfer.address) is some(cue) {
     refusal is :change_waiting and versions.is_ahead(cue)
@@ -587,6 +587,12 @@ spec fn Timetable.keeps_routes_of(self, earlier: Timetable) -> Bool {
   every address, device in @devices {
     earlier.devices.get(address) is some(was)
       and share_route(was.new_setting(), device.new_setting())
+  }
+}
+
+spec fn Timetable.keeps_settings_of(self, earlier: Timetable) -> Bool {
+  every address, device in @devices {
+    earlier.devices.get(address) is some(was) and identical(was.new_setting(), device.new_setting())
   }
 }
 

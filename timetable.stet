@@ -295,6 +295,7 @@ pub fn Timetable.join(edit self, transfer: Transfer, period: Int) -> Reservation
 
 // Replaces the stream at the transfer's address and endpoint, and keeps the device's others. Its
 // own old time counts as free. If the change is refused, the old reservation goes on as it was.
+// The transfer has to have the speed and the hubs that the device was admitted with.
 //
 // The change takes effect at a frame where an old period ends and a new one begins, so each period
 // has exactly one visit. Until then it's waiting: the stream holds the longer of its two turns in
@@ -334,6 +335,7 @@ pub fn Timetable.change(edit self, transfer: Transfer, period: Int) -> Reservati
 
   var kept = [true; 16]
   kept[transfer.endpoint] = false
+  proof old_stream_decides_route(@devices[transfer.address], request)
   @switch(transfer.address, kept, [request])
   @granted(transfer)
 }
@@ -341,7 +343,8 @@ pub fn Timetable.change(edit self, transfer: Transfer, period: Int) -> Reservati
 // Gives a new or joined device its whole setting. A stream that matches its endpoint's latest grant
 // is kept as it is. The others are placed one at a time, as a change or a join would place them,
 // and the old time of those that are replaced or left out counts as free. If the setting is
-// refused, all of the old one goes on as it was.
+// refused, all of the old one goes on as it was. Its streams all have to have the same speed and
+// hubs, which for a joined device are those that it was admitted with.
 //
 // It all takes effect in one frame, which is a multiple of the old and new periods of each replaced
 // stream. Until then it's waiting, as a change is, and the device holds the larger of its two
@@ -369,6 +372,7 @@ pub fn Timetable.configure(edit self, streams: [Stream]) -> Grant fails Refusal
   @check_address(address)
   (kept, requests) = @differences(streams)
   spec earlier = self
+  proof requests_decide_route(earlier, streams, kept, requests)
   @switch(address, kept, requests)
   grant = Grant {
     reservations: streams.map(each => @granted(each.transfer)),
@@ -496,6 +500,7 @@ pub fn Timetable.has_taken_effect(self, version: Version) -> Bool uses hardware.
 // Takes back the old time and the old descriptors of each change or setting that has taken effect.
 fn Timetable.finish_changes(edit self) {
   claim @has_only_finished(old self) and @versions.has_only_learned(old @versions)
+  claim @keeps_settings_of(old self)
   claim every address: Address {
     every endpoint: Endpoint {
       @booking(address, endpoint) == (old self).booking(address, endpoint)
@@ -509,7 +514,7 @@ fn Timetable.finish_changes(edit self) {
 
   @versions.refresh()
   while @versions.find_started() is some(address) {
-    invariant @has_only_finished(old self)
+    invariant @has_only_finished(old self) and @keeps_settings_of(old self)
     invariant every cue: Cue {
       @versions.waiter(cue) is none or cue.has_come(@versions.started) or versions.is_ahead(cue)
     }
@@ -520,7 +525,7 @@ fn Timetable.finish_changes(edit self) {
 
 fn Timetable.finish_change(edit self, address: Address) {
   proved require awaited(@devices, address) is some(cue) and cue.has_come(@versions.started)
-  claim @has_only_finished(old self)
+  claim @has_only_finished(old self) and @keeps_settings_of(old self)
   claim every cue: Cue {
     @versions.waiter(cue) is none or (old @versions).waiter(cue) is not none
   }
@@ -596,6 +601,7 @@ fn Timetable.differences(self, streams: [Stream]) -> (EndpointSet, List<Request>
 fn Timetable.switch(edit self, address: Address, kept: EndpointSet, requests: [Request])
     fails Refusal {
   proved require address < @devices.size and are_apart(requests, address, kept)
+  claim (fails :bad_route) == not are_on_route(requests, (old @devices)[address].new_setting())
   claim if succeeds {
     is_outcome(
       @devices[address].new_setting(),
@@ -622,7 +628,8 @@ fn Timetable.switch(edit self, address: Address, kept: EndpointSet, requests: [R
   }
 
   claim if fails refusal {
-    identical(@devices, old @devices) and @is_fair_to_switch(refusal, address, kept, requests)
+    identical(@devices, old @devices)
+      and (refusal is :bad_route or @is_fair_to_switch(refusal, address, kept, requests))
   }
 
   claim identical(@devices, (old @devices).with_item_at(address, @devices[address]))
@@ -631,6 +638,7 @@ fn Timetable.switch(edit self, address: Address, kept: EndpointSet, requests: [R
     cue.version > old @versions.latest or @versions.waiter(cue) == (old @versions).waiter(cue)
   }
 
+  if not @devices[address].accepts_routes(requests) { fail :bad_route }
   if @devices[address].waiting is not none { fail :change_waiting }
 
   spec earlier = self
@@ -668,6 +676,7 @@ fn Timetable.switch(edit self, address: Address, kept: EndpointSet, requests: [R
     address,
     kept,
   )
+  proof route_survives_switch(earlier.devices[address].steady, incoming, requests, kept)
   @devices[address].steady.retain(each => kept[each.endpoint()])
   if cue.level == 0 {
     // No later edit can overtake this one, so its old time is free at once.

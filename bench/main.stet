@@ -63,7 +63,7 @@ fn measure(config: Config, lowest_level: Int) {
     })
 
     // Every frame is too full for this, which makes the longest list.
-    too_long = Transfer { address: 0, speed: :low, bytes: 1000 }
+    too_long = Transfer { address: 0, speed: :high, bytes: 65_535 }
     time("refusal", 2000, () => {
       for _ in 0..2000 {
         _ = bus.change(too_long, 8) catch :too_full(_) { continue }

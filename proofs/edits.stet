@@ -312,6 +312,21 @@ proof fn settings_follow_switch(
   endpoints_stay_apart(kept_of(steady, kept), incoming, kept)
 }
 
+proof fn route_survives_switch(
+  steady: [Booking],
+  incoming: [Booking],
+  requests: [Request],
+  kept: EndpointSet,
+) {
+  require share_route(steady, steady), are_on_route(requests, steady)
+  require incoming.size == requests.size
+  require every at, each in incoming { each.reservation.transfer == requests[at].transfer }
+
+  spec earlier = kept_of(steady, kept) + rest_of(steady, kept)
+  spec later = kept_of(steady, kept) + incoming
+  claim share_route(later, later) and share_route(earlier, later) and share_route(steady, later)
+}
+
 // Whether the incoming bookings have descriptors that weren't in use, and nothing else is changed.
 spec fn is_prepared(bus: Timetable, incoming: [Booking], links: Tree, pool: Pool) -> Bool {
   (every each in incoming { each.is_in(links, no_handover) }) and every each: Descriptor {

@@ -15,6 +15,15 @@ spec fn are_apart(requests: [Request], address: Address, kept: EndpointSet) -> B
     }
 }
 
+// Whether the requests have the same speed and hubs as each other, and as all of the setting.
+spec fn are_on_route(requests: [Request], setting: [Booking]) -> Bool {
+  opaque
+  every each in requests {
+    (every own in setting { is_same_route(each.transfer, own.reservation.transfer) })
+      and every other in requests { is_same_route(each.transfer, other.transfer) }
+  }
+}
+
 // Whether the later setting has what the earlier had at the kept endpoints, a booking of this
 // version for each request, and nothing else.
 spec fn is_outcome(
@@ -190,6 +199,52 @@ proof fn plan_survives_sorting(
 
   prove every endpoint: Endpoint {
     is_requested(requests, endpoint) == is_requested(unsorted, endpoint)
+  }
+}
+
+proof fn old_stream_decides_route(device: Device, request: Request) {
+  spec setting = device.new_setting()
+  claim if entry_at(setting, request.transfer.endpoint) is some(own) {
+    are_on_route([request], setting) == is_same_route(request.transfer, own.reservation.transfer)
+  }
+
+  entries_are_members(setting)
+}
+
+// A kept stream is one of the device's own, so it's enough to check the routes of the others.
+proof fn requests_decide_route(
+  bus: Timetable,
+  streams: [Stream],
+  kept: EndpointSet,
+  requests: [Request],
+) {
+  require is_setting(streams), is_plan(bus.devices, streams, kept, requests)
+  require streams[0].transfer.address < bus.devices.size
+
+  spec setting = bus.devices[streams[0].transfer.address].new_setting()
+  claim mixes_routes(bus.devices, streams) == not are_on_route(requests, setting)
+
+  entries_are_members(setting)
+  prove share_route(setting, setting)
+  prove every request in requests {
+    any each in streams { each.transfer == request.transfer }
+  } by {
+    prove is_requested(requests, request.transfer.endpoint)
+    prove has_endpoint(streams, request.transfer.endpoint)
+  }
+
+  prove every each in streams {
+    (any request in requests { request.transfer == each.transfer })
+      or any own in setting { own.reservation.transfer == each.transfer }
+  } by {
+    prove has_endpoint(streams, each.transfer.endpoint)
+    prove each.previous(bus.devices) == entry_at(setting, each.transfer.endpoint)
+    cases each.is_kept(bus.devices)
+  }
+
+  prove every each in streams {
+    is_off_route(bus.devices, each.transfer)
+      == any own in setting { not is_same_route(each.transfer, own.reservation.transfer) }
   }
 }
 
