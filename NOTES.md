@@ -13,7 +13,8 @@
 7. Once `has_taken_effect` is true of an edit, it stays true, and the streams that it replaced, dropped or ended are never visited again.
 8. Setting the budget, whether it's granted or refused, changes no reservation and no visit.
 9. From its admission until it leaves, all of a device's streams have the same speed and hubs.
-10. All of that holds however far the controller gets between any two of the driver's steps.
+10. A refusal's text is true whenever it's given.
+11. All of that holds however far the controller gets between any two of the driver's steps.
 
 ## Other rules
 - Periods are powers of two, up to the length of the frame list. Any other is refused, and not rounded.

@@ -60,6 +60,11 @@ A refused request fails with a `Refusal`. `:too_full` gives the stream's endpoin
 
 For real hardware, provide the `Controller` port. hardware.stet describes the controller, its memory and its timings. `stet build demo/main.stet -o tmp/demo` builds a demo that draws each frame as devices come and go.
 
+### Choosing `Config.descriptors`
+Allow one for each stream that can be on the bus at once, and then add spares. A request that finds too few free is refused with `:no_descriptor`.
+- **Each added or replaced stream needs a free descriptor,** and those that the same request gives up don't count. So even shrinking a stream needs a spare, and a setting that replaces three streams needs three. The default of 256 leaves none once 128 devices have two streams each, and then waiting doesn't help.
+- **Removed ones only come back as the controller moves on and `reclaim` is called.** The descriptor of a replaced, dropped or ended stream is out of use until that edit has taken effect, which can take as long as the frame list. It's back after two more calls of `reclaim`, in different frames. So allow for all the streams that can be removed in that time. A request that gets as far as looking for descriptors counts as such a call.
+
 ### Switching a setting
 A stream that matches its endpoint's latest grant, in transfer and period, is *kept*, with its whole reservation and its descriptor. One that differs is *replaced*, one at an unused endpoint is *added*, and an old one that's left out is *dropped*.
 - **Phases.** The old time of replaced and dropped streams counts as free. Replaced and added streams are placed one at a time, as a change or a join would place them: period 1 first, then the longer turn, then the lower endpoint. No other arrangement is tried.

@@ -91,12 +91,11 @@ Refusal is Shown {
   fn text(self) -> Text {
     match self {
       :too_full(shortage) => shortage.summary()
-      :no_descriptor =>
-        "no descriptor is free, though removed ones come back as the controller moves on"
+      :no_descriptor => "too few descriptors are free: each added or replaced stream needs one"
       :bad_period => "the period isn't a power of two from 1 to Config.frames"
       :bad_address => "the address isn't below Config.addresses"
       :already_joined => "a device with that address has already joined"
-      :not_joined => "no device with that address has joined"
+      :not_joined => "the device hasn't joined, or has no stream at that endpoint"
       :change_waiting => "the device's last change hasn't taken effect yet"
       :bad_setting => "the setting has no streams, more than one address, or an endpoint twice"
       :over_budget(overload) => overload.summary()

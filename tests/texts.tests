@@ -73,13 +73,14 @@ fn is_true(text: Str, request: Request, bus: Timetable) -> Bool {
   own = List.filled_by(16, n => Endpoint(n)).filter_map(each => bus.reservation(address, each))
   endpoints = Set.of(streams.map(each => each.transfer.endpoint))
   match text {
-    "no descriptor is free, though removed ones come back as the controller moves on" =>
-      bus.free_descriptors() == 0 < request.added_or_replaced(own)
+    "too few descriptors are free: each added or replaced stream needs one" =>
+      bus.free_descriptors() < request.added_or_replaced(own)
     "the period isn't a power of two from 1 to Config.frames" =>
       streams.any(each => not each.period.is_power_of_two() or each.period > bus.config.frames)
     "the address isn't below Config.addresses" => address >= bus.config.addresses
     "a device with that address has already joined" => not own.is_empty()
-    "no device with that address has joined" => own.is_empty()
+    "the device hasn't joined, or has no stream at that endpoint" => own.is_empty()
+      or (streams is [only] and bus.reservation(address, only.transfer.endpoint) is none)
     "the device's last change hasn't taken effect yet" =>
       own.any(each => not bus.has_taken_effect(each.version))
     "the setting has no streams, more than one address, or an endpoint twice" =>
