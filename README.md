@@ -60,6 +60,12 @@ A refused request fails with a `Refusal`. `:too_full` gives the stream's endpoin
 
 For real hardware, provide the `Controller` port. hardware.stet describes the controller, its memory and its timings. `stet build demo/main.stet -o tmp/demo` builds a demo that draws each frame as devices come and go.
 
+### One `Timetable` for each run of each controller
+**A `Timetable` doesn't outlive a restart.** If you stop and start the controller yourself, as for a suspend or a reset, it goes back to version 0. If you go on with the same `Timetable`, its devices keep their time but aren't visited, and no call gives an error. `has_taken_effect` can go back to false, and a later edit may wake some streams and leave others silent. To bring the devices back:
+1. Replace it, with `bus = Timetable.new(bus.config)`. That keeps the latest budget, and itself stops and starts the controller, with an empty schedule.
+2. Call `configure` for each device, with its latest setting. It's admitted as a new device, so it may get other phases, and on a crowded bus it may be refused.
+3. Forget the old reservations and versions. The new `Timetable` numbers its own from 1.
+
 ### Choosing `Config.descriptors`
 Allow one for each stream that can be on the bus at once, and then add spares. A request that finds too few free is refused with `:no_descriptor`.
 - **Each added or replaced stream needs a free descriptor,** and those that the same request gives up don't count. So even shrinking a stream needs a spare, and a setting that replaces three streams needs three. The default of 256 leaves none once 128 devices have two streams each, and then waiting doesn't help.
