@@ -66,6 +66,8 @@ For real hardware, provide the `Controller` port. hardware.stet describes the co
 2. Call `configure` for each device, with its latest setting. It's admitted as a new device, so it may get other phases, and on a crowded bus it may be refused.
 3. Forget the old reservations and versions. The new `Timetable` numbers its own from 1.
 
+**It's your duty to use each `Timetable` only with the controller that it was made with.** Nothing checks that, so with two buses, make every call inside its own bus's `with Controller`, even `reclaim` and `has_taken_effect`. A request under the other one can be granted, and then writes over that bus's schedule. Devices there can lose their turns, and its frames can go over their budget, with no error. The request's own bus never gets the edit.
+
 ### Choosing `Config.descriptors`
 Allow one for each stream that can be on the bus at once, and then add spares. A request that finds too few free is refused with `:no_descriptor`.
 - **Each added or replaced stream needs a free descriptor,** and those that the same request gives up don't count. So even shrinking a stream needs a spare, and a setting that replaces three streams needs three. The default of 256 leaves none once 128 devices have two streams each, and then waiting doesn't help.
