@@ -1,8 +1,5 @@
 # Notes
 
-## Open questions about the spec
-- Which of a waiting device's reservations count against a lower budget? The ticket doesn't say. Its old setting still runs, so counting only its latest grants could break rule 3. `set_budget` counts the time that it holds, as a join and `frame_times` do: the larger of its old and new totals in each frame, even if no old turn is left to run. A refusal's `needed` and totals go by that too. So a driver that shrinks a stream to make room should wait for `has_taken_effect` before it lowers the budget.
-
 ## Rules that must always hold
 1. Every stream in force is visited exactly once in each whole period, whatever other devices do. A new device's streams are in force from the first frame that begins after `join` or `configure` returns.
 2. A device never runs part of a setting. Each frame follows all of the old one or all of the new one, and a leave ends all its streams in one frame.
@@ -27,6 +24,7 @@
 - `change` and `reservation` go by the latest setting, even while it waits. So at an endpoint that it drops, they give `not_joined` and none, though that stream still runs. At one that it adds, `change` gives `change_waiting`.
 - A setting that's the same as the waiting one is refused with `change_waiting` too.
 - A stream that's dropped and then added again is a new stream, even if no frame ran in between. Its last period and its new first one may overlap, and each may have a visit.
+- A waiting device counts against a lower budget for the larger of its old and new totals in each frame, even if no old turn is left to run. A refusal's `needed` and totals go by that too.
 - Any join, change, setting, leave or `set_budget`, even a refused one, frees the old time of the changes and settings that have taken effect, and so does `reclaim`. `frame_times` and `has_taken_effect` free nothing.
 - A change or a setting that takes effect partway through a call may still count as waiting for that call. If the call is that device's leave, its old and new descriptors all count as removed by the leave.
 - Each replaced or added stream needs a spare descriptor, and those that the same request gives up don't count. A request that has the time but no descriptor is refused with `no_descriptor`, and leaving never needs one.
