@@ -113,6 +113,7 @@ These hold for every `Config` and any sequence of calls. The claims are in timet
 **Requests**
 - A refused request publishes nothing, and leaves every reservation and its visits as they were. The only time that it frees is the old time of changes and settings that have taken effect.
 - A join, a change or a setting that's granted records what was asked for, and publishes just one version. No request alters another device's reservations, and a change keeps its own device's other streams.
+- From its admission until it leaves, all of a device's streams have the same speed and hubs, including the old ones of a waiting change or setting. A change gets `:bad_route` just when its endpoint has a stream, its period is allowed, and its speed or hubs differ from that stream's.
 - After a setting, the device has just those streams, and their reservations come back in the order given. A kept one has the reservation and the descriptor that it had.
 - Each request and each `reclaim` asks the controller about the waiting changes and settings. Only those that haven't taken effect go on holding their old time, or cause a `:change_waiting` refusal.
 - A join or a change is only refused for a reason that's true. `:too_full` means that no phase has room, and it lists just the frames that are too full, in order, with the time that each has left.
@@ -131,9 +132,9 @@ These hold for every `Config` and any sequence of calls. The claims are in timet
 
 ### Where the proofs stop
 - They're about the memory between calls, and the order of the writes. They don't follow a controller that's partway through a frame while the driver writes. For example, they would let a call unlink a running stream's descriptor and link it again. So it's only tested that such a frame keeps the rules.
-- They take the controller to work as hardware.stet says, and nothing else to write its memory, such as an earlier `Timetable`.
+- They take the controller to work as hardware.stet says, and nothing else to write its memory, such as an earlier `Timetable` or another bus's. They also take every call to reach the same controller, and nothing else to restart it.
 - They speak of the versions that the controller is running, and not of frame numbers. That it moves on in the frames that hardware.stet gives, and never goes back, is taken on trust.
-- They count time by `Transfer.time`. It's proved that a transfer survives being packed into its descriptor, but its timings are only tested.
+- They count time by `Transfer.time`. It's proved that a transfer survives being packed into its descriptor, but its timings are only tested. The speed and hubs that a device is admitted with are taken on trust.
 - They don't show that a call returns. Indexes and arithmetic that aren't proved safe are checked at run time, and so is running out of version numbers.
 
 ## What's only tested
@@ -142,6 +143,8 @@ These hold for every `Config` and any sequence of calls. The claims are in timet
 - A removed descriptor does come back, without waiting for another device's change. The proof of a `:no_descriptor` refusal only says that too few were free.
 - Every write falls within `Config.memory_words()`.
 - A replaced stream stays in step with its old phase if there's room, and takes the lightest such phase. A setting's added stream takes the lightest of all, and a granted setting's streams are placed in the order above. Ties go as NOTES.md says.
-- The simulator, and the texts of `:too_full` and `:over_budget` refusals. No refusal's text is proved.
+- A refusal's text is true. Those of `:too_full` and `:over_budget` are checked on examples, and the others on random requests between frames.
+- A new `Timetable` brings a device back after a restart, and two buses that each use their own controller keep their own schedules.
+- The simulator.
 
-tests/live.tests checks random requests against a plain model, on every length of frame list from 1 to 32,768, with the controller running on by a random amount between any two of the driver's calls to it. Half of its runs keep setting the budget, and check each frame against the one that applied when it began. The model works out each edit's frame from that device's own calls. In each frame that an edit overlaps, it also follows every other way that the controller's reads could have fallen among that frame's writes. It has up to 8 devices, each with any of the 16 endpoints, and above 16 frames it makes only twelve runs for each length. test/largest.stet checks the visits and the budget with 65,536 devices in 32,768 frames, editing between frames. test/largest_settings.stet does that with 16 streams for each device.
+tests/live.tests checks random requests against a plain model, on every length of frame list from 1 to 32,768, with the controller running on by a random amount between any two of the driver's calls to it. Half of its runs keep setting the budget, and check each frame against the one that applied when it began. The model works out each edit's frame from that device's own calls. In each frame that an edit overlaps, it also follows every other way that the controller's reads could have fallen among that frame's writes. It has up to 8 devices, each with any of the 16 endpoints. Each is admitted at any of the three speeds, behind up to two hubs, and sometimes asks for others. Above 16 frames, it makes only twelve runs for each length. test/largest.stet checks the visits and the budget with 65,536 devices in 32,768 frames, editing between frames. test/largest_settings.stet does that with 16 streams for each device.
