@@ -513,6 +513,7 @@ fn Timetable.finish_changes(edit self) {
 
   @versions.refresh()
   while @versions.find_started() is some(address) {
+    // Finishing a switch changes nobody's latest setting, and so nobody's speed or hubs.
     invariant @has_only_finished(old self) and @keeps_settings_of(old self)
     invariant every cue: Cue {
       @versions.waiter(cue) is none or cue.has_come(@versions.started) or versions.is_ahead(cue)

@@ -202,13 +202,12 @@ proof fn plan_survives_sorting(
   }
 }
 
+// A device's streams share a route, so a change is on it just when it matches the one it replaces.
 proof fn old_stream_decides_route(device: Device, request: Request) {
   spec setting = device.new_setting()
   claim if entry_at(setting, request.transfer.endpoint) is some(own) {
     are_on_route([request], setting) == is_same_route(request.transfer, own.reservation.transfer)
   }
-
-  entries_are_members(setting)
 }
 
 // A kept stream is one of the device's own, so it's enough to check the routes of the others.
@@ -224,13 +223,11 @@ proof fn requests_decide_route(
   spec setting = bus.devices[streams[0].transfer.address].new_setting()
   claim mixes_routes(bus.devices, streams) == not are_on_route(requests, setting)
 
-  entries_are_members(setting)
   prove share_route(setting, setting)
   prove every request in requests {
     any each in streams { each.transfer == request.transfer }
   } by {
     prove is_requested(requests, request.transfer.endpoint)
-    prove has_endpoint(streams, request.transfer.endpoint)
   }
 
   prove every each in streams {
@@ -239,12 +236,6 @@ proof fn requests_decide_route(
   } by {
     prove has_endpoint(streams, each.transfer.endpoint)
     prove each.previous(bus.devices) == entry_at(setting, each.transfer.endpoint)
-    cases each.is_kept(bus.devices)
-  }
-
-  prove every each in streams {
-    is_off_route(bus.devices, each.transfer)
-      == any own in setting { not is_same_route(each.transfer, own.reservation.transfer) }
   }
 }
 
