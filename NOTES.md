@@ -1,5 +1,8 @@
 # Notes
 
+## Open questions about the spec
+- How strictly is rule 10 meant? Today a text speaks of the device's latest setting, and of the moment when the call asked the controller. So `not_joined` says "has no stream at that endpoint" of one that a waiting setting drops, though it still runs. And `change_waiting` says "last change" of a setting too, and that may take effect just before the call returns.
+
 ## Rules that must always hold
 1. Every stream in force is visited exactly once in each whole period, whatever other devices do. A new device's streams are in force from the first frame that begins after `join` or `configure` returns.
 2. A device never runs part of a setting. Each frame follows all of the old one or all of the new one, and a leave ends all its streams in one frame.
