@@ -13,7 +13,7 @@ fn hand_built() -> Simulator {
   simulator
 }
 
-fn visits(edit simulator: Simulator, frames: Int) -> List<List<Int>> {
+fn next_addresses(edit simulator: Simulator, frames: Int) -> List<List<Int>> {
   var all = List<List<Int>>()
   for _ in 0..frames {
     all.push(simulator.run_frame().transfers.map(each => Int(each.address)))
@@ -24,11 +24,11 @@ fn visits(edit simulator: Simulator, frames: Int) -> List<List<Int>> {
 
 test "it serves the descriptors that belong to the running version" {
   var simulator = hand_built()
-  expect visits(edit simulator, 2) == [[1], []]
+  expect next_addresses(edit simulator, 2) == [[1], []]
   simulator.publish(1)
-  expect visits(edit simulator, 2) == [[1, 2], [2]]
+  expect next_addresses(edit simulator, 2) == [[1, 2], [2]]
   simulator.publish(2)
-  expect visits(edit simulator, 2) == [[1], []]
+  expect next_addresses(edit simulator, 2) == [[1], []]
   expect simulator.frame() == 6
 }
 
@@ -39,9 +39,9 @@ test "one descriptor hands over to another in a frame of their cue's level" {
   simulator.store(2 + hardware.handover_word, cue.pack())
   simulator.store(7 + hardware.from_word, cue.pack())
   simulator.publish(1)
-  expect visits(edit simulator, 3) == [[], [1], []]
+  expect next_addresses(edit simulator, 3) == [[], [1], []]
   expect [0, 1, 2, 3].map(level => simulator.running_version(level)) == [1, 1, 0, 0]
-  expect visits(edit simulator, 3) == [[2], [2], [2]]
+  expect next_addresses(edit simulator, 3) == [[2], [2], [2]]
   expect [0, 1, 2, 3].map(level => simulator.running_version(level)) == [1, 1, 1, 0]
 }
 
@@ -50,7 +50,7 @@ test "a frame keeps the version that it began with" {
   expect simulator.step() is none and simulator.step() is none
   expect simulator.cursor() == 2
   simulator.publish(1)
-  expect visits(edit simulator, 2) == [[1], [2]]
+  expect next_addresses(edit simulator, 2) == [[1], [2]]
 }
 
 test "a stopped controller reads nothing" {

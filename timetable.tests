@@ -10,7 +10,7 @@ fn taking(address: Address, microseconds: Int) -> Transfer {
 }
 
 // The addresses that the controller visits in each of its next frames.
-fn visits(frames: Int) -> List<List<Int>> {
+fn next_addresses(frames: Int) -> List<List<Int>> {
   var all = List<List<Int>>()
   for _ in 0..frames {
     all.push(Controller.run_frame().transfers.map(each => Int(each.address)))
@@ -37,7 +37,7 @@ test "devices are spread over the frames, and visited once in each period" {
   expect bus.frame_times().map(time => time / 1000) == [400, 300, 400, 150, 400, 300, 400, 150]
 
   expect not bus.has_taken_effect(last.version)
-  for _ in 0..4 { expect visits(4) == [[2, 1], [3, 1], [2, 1], [4, 1]] }
+  for _ in 0..4 { expect next_addresses(4) == [[2, 1], [3, 1], [2, 1], [4, 1]] }
   expect bus.has_taken_effect(last.version)
 }
 
@@ -95,7 +95,7 @@ test "a device needs an address of its own, and a descriptor" {
   _ = bus.join(taking(7, 1), 1)
   expect bus.join(taking(7, 1), 2) fails :already_joined
   expect bus.join(taking(0, 1), 1) fails :no_descriptor
-  expect bus.frame_times() == List.filled(8, 1000) and visits(2) == [[7], [7]]
+  expect bus.frame_times() == List.filled(8, 1000) and next_addresses(2) == [[7], [7]]
 }
 
 test "a new timetable takes over a controller that's in the middle of a frame" {
@@ -104,18 +104,18 @@ test "a new timetable takes over a controller that's in the middle of a frame" {
   for _ in 0..each(0..8) { _ = Controller.step() }
   bus = Timetable.new(small)
   _ = bus.join(taking(2, 1), 2)
-  expect visits(2) == [[2], []]
+  expect next_addresses(2) == [[2], []]
 }
 
 test "a device that leaves is no longer visited, and the others go on" {
   var bus = Timetable.new(small)
   _ = bus.join(taking(1, 100), 1)
   _ = bus.join(taking(2, 100), 2)
-  expect visits(2) == [[2, 1], [1]]
+  expect next_addresses(2) == [[2, 1], [1]]
 
   version = bus.leave(1)
   expect not bus.has_taken_effect(version) and bus.reservation(1) is none
-  expect visits(2) == [[2], []] and bus.has_taken_effect(version)
+  expect next_addresses(2) == [[2], []] and bus.has_taken_effect(version)
   expect bus.leave(1) fails :not_joined
   expect bus.leave(8) fails :bad_address
 }
@@ -137,7 +137,7 @@ test "a device can take over another's time in the middle of a frame, without sh
   for _ in 0..each(1..7) { _ = Controller.step() }
   _ = bus.leave(1)
   _ = bus.join(taking(2, 900), 1)
-  expect visits(3) == [[1], [2], [2]]
+  expect next_addresses(3) == [[1], [2], [2]]
 }
 
 test "the last descriptor comes back two frames after its device leaves" {
@@ -146,28 +146,28 @@ test "the last descriptor comes back two frames after its device leaves" {
   _ = bus.leave(1)
   for _ in 0..2 {
     expect bus.join(taking(2, 1), 1) fails :no_descriptor
-    expect visits(1) == [[]]
+    expect next_addresses(1) == [[]]
   }
 
   expect bus.join(taking(2, 1), 1) succeeds
-  expect visits(1) == [[2]]
+  expect next_addresses(1) == [[2]]
 }
 
 test "a rate changes where an old period ends and a new one begins" {
   var bus = Timetable.new(small)
   _ = bus.join(taking(1, 100), 4)
-  expect visits(1) == [[1]]
+  expect next_addresses(1) == [[1]]
   _ = bus.change(taking(1, 100), 1)
-  expect visits(6) == [[], [], [], [1], [1], [1]]
+  expect next_addresses(6) == [[], [], [], [1], [1], [1]]
   _ = bus.change(taking(1, 100), 4)
-  expect visits(6) == [[1], [1], [], [], [], [1]]
+  expect next_addresses(6) == [[1], [1], [], [], [], [1]]
 }
 
 test "a device's own time counts as free when it changes" {
   var bus = Timetable.new(small)
   _ = bus.join(taking(1, 800), 1)
   expect bus.change(taking(1, 900), 1) succeeds
-  expect bus.frame_times() == List.filled(8, 900_000) and visits(2) == [[1], [1]]
+  expect bus.frame_times() == List.filled(8, 900_000) and next_addresses(2) == [[1], [1]]
 }
 
 test "a change stays in step with the old phase while there's room, and moves when there isn't" {
@@ -190,35 +190,35 @@ test "a refused change leaves the old reservation working" {
   expect bus.change(taking(3, 100), 1) fails :not_joined
   expect bus.change(taking(8, 100), 1) fails :bad_address
   expect bus.reservation(2) == before and bus.frame_times() == [700_000, 300_000, 0, 300_000]
-  for _ in 0..2 { expect visits(4) == [[1], [2], [], [2]] }
+  for _ in 0..2 { expect next_addresses(4) == [[1], [2], [], [2]] }
 }
 
 test "an edit that follows a change overtakes it" {
   var bus = Timetable.new(small)
   _ = bus.join(taking(1, 100), 4)
-  expect visits(1) == [[1]]
+  expect next_addresses(1) == [[1]]
   _ = bus.change(taking(1, 100), 2)
   _ = bus.join(taking(2, 100), 1)
-  expect visits(4) == [[2], [2], [2], [1, 2]]
+  expect next_addresses(4) == [[2], [2], [2], [1, 2]]
   _ = bus.leave(2)
-  expect visits(2) == [[], [1]]
+  expect next_addresses(2) == [[], [1]]
 }
 
 test "an edit isn't held up by a change that follows it" {
   var bus = Timetable.new(small)
   _ = bus.join(taking(1, 100), 4)
-  expect visits(1) == [[1]]
+  expect next_addresses(1) == [[1]]
   joined = bus.join(taking(2, 100), 1)
   _ = bus.change(taking(1, 100), 2)
-  expect visits(3) == [[2], [2], [2]] and bus.has_taken_effect(joined.version)
-  expect visits(1) == [[1, 2]] and bus.has_taken_effect(joined.version)
+  expect next_addresses(3) == [[2], [2], [2]] and bus.has_taken_effect(joined.version)
+  expect next_addresses(1) == [[1, 2]] and bus.has_taken_effect(joined.version)
 }
 
 test "a waiting change keeps just its own old descriptor out of use" {
   var bus = Timetable.new(Config { ..small, descriptors: 4 })
   _ = bus.join(taking(1, 100), 8)
   _ = bus.join(taking(2, 100), 1)
-  expect visits(1) == [[1, 2]]
+  expect next_addresses(1) == [[1, 2]]
   _ = bus.change(taking(1, 100), 4)
   _ = bus.change(taking(2, 200), 1)
 
@@ -226,7 +226,7 @@ test "a waiting change keeps just its own old descriptor out of use" {
   for (address, frames) in [(u16(3), 2), (4, 7)] {
     for _ in 0..frames {
       expect bus.join(taking(address, 100), 1) fails :no_descriptor
-      expect visits(1)[0].has(2)
+      expect next_addresses(1)[0].has(2)
     }
 
     expect bus.join(taking(address, 100), 1) succeeds

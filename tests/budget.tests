@@ -2,8 +2,11 @@
 
 import ../hardware { Controller }
 import ../simulator { Simulator }
-import ../timetable { BusyFrame, Config, FullFrame, Overload, Refusal, Shortage, Timetable }
-import ./helpers { all_full, camera_bus, even_and_odd, moving, run_through, setting, short, visits }
+import ../timetable { BusyFrame, Config, Overload, Refusal, Timetable }
+import ./helpers {
+  all_frames, camera_bus, even_and_odd, even_frames, moving, run_through, setting, short, too_full,
+  visits,
+}
 
 with Controller = Simulator.new(Config {}.memory_words())
 
@@ -23,16 +26,14 @@ test "a higher budget admits a device that was refused" {
 
 test "a budget can be lowered to an exact fit, and not a nanosecond more" {
   var bus = camera_bus()
-  refusal = over_budget([0, 2, 4, 6], 798_000)
+  refusal = over_budget(even_frames, 798_000)
   expect bus.set_budget(797_999) fails refusal
   expect "{refusal}" == "the bus needs 798,000 ns, and these frames are too full: 0, 2, 4, 6"
   expect bus.config.budget == 900_000
 
   bus.set_budget(798_000)
   expect bus.config == Config { ..short, budget: 798_000 }
-  frames = [0, 2, 4, 6].map(frame => FullFrame { frame, free: 0 })
-  too_full = Refusal.too_full(Shortage { needed: 15_240, frames })
-  expect bus.join(moving(2, 0, 8), 1) fails too_full
+  expect bus.join(moving(2, 0, 8), 1) fails too_full(0, 15_240, [(even_frames, 0)])
   expect bus.join(moving(2, 0, 8), 2).phase == 1
 }
 
@@ -60,7 +61,7 @@ test "a budget finds the old time of a setting free, with no reclaim" {
   bus.set_budget(330_000)
 
   first = setting(1, [(1, 900, 2), (2, 100, 1)])
-  expect bus.configure(first) fails all_full(1, 711_000, List.filled(8, 243_000))
+  expect bus.configure(first) fails too_full(1, 711_000, [(all_frames, 243_000)])
   bus.set_budget(900_000)
   _ = bus.configure(first)
   expect visits(run_through(4), 1, 1) == [(4, 900)]
@@ -71,7 +72,7 @@ test "an empty bus can have a budget of 0" {
   _ = bus.leave(1)
   _ = run_through(1)
   bus.set_budget(0)
-  expect bus.join(moving(2, 0, 0), 8) fails all_full(0, 9_000, List.filled(8, 0))
+  expect bus.join(moving(2, 0, 0), 8) fails too_full(0, 9_000, [(all_frames, 0)])
   bus.set_budget(9_000)
   expect bus.join(moving(2, 0, 0), 8).phase == 0
 }
@@ -96,9 +97,9 @@ test "a budget needs no descriptor, makes no version and changes no visit" {
 test "a budget has to cover the old stream while a change waits" {
   var bus = camera_bus()
   _ = bus.change(moving(1, 1, 300), 8)
-  expect bus.set_budget(330_000) fails over_budget([0, 2, 4, 6], 798_000)
+  expect bus.set_budget(330_000) fails over_budget(even_frames, 798_000)
   expect visits(run_through(7), 1, 1) == [(2, 900), (4, 900), (6, 900)]
-  expect bus.set_budget(330_000) fails over_budget([0, 2, 4, 6], 798_000)
+  expect bus.set_budget(330_000) fails over_budget(even_frames, 798_000)
 
   _ = run_through(8)
   bus.set_budget(330_000)
@@ -130,7 +131,7 @@ test "any budget, even a refused one, frees the old time of a setting that has t
   _ = run_through(2)
   budget = each(0, 900_000, 1_000_000)
   if budget == 0 {
-    expect bus.set_budget(budget) fails over_budget([0, 2, 4, 6], 87_000)
+    expect bus.set_budget(budget) fails over_budget(even_frames, 87_000)
   } else {
     bus.set_budget(budget)
   }

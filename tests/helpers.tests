@@ -39,14 +39,24 @@ pub fn visits(frames: [Frame], address: Address, endpoint: Endpoint) -> List<(In
   })
 }
 
+// What `visits` gives for a stream that has every frame from `first` through `last`.
+pub fn in_each_frame(first: Int, last: Int, bytes: Int) -> List<(Int, Int)> {
+  List.filled_by(last - first + 1, n => (first + n, bytes))
+}
+
 pub fn even_and_odd(even: Int, odd: Int) -> List<Int> {
   List.filled_by(8, frame => if frame % 2 == 0 { even } else { odd })
 }
 
-// The refusal of a stream for which each frame has this much free, and none has enough.
-pub fn all_full(endpoint: Endpoint, needed: Int, free: [Int]) -> Refusal {
-  frames = List.filled_by(8, frame => FullFrame { frame, free: free[frame] })
-  :too_full(Shortage { endpoint, needed, frames })
+pub const all_frames: List<Size> = [0, 1, 2, 3, 4, 5, 6, 7]
+pub const even_frames: List<Size> = [0, 2, 4, 6]
+pub const odd_frames: List<Size> = [1, 3, 5, 7]
+
+// The refusal of a stream that lacks room in just these frames. They come in groups, each with the
+// time that its frames have free.
+pub fn too_full(endpoint: Endpoint, needed: Int, groups: [(List<Size>, Int)]) -> Refusal {
+  frames = groups.flat_map(((numbers, free)) => numbers.map(frame => FullFrame { frame, free }))
+  :too_full(Shortage { endpoint, needed, frames: frames.sorted_by(each => each.frame) })
 }
 
 // A bus that has run frame 0, with a camera as device 1.

@@ -3,8 +3,10 @@
 
 import ../hardware { Controller }
 import ../simulator { Simulator }
-import ../timetable { Config, FullFrame, Refusal, Shortage, Speed, Stream, Timetable, Transfer }
-import ./helpers { camera_bus, even_and_odd, moving, run_through, setting, short, visits }
+import ../timetable { Config, Refusal, Speed, Stream, Timetable, Transfer }
+import ./helpers {
+  camera_bus, even_and_odd, even_frames, moving, run_through, setting, short, too_full, visits,
+}
 
 with Controller = Simulator.new(Config {}.memory_words())
 
@@ -24,8 +26,7 @@ test "a change that leaves out the hubs is refused, and their time isn't given t
   expect bus.change(Transfer { address: 1, speed: :low, bytes: 8 }, 1) fails :bad_route
   expect visits(run_through(2), 1, 0) == [(2, 8)]
 
-  frames = [0, 2, 4, 6].map(frame => FullFrame { frame, free: 686_000 })
-  refusal = Refusal.too_full(Shortage { needed: 781_200, frames })
+  refusal = too_full(0, 781_200, [(even_frames, 686_000)])
   expect bus.join(moving(2, 0, 990), 1) fails refusal
   expect bus.change(mouse, 1).version == 2
 }

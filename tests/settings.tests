@@ -3,16 +3,13 @@
 
 import ../hardware { Controller }
 import ../simulator { Simulator }
-import ../timetable { Config, Endpoint, FullFrame, Refusal, Shortage, Stream, Timetable }
+import ../timetable { Config, Endpoint, Stream, Timetable }
 import ./helpers {
-  all_full, camera_bus, even_and_odd, moving, phases, run_through, setting, short, visits,
+  all_frames, camera_bus, even_and_odd, even_frames, in_each_frame, moving, odd_frames, phases,
+  run_through, setting, short, too_full, visits,
 }
 
 with Controller = Simulator.new(Config {}.memory_words())
-
-fn in_each_frame(first: Int, last: Int, bytes: Int) -> List<(Int, Int)> {
-  List.filled_by(last - first + 1, n => (first + n, bytes))
-}
 
 test "a setting switches in one frame, and holds the larger total until then" {
   var bus = camera_bus()
@@ -20,8 +17,7 @@ test "a setting switches in one frame, and holds the larger total until then" {
   expect phases(grant) == [0, 0]
   expect bus.frame_times() == even_and_odd(798_000, 321_000)
 
-  frames = [0, 2, 4, 6].map(frame => FullFrame { frame, free: 102_000 })
-  refusal = Refusal.too_full(Shortage { endpoint: 0, needed: 165_000, frames })
+  refusal = too_full(0, 165_000, [(even_frames, 102_000)])
   expect bus.join(moving(2, 0, 200), 1) fails refusal
 
   expect Controller.run_frame().transfers == [moving(1, 2, 100)]
@@ -35,13 +31,14 @@ test "a setting switches in one frame, and holds the larger total until then" {
 
 test "a setting that's too full names the first stream with no room, and takes nothing" {
   var bus = camera_bus()
-  refusal = all_full(1, 633_000, even_and_odd(579_000, 579_000))
+  refusal = too_full(1, 633_000, [(all_frames, 579_000)])
   expect bus.configure(setting(1, [(1, 800, 2), (2, 400, 1)])) fails refusal
   expect "{refusal}"
     == "endpoint 1: a turn takes 633,000 ns, and these frames are too full: 0, 1, 2, 3, 4, 5, 6, 7"
 
   second = setting(2, [(1, 100, 1), (2, 1000, 2)])
-  expect bus.configure(second) fails all_full(2, 789_000, even_and_odd(15_000, 726_000))
+  second_refusal = too_full(2, 789_000, [(even_frames, 15_000), (odd_frames, 726_000)])
+  expect bus.configure(second) fails second_refusal
   expect bus.reservation(2, 1) is none and bus.reservation(2, 2) is none
   expect bus.free_descriptors() == 254 and bus.frame_times() == even_and_odd(798_000, 87_000)
   expect Controller.publish.calls.size == 1
