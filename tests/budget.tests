@@ -138,3 +138,14 @@ test "any budget, even a refused one, frees the old time of a setting that has t
 
   expect bus.frame_times() == even_and_odd(87_000, 0)
 }
+
+test "a budget has to cover the old stream even if none of its turns is left to run" {
+  var bus = Timetable.new(short)
+  _ = bus.join(moving(1, 0, 900), 8)
+  _ = run_through(0)
+  _ = bus.change(moving(1, 0, 100), 8)
+  expect visits(run_through(7), 1, 0) == []
+  expect bus.set_budget(87_000) fails over_budget([0], 711_000)
+  _ = run_through(8)
+  expect bus.set_budget(87_000) succeeds
+}

@@ -3,7 +3,7 @@
 import ../hardware { Controller }
 import ../simulator { Simulator }
 import ../timetable { Config, Timetable }
-import ./helpers { camera_bus, moving, setting, short }
+import ./helpers { camera_bus, even_frames, moving, setting, short, too_full }
 
 with Controller = Simulator.new(Config {}.memory_words())
 
@@ -18,6 +18,15 @@ test "after a restart, a new timetable brings the devices back" {
   expect frames.map(frame => frame.number) == [0, 1]
   expect frames[0].transfers == [moving(1, 1, 900), moving(1, 2, 100)]
   expect frames[1].transfers == [moving(1, 2, 100)]
+}
+
+test "a new timetable that's made from the old one's config has the latest budget" {
+  var bus = camera_bus()
+  bus.set_budget(800_000)
+
+  bus = Timetable.new(bus.config)
+  expect bus.configure(setting(1, [(1, 900, 2), (2, 100, 1)])).version == 1
+  expect bus.join(moving(2, 0, 8), 1) fails too_full(0, 15_240, [(even_frames, 2_000)])
 }
 
 test "two buses keep their own schedules, if each is used with its own controller" {

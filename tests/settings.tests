@@ -184,3 +184,58 @@ test "even a bad setting frees the old time of one that has taken effect" {
   expect bus.configure([]) fails :bad_setting
   expect bus.frame_times() == even_and_odd(87_000, 0)
 }
+
+test "a stream can't be dropped until its device's change has taken effect" {
+  var bus = Timetable.new(short)
+  _ = bus.configure(setting(1, [(1, 8, 8), (2, 100, 1)]))
+  var frames = run_through(0)
+  _ = bus.change(moving(1, 1, 16), 8)
+  frames += run_through(7)
+  expect bus.configure(setting(1, [(1, 16, 8)])) fails :change_waiting
+
+  frames += run_through(8)
+  grant = bus.configure(setting(1, [(1, 16, 8)]))
+  expect grant.version == 3 and grant.reservations.map(each => each.version) == [2]
+  frames += run_through(16)
+  expect visits(frames, 1, 2) == in_each_frame(0, 8, 100)
+}
+
+test "a device that's alone can be refused its earlier setting, until it leaves" {
+  var bus = Timetable.new(short)
+  first = setting(1, [(1, 700, 4), (2, 700, 4), (3, 700, 2)])
+  expect phases(bus.configure(first)) == [0, 2, 1]
+  _ = run_through(0)
+  expect phases(bus.configure(setting(1, [(1, 700, 4), (2, 500, 2)]))) == [0, 1]
+  _ = run_through(4)
+  expect bus.configure(first) fails too_full(3, 555_000, [([0, 1, 4, 5], 345_000)])
+
+  _ = bus.leave(1)
+  expect phases(bus.configure(first)) == [0, 2, 1]
+}
+
+test "a stream that's dropped and added again is a new one, even with no frame in between" {
+  var bus = Timetable.new(short)
+  _ = bus.configure(setting(1, [(1, 8, 8)]))
+  var frames = run_through(0)
+  expect phases(bus.configure(setting(1, [(2, 8, 8)]))) == [0]
+  expect phases(bus.configure(setting(1, [(1, 8, 8), (2, 8, 8)]))) == [4, 0]
+
+  frames += run_through(12)
+  expect visits(frames, 1, 1) == [(0, 8), (4, 8), (12, 8)]
+  expect visits(frames, 1, 2) == [(8, 8)]
+}
+
+test "with no spare descriptor, a stream can only shrink once a dropped one's is back" {
+  var bus = camera_bus(Config { ..short, descriptors: 2 })
+  for last in u64(1)..=4 {
+    _ = run_through(last)
+    expect bus.change(moving(1, 1, 300), 2) fails :no_descriptor
+  }
+
+  expect bus.configure(setting(1, [(1, 900, 2)])) succeeds
+  _ = run_through(5)
+  expect bus.change(moving(1, 1, 300), 2) fails :no_descriptor
+  _ = run_through(6)
+  granted = bus.change(moving(1, 1, 300), 2)
+  expect granted.phase == 0 and granted.version == 3
+}

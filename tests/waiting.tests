@@ -147,3 +147,14 @@ test "even a request that's refused at once frees the old time" {
 
   expect bus.frame_times()[0] == 87_000
 }
+
+test "a change that has to move its phase makes one irregular gap" {
+  var bus = Timetable.new(short)
+  expect bus.join(moving(1, 0, 100), 2).phase == 0
+  expect bus.join(moving(2, 0, 200), 2).phase == 1
+  expect bus.join(moving(3, 0, 600), 2).phase == 0
+  var frames = run_through(0)
+  expect bus.change(moving(1, 0, 600), 2).phase == 1
+  frames += run_through(6)
+  expect visits(frames, 1, 0) == [(0, 100), (3, 600), (5, 600)]
+}
