@@ -37,10 +37,6 @@ pub type Pool {
 
 pub spec fn Pool.size(self) -> Int { @spare.size + @retired.size }
 
-pub spec fn Pool.has(self, descriptor: Descriptor) -> Bool {
-  @is_spare(descriptor) or @removal_of(descriptor) is not none
-}
-
 pub spec fn Pool.removal_of(self, descriptor: Descriptor) -> Removal? { @removals.get(descriptor) }
 
 pub spec fn Pool.is_spare(self, descriptor: Descriptor) -> Bool { @spare.items().has(descriptor) }

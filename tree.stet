@@ -2,7 +2,7 @@
 //
 // Each slot has a chain of descriptors, whose last links to the chain of the nearest ancestor that
 // has any. A frame's walk therefore goes from its longest period to its shortest, and one
-// descriptor serves all of a device's frames. An empty slot takes no descriptor at all.
+// descriptor serves all of a stream's frames. An empty slot takes no descriptor at all.
 //
 // The driver never reads the shared memory. It works from a copy of the chains that's kept here.
 
