@@ -8,22 +8,22 @@ part of timetable
 pub proof fn each_frame_keeps_the_rules(bus: Timetable, running: Running, frame: Size) {
   require running[0] == bus.versions.latest, bus.versions.allows(running)
 
-  spec route = bus.tree.route(frame)
-  claim bus.tree.is_route(frame, route)
+  spec walk = bus.tree.walk(frame)
+  claim bus.tree.is_walk(frame, walk)
 
   // It visits each stream that's due once, with the transfer that's in force, and no other.
   claim every address: Address {
     every endpoint: Endpoint {
       is_due =
         bus.in_force(address, endpoint, running) is some(own) and frame % own.period == own.phase
-      route.count(each => bus.is_visit(each, running, address, endpoint))
+      walk.count(each => bus.is_visit(each, running, address, endpoint))
         == if is_due { 1 } else { 0 }
     }
   } by {
     visits_once(bus, running, frame, address)
   }
 
-  claim every each in route {
+  claim every each in walk {
     if bus.transfer_at(each, running) is some(transfer) {
       bus.in_force(transfer.address, transfer.endpoint, running)?.transfer == transfer
     }
@@ -51,10 +51,10 @@ pub proof fn each_frame_keeps_the_rules(bus: Timetable, running: Running, frame:
   }
 
   // That takes no more than the budget.
-  claim route.sum(each => bus.time_at(each, running)) <= bus.config.budget
+  claim walk.sum(each => bus.time_at(each, running)) <= bus.config.budget
 
-  tree.route_is_right(bus.tree, frame)
-  route_serves_streams(bus, running, frame)
+  tree.walk_is_right(bus.tree, frame)
+  walk_serves_streams(bus, running, frame)
   takes_reserved_time(bus, running, frame)
   frames_repeat(bus, frame)
 }

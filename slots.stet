@@ -78,7 +78,7 @@ pub fn Slot.halves(self) -> (Slot, Slot) {
   (Slot { period, phase: @phase }, Slot { period, phase: @phase + @period })
 }
 
-// Where a depth-first walk of `branch` goes once it has finished this slot and all that's below it.
+// Where a depth-first search of `branch` goes once it has finished this slot and all below it.
 pub fn Slot.next_within(self, branch: Slot) -> Slot? {
   claim if result is some(next) {
     next.period > branch.period and next.period <= @period and @is_within(next.parent())
@@ -105,7 +105,7 @@ pub fn Slot.next_within(self, branch: Slot) -> Slot? {
   none
 }
 
-// Whether that walk comes to the frame after it has finished this slot.
+// Whether that search comes to the frame after it has finished this slot.
 pub spec fn Slot.leaves_for_later(self, frame: Int, branch: Slot) -> Bool {
   decreases @period
 

@@ -13,7 +13,7 @@ import ./hardware {
 import ./memory { Memory }
 import ./slots { Slot }
 
-part proofs/routes, proofs/tree
+part proofs/walks, proofs/tree
 
 // A descriptor's number, counting from 0.
 pub type Descriptor = u32
@@ -72,12 +72,12 @@ pub spec fn Contents.is_over(self, version: Int, running: Running) -> Bool {
 }
 
 // Whether a frame's links in the shared memory lead through just these descriptors, and then end.
-pub spec fn Tree.is_route(self, frame: Size, route: [Descriptor]) -> Bool {
-  holds(@memory.word(frame % @frames), @link_to(route.first())) and @is_linked_up(route)
+pub spec fn Tree.is_walk(self, frame: Size, walk: [Descriptor]) -> Bool {
+  holds(@memory.word(frame % @frames), @link_to(walk.first())) and @is_linked_up(walk)
 }
 
-spec fn Tree.is_linked_up(self, route: [Descriptor]) -> Bool {
-  every i, each in route { holds(@link_of(each), @link_to(route.get(i + 1))) }
+spec fn Tree.is_linked_up(self, walk: [Descriptor]) -> Bool {
+  every i, each in walk { holds(@link_of(each), @link_to(walk.get(i + 1))) }
 }
 
 spec fn Tree.link_to(self, descriptor: Descriptor?) -> Int {

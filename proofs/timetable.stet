@@ -1,4 +1,4 @@
-// Why the descriptors on a frame's route carry out just the turns that are reserved in that frame.
+// Why the descriptors on a frame's walk carry out just the turns that are reserved in that frame.
 
 part of timetable
 
@@ -43,14 +43,14 @@ spec fn Timetable.due_booking(
   if booking.reservation.is_due(frame) { booking } else { none }
 }
 
-// Each of the route's transfers is that of a stream that's due, at its own descriptor.
-proof fn route_serves_streams(bus: Timetable, running: Running, frame: Size) {
+// Each of the walk's transfers is that of a stream that's due, at its own descriptor.
+proof fn walk_serves_streams(bus: Timetable, running: Running, frame: Size) {
   require running[0] == bus.versions.latest, bus.versions.allows(running)
-  claim every each in bus.tree.route(frame) { serves(bus, running, frame, each) } by {
+  claim every each in bus.tree.walk(frame) { serves(bus, running, frame, each) } by {
     descriptor_serves_stream(bus, running, frame, each)
   }
 
-  tree.route_is_right(bus.tree, frame)
+  tree.walk_is_right(bus.tree, frame)
 }
 
 spec fn serves(bus: Timetable, running: Running, frame: Int, descriptor: Descriptor) -> Bool {
@@ -79,21 +79,21 @@ proof fn descriptor_serves_stream(
 proof fn visits_once(bus: Timetable, running: Running, frame: Size, address: Address) {
   require running[0] == bus.versions.latest, bus.versions.allows(running)
 
-  spec route = bus.tree.route(frame)
+  spec walk = bus.tree.walk(frame)
   claim every endpoint: Endpoint {
-    route.count(each => bus.is_visit(each, running, address, endpoint))
+    walk.count(each => bus.is_visit(each, running, address, endpoint))
       == if bus.due_booking(address, endpoint, running, frame) is none { 0 } else { 1 }
   } by {
     own = bus.due_booking(address, endpoint, running, frame)?.descriptor
-    stream_is_on_route(bus, running, frame, address, endpoint)
-    counts_one(bus, running, address, endpoint, route, own)
+    stream_is_on_walk(bus, running, frame, address, endpoint)
+    counts_one(bus, running, address, endpoint, walk, own)
   }
 
-  tree.route_is_right(bus.tree, frame)
-  route_serves_streams(bus, running, frame)
+  tree.walk_is_right(bus.tree, frame)
+  walk_serves_streams(bus, running, frame)
 }
 
-proof fn stream_is_on_route(
+proof fn stream_is_on_walk(
   bus: Timetable,
   running: Running,
   frame: Size,
@@ -102,12 +102,12 @@ proof fn stream_is_on_route(
 ) {
   require running[0] == bus.versions.latest, bus.versions.allows(running)
   claim if bus.due_booking(address, endpoint, running, frame) is some(own) {
-    bus.tree.route(frame).has(own.descriptor)
+    bus.tree.walk(frame).has(own.descriptor)
       and bus.is_visit(own.descriptor, running, address, endpoint)
   }
 
   if address >= bus.devices.size { return }
-  tree.route_is_right(bus.tree, frame)
+  tree.walk_is_right(bus.tree, frame)
   device_runs_setting(bus.devices[address], bus.tree, address, bus.versions.started, running)
 }
 
@@ -116,20 +116,20 @@ proof fn counts_one(
   running: Running,
   address: Address,
   endpoint: Endpoint,
-  route: [Descriptor],
+  walk: [Descriptor],
   own: Descriptor?,
 ) {
-  require tree.has_no_repeats(route)
-  require every each in route {
+  require tree.has_no_repeats(walk)
+  require every each in walk {
     bus.is_visit(each, running, address, endpoint) == (own == each)
   }
 
-  decreases route.size
-  claim route.count(each => bus.is_visit(each, running, address, endpoint))
-    == if own is some(descriptor) and route.has(descriptor) { 1 } else { 0 }
+  decreases walk.size
+  claim walk.count(each => bus.is_visit(each, running, address, endpoint))
+    == if own is some(descriptor) and walk.has(descriptor) { 1 } else { 0 }
 
-  if route.size > 0 {
-    counts_one(bus, running, address, endpoint, route[..route.size - 1], own)
+  if walk.size > 0 {
+    counts_one(bus, running, address, endpoint, walk[..walk.size - 1], own)
   }
 }
 
@@ -152,13 +152,13 @@ proof fn grants_take_over(bus: Timetable, running: Running, address: Address) {
 
 proof fn takes_reserved_time(bus: Timetable, running: Running, frame: Size) {
   require running[0] == bus.versions.latest, bus.versions.allows(running)
-  claim bus.tree.route(frame).sum(each => bus.time_at(each, running))
+  claim bus.tree.walk(frame).sum(each => bus.time_at(each, running))
     <= time_reserved(bus.devices, frame)
 
   all = all_in_force(bus.devices, running)
-  tree.route_is_right(bus.tree, frame)
-  route_serves_streams(bus, running, frame)
-  prove every each in bus.tree.route(frame) {
+  tree.walk_is_right(bus.tree, frame)
+  walk_serves_streams(bus, running, frame)
+  prove every each in bus.tree.walk(frame) {
     pays_for(all, frame, each, bus.time_at(each, running))
   } by {
     if bus.transfer_at(each, running) is some(transfer) {
@@ -166,7 +166,7 @@ proof fn takes_reserved_time(bus: Timetable, running: Running, frame: Size) {
     }
   }
 
-  takes_booked_time(bus, running, all, bus.tree.route(frame), frame)
+  takes_booked_time(bus, running, all, bus.tree.walk(frame), frame)
   all_are_reserved(bus.devices, running, frame)
 }
 
@@ -209,22 +209,22 @@ proof fn takes_booked_time(
   bus: Timetable,
   running: Running,
   bookings: [Booking],
-  route: [Descriptor],
+  walk: [Descriptor],
   frame: Size,
 ) {
-  require tree.has_no_repeats(route)
-  require every each in route { pays_for(bookings, frame, each, bus.time_at(each, running)) }
-  decreases route.size
-  claim route.sum(each => bus.time_at(each, running)) <= time_of(bookings, frame)
+  require tree.has_no_repeats(walk)
+  require every each in walk { pays_for(bookings, frame, each, bus.time_at(each, running)) }
+  decreases walk.size
+  claim walk.sum(each => bus.time_at(each, running)) <= time_of(bookings, frame)
 
-  last = route.last() else return
+  last = walk.last() else return
   time = bus.time_at(last, running)
   if bookings.find_where(
     each => each.descriptor == last and each.reservation.time_in(frame) == time
   ) is some(at) {
-    takes_booked_time(bus, running, bookings.without(at), route[..route.size - 1], frame)
+    takes_booked_time(bus, running, bookings.without(at), walk[..walk.size - 1], frame)
   } else {
-    takes_booked_time(bus, running, bookings, route[..route.size - 1], frame)
+    takes_booked_time(bus, running, bookings, walk[..walk.size - 1], frame)
   }
 }
 
