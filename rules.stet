@@ -4,7 +4,7 @@
 part of timetable
 
 // What a controller finds if it begins a frame between two of the driver's calls. It's then running
-// the latest version at level 0, and any of the waiting changes may have taken effect.
+// the latest version at level 0, and any of the waiting switches may have taken effect.
 pub proof fn each_frame_keeps_the_rules(bus: Timetable, running: Running, frame: Size) {
   require running[0] == bus.versions.latest, bus.versions.allows(running)
 
@@ -600,7 +600,7 @@ spec fn Timetable.has_only_finished(self, earlier: Timetable) -> Bool {
   every address: Address { @keeps_device_of(earlier, address) }
 }
 
-// Whether the controller has said, during this call, that each earlier change that still counts as
+// Whether the controller has said, during this call, that each earlier switch that still counts as
 // waiting hasn't taken effect.
 spec fn Timetable.has_caught_up(self, earlier: Timetable) -> Bool {
   every cue: Cue {

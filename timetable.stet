@@ -280,7 +280,7 @@ pub fn Timetable.join(edit self, transfer: Transfer, period: Int) -> Reservation
 
   claim if succeeds { @is_lightest(transfer.address, result.slot()) }
 
-  @finish_changes()
+  @finish_switches()
   @check_address(transfer.address)
   if @devices[transfer.address].has_joined() { fail :already_joined }
 
@@ -327,7 +327,7 @@ pub fn Timetable.change(edit self, transfer: Transfer, period: Int) -> Reservati
       and @config.allows(period)
       and not is_same_route(transfer, previous.transfer))
 
-  @finish_changes()
+  @finish_switches()
   @check_address(transfer.address)
   previous = @reservation(transfer.address, transfer.endpoint) else fail :not_joined
   request = Request { transfer, period: @checked_period(period), replaced: previous.slot() }
@@ -366,7 +366,7 @@ pub fn Timetable.configure(edit self, streams: [Stream]) -> Grant fails Refusal
   claim @has_caught_up(old self) and @versions.keeps_edits_of(old @versions, none)
   claim if fails refusal { @is_fair_to_setting(refusal, streams) }
 
-  @finish_changes()
+  @finish_switches()
   address = address_of(streams) else fail :bad_setting
   @check_address(address)
   (kept, requests) = @differences(streams)
@@ -394,10 +394,10 @@ pub fn Timetable.leave(edit self, address: Address) -> Version fails Refusal
   claim every other: Address { other == address or @keeps_device_of(old self, other) }
   claim @has_caught_up(old self)
 
-  // It cancels no change but the device's own, and not one that's known to have taken effect.
+  // It cancels no switch but the device's own, and not one that's known to have taken effect.
   claim @versions.keeps_edits_of(old @versions, @unless_started(awaited(old @devices, address)))
 
-  @finish_changes()
+  @finish_switches()
   @check_address(address)
   if not @devices[address].has_joined() { fail :not_joined }
 
@@ -444,19 +444,19 @@ pub fn Timetable.set_budget(edit self, budget: FrameTime) fails Refusal uses har
   claim @has_only_finished(old self)
   claim @has_caught_up(old self) and @versions.keeps_edits_of(old @versions, none)
 
-  @finish_changes()
+  @finish_switches()
   if @loads.busiest() > budget { fail :over_budget(overload_of(@loads, budget)) }
   @config.budget = budget
 }
 
-// Frees the old time of the changes that have taken effect, unlinks removed descriptors, and frees
-// those that the controller can no longer reach. Call it about once a frame. A request that needs a
-// descriptor does all that too.
+// Frees the old time of the changes and settings that have taken effect, unlinks removed
+// descriptors, and frees those that the controller can no longer reach. Call it about once a frame.
+// A request that needs a descriptor does all that too.
 pub fn Timetable.reclaim(edit self) uses hardware.Controller {
   claim @has_only_finished(old self) and Controller.publish never called
   claim @has_caught_up(old self) and @versions.keeps_edits_of(old @versions, none)
 
-  @finish_changes()
+  @finish_switches()
   spec earlier = self
   @pool.reclaim(edit @tree)
   proof reclaiming_is_sound(earlier, @tree, @pool)
@@ -474,13 +474,13 @@ pub fn Timetable.period_for(self, interval: Int) -> Period? {
   Period(1 << (u32(min(interval, @config.frames)).bit_width() - 1))
 }
 
-// The latest that the device was granted at this endpoint, even if that change is still waiting.
+// The latest that the device was granted at this endpoint, even if it's still waiting.
 pub fn Timetable.reservation(self, address: Address, endpoint: Endpoint = 0) -> Reservation? {
   (try @devices.get(address)).latest(endpoint)?.reservation
 }
 
-// The time that's reserved in each frame of the frame list, in nanoseconds. A change counts as
-// waiting until a request or `reclaim` finds that it has taken effect.
+// The time that's reserved in each frame of the frame list, in nanoseconds. A change or a setting
+// counts as waiting until a request or `reclaim` finds that it has taken effect.
 pub fn Timetable.frame_times(self) -> List<Int> {
   claim result.size == @config.frames
   claim every frame, time in result { time == time_reserved(@devices, frame) }
@@ -489,15 +489,15 @@ pub fn Timetable.frame_times(self) -> List<Int> {
 }
 
 // Whether the controller has started on the edit that made this version. Edits can overtake each
-// other, so it says nothing of earlier versions. A cancelled change goes by its device's leave.
+// other, so it says nothing of earlier versions. A cancelled edit goes by its device's leave.
 pub fn Timetable.has_taken_effect(self, version: Version) -> Bool uses hardware.Controller {
   claim @versions.is_true_answer(version, result) and Controller.running_version called
 
   @versions.has_taken_effect(version)
 }
 
-// Takes back the old time and the old descriptors of each change or setting that has taken effect.
-fn Timetable.finish_changes(edit self) {
+// Takes back the old time and the old descriptors of each switch that has taken effect.
+fn Timetable.finish_switches(edit self) {
   claim @has_only_finished(old self) and @versions.has_only_learned(old @versions)
   claim @keeps_settings_of(old self)
   claim every address: Address {
@@ -519,11 +519,11 @@ fn Timetable.finish_changes(edit self) {
       @versions.waiter(cue) is none or cue.has_come(@versions.started) or versions.is_ahead(cue)
     }
 
-    @finish_change(address)
+    @finish_switch(address)
   }
 }
 
-fn Timetable.finish_change(edit self, address: Address) {
+fn Timetable.finish_switch(edit self, address: Address) {
   proved require awaited(@devices, address) is some(cue) and cue.has_come(@versions.started)
   claim @has_only_finished(old self) and @keeps_settings_of(old self)
   claim every cue: Cue {

@@ -1,7 +1,8 @@
 // Numbers the versions of the schedule, and follows each one's edit until it has taken effect.
 //
-// Most edits take effect in the next frame, and need no record. A waiting change can be overtaken
-// by later edits, but not by one of its own level, so each level has a queue.
+// Most edits take effect in the next frame, and need no record. A waiting switch, which is a change
+// or a whole setting, can be overtaken by later edits, but not by one of its own level. So each
+// level has a queue.
 
 import sorted { SortedMap }
 import ./hardware { Address, Controller, Cue, Level, Running, Version, no_end }
@@ -19,11 +20,11 @@ pub type Versions {
   pub readonly latest: Version = 0,
   // The latest version that the controller has said it was running, at each level.
   pub readonly started: Running = [0; 16],
-  // For each level, the devices whose changes are waiting for it, by the changes' versions.
+  // For each level, the devices whose switches are waiting for it, by the switches' versions.
   waiting: List<Queue>,
-  // A cancelled change is kept until its leave is known to have taken effect.
+  // A cancelled switch is kept until its leave is known to have taken effect.
   cancelled: SortedMap<Version, Edit>,
-  // Every change that has ever waited.
+  // Every switch that has ever waited.
   history: ProofOnly<SpecMap<Version, Edit>> = proof_only(SpecMap<Version, Edit>()),
 } where waiting.size == 16
   claim @latest < no_end
@@ -32,18 +33,18 @@ pub type Versions {
     @waiter(cue) is none or (cue.level > 0 and @history.get(cue.version) == Edit { cue })
   }
   claim every version: Version {
-    if @cancelled.get(version) is some(change) {
-      @history.get(version) == change and change.cancelled_by is not none
+    if @cancelled.get(version) is some(switch) {
+      @history.get(version) == switch and switch.cancelled_by is not none
     }
   }
-  // No change is forgotten before it has taken effect.
+  // No switch is forgotten before it has taken effect.
   claim every version: Version {
-    if @history.get(version) is some(change) {
-      change.cue.version == version <= @latest
-        and (change.cancelled_by else version) >= version
-        and (@waiter(change.cue) is not none
+    if @history.get(version) is some(switch) {
+      switch.cue.version == version <= @latest
+        and (switch.cancelled_by else version) >= version
+        and (@waiter(switch.cue) is not none
           or @cancelled.get(version) is not none
-          or change.is_in_effect(@started))
+          or switch.is_in_effect(@started))
     }
   }
   claim every pub method { @has_only_learned(old self) }
@@ -53,7 +54,7 @@ pub spec fn Versions.edit_of(self, version: Version) -> Edit {
   @history.get(version) else Edit { cue: Cue { version } }
 }
 
-// The device whose change is listed as waiting for a cue.
+// The device whose switch is listed as waiting for a cue.
 pub spec fn Versions.waiter(self, cue: Cue) -> Address? { @waiting[cue.level].get(cue.version) }
 
 // Whether the controller could be running these versions, after all that it has said.
@@ -94,7 +95,7 @@ pub fn Versions.publish(edit self) -> Version {
   @latest
 }
 
-// Publishes the next version, whose edit is a device's change that waits for a level.
+// Publishes the next version, whose edit is a device's switch that waits for a level.
 pub fn Versions.publish_waiting(edit self, level: Level, address: Address) {
   require level > 0
   claim @latest == old @latest + 1
@@ -112,7 +113,7 @@ pub fn Versions.publish_waiting(edit self, level: Level, address: Address) {
   @history = proof_only(@history.with_entry(version, Edit { cue: Cue { version, level } }))
 }
 
-// Stops listing a change that has taken effect.
+// Stops listing a switch that has taken effect.
 pub fn Versions.end_wait(edit self, ended: Cue) {
   proved require ended.has_come(@started)
   claim @has_unlisted(ended, old self)
@@ -120,16 +121,16 @@ pub fn Versions.end_wait(edit self, ended: Cue) {
   _ = @waiting[ended.level].remove(ended.version)
 }
 
-// Cancels a waiting change, as of the next version.
+// Cancels a waiting switch, as of the next version.
 pub fn Versions.cancel(edit self, cue: Cue) {
   proved require @waiter(cue) is not none
   claim @has_unlisted(cue, old self)
   claim @records(Edit { cue, cancelled_by: @latest + 1 }, old self)
 
-  change = Edit { cue, cancelled_by: @next() }
+  switch = Edit { cue, cancelled_by: @next() }
   _ = @waiting[cue.level].remove(cue.version)
-  _ = @cancelled.put(cue.version, change)
-  @history = proof_only(@history.with_entry(cue.version, change))
+  _ = @cancelled.put(cue.version, switch)
+  @history = proof_only(@history.with_entry(cue.version, switch))
 }
 
 pub spec fn Versions.has_unlisted(self, ended: Cue, earlier: Versions) -> Bool {
@@ -150,10 +151,10 @@ pub spec fn Versions.keeps_edits_of(self, earlier: Versions, cancelled: Cue?) ->
 }
 
 // Whether this is now its version's edit, and every other version's is as it was.
-pub spec fn Versions.records(self, change: Edit, earlier: Versions) -> Bool {
+pub spec fn Versions.records(self, switch: Edit, earlier: Versions) -> Bool {
   every version: Version {
     @edit_of(version)
-      == if version == change.cue.version { change } else { earlier.edit_of(version) }
+      == if version == switch.cue.version { switch } else { earlier.edit_of(version) }
   }
 }
 
@@ -187,7 +188,7 @@ fn Versions.forget_cancelled(edit self) {
   }
 }
 
-// Finds a device whose change is still listed as waiting, though the controller has started on it.
+// Finds a device whose switch is still listed as waiting, though the controller has started on it.
 pub fn Versions.find_started(self) -> Address? {
   claim if result is some(address) {
     any cue: Cue { @waiter(cue) == address and cue.has_come(@started) }
@@ -211,7 +212,7 @@ pub fn Versions.has_taken_effect(self, version: Version) -> Bool {
   level = @waiting.find_where(queue => queue.has(version)) else 0
   known = @cancelled.get(version) else Edit { cue: Cue { version, level } }
 
-  // A change is only forgotten once it has taken effect, and by then level 0 has reached it too.
+  // A switch is only forgotten once it has taken effect, and by then level 0 has reached it too.
   prove known == @edit_of(version)
     or (known == Edit { cue: Cue { version } } and @edit_of(version).is_in_effect(@started))
   version <= Controller.running_version(known.cue.level)

@@ -239,7 +239,7 @@ proof fn requests_decide_route(
   }
 }
 
-// `start` is the timetable as the call found it, and `earlier` has finished its changes.
+// `start` is the timetable as the call found it, and `earlier` has finished its switches.
 proof fn setting_is_granted(
   start: Timetable,
   earlier: Timetable,

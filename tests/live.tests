@@ -88,9 +88,9 @@ fn Model.times_without(self, address: u16?) -> List<Int> {
 }
 
 // Follows a call that was made when the next frame was `called_before`. It has to have freed the
-// old time of each change that had taken effect. One that took effect during the call goes by when
+// old time of each switch that had taken effect. One that took effect during the call goes by when
 // the driver looked.
-fn Model.finish_changes(edit self, called_before: Int) {
+fn Model.finish_switches(edit self, called_before: Int) {
   for edit stint in @stints {
     looked_before = Controller.asked_before[u32(stint.alignment).trailing_zeros()]
     if stint.until < max(called_before, looked_before) { stint.holds_time = false }
@@ -222,7 +222,7 @@ fn request(
 ) {
   next_frame = Controller.next_frame()
   grant = call(edit bus) catch refusal {
-    model.finish_changes(next_frame)
+    model.finish_switches(next_frame)
     planned = model.plan(streams, changed) catch reason {
       expect refusal == reason
       return
@@ -233,7 +233,7 @@ fn request(
     return
   }
 
-  model.finish_changes(next_frame)
+  model.finish_switches(next_frame)
   expect grant == model.plan(streams, changed)
   model.switch(streams[0].transfer.address, grant)
 }
@@ -259,12 +259,12 @@ fn leave(edit bus: Timetable, edit model: Model, address: u16) {
   next_frame = Controller.next_frame()
   if model.setting(address).is_empty() {
     expect bus.leave(address) fails :not_joined
-    model.finish_changes(next_frame)
+    model.finish_switches(next_frame)
     return
   }
 
   end = model.record(bus.leave(address))
-  model.finish_changes(next_frame)
+  model.finish_switches(next_frame)
   for edit stint in model.stints {
     if stint.address() != address or not stint.holds_time { continue }
     stint.until = min(stint.until, end)
@@ -278,7 +278,7 @@ fn set_budget(edit bus: Timetable, edit model: Model, budget: FrameTime) {
   next_frame = Controller.next_frame()
   var refusal: Refusal? = none
   bus.set_budget(budget) catch reason { refusal = reason }
-  model.finish_changes(next_frame)
+  model.finish_switches(next_frame)
 
   times = model.times_without(none)
   var frames = List.filled_by(times.size, frame => BusyFrame { frame, total: times[frame] })
@@ -301,7 +301,7 @@ fn Model.budget_in(self, frame: Int) -> FrameTime {
 fn reclaim(edit bus: Timetable, edit model: Model) {
   (next_frame, finished) = (Controller.next_frame(), Controller.log.size)
   bus.reclaim()
-  model.finish_changes(next_frame)
+  model.finish_switches(next_frame)
   for edit stint in model.stints {
     stint.descriptor = match stint.descriptor {
       :removed_in(frame) if frame < next_frame => :reclaimed_in(Controller.log.size)
