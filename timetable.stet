@@ -4,6 +4,10 @@
 // An edit is written to the shared memory as part of a new version, which the controller ignores
 // until it's published. So no frame sees half of an edit, however long the driver is held up, and
 // no call here ever waits for the controller.
+//
+// This file has the public calls. A join, a change or a setting is planned in requests.stet, and
+// carried out in switches.stet, with the time that placing.stet finds. The terms in the claims are
+// defined in rules.stet.
 
 pub module
 
@@ -16,7 +20,7 @@ import ./tree { Contents, Descriptor, Tree }
 import ./turns { Turn, total }
 import ./versions { Versions }
 
-part bookings, refusals
+part bookings, placing, refusals, requests, switches
 part rules, proofs/bookings, proofs/edits, proofs/requests, proofs/timetable
 
 // The proofs' record of the memory misses no store.
@@ -61,38 +65,6 @@ fn Reservation.slot(self) -> Slot { Slot { period: @period, phase: @phase } }
 // A setting's reservations, in the order of its streams, and the version that switches to them. The
 // reservation of a stream that was kept has its earlier version.
 pub data Grant { reservations: List<Reservation>, version: Version }
-
-// A stream that needs a phase and a descriptor, and the slot of any stream that it replaces.
-type Request { transfer: Transfer, period: Period, replaced: Slot? }
-
-// The branch whose phases are in step with the replaced stream's.
-fn Request.preferred(self) -> Slot {
-  old_slot = @replaced else return every_frame
-  old_slot.widened_to(min(old_slot.period, @period))
-}
-
-// The shortest period that's a multiple of the old and new periods of each replaced stream.
-fn common_period(requests: [Request]) -> Period {
-  claim every each in requests { each.longer_period() <= result }
-  claim result == 1 or any each in requests { each.longer_period() == result }
-
-  var longest: Period = 1
-  for request in requests {
-    if request.replaced is some(old_slot) {
-      longest = max(longest, max(old_slot.period, request.period))
-    }
-  }
-
-  longest
-}
-
-// Period 1 is placed first, as it has no choice of phase. Then longer turns go before shorter ones.
-fn Request.rank(self) -> (Bool, Int, Endpoint) {
-  (@period > 1, -@transfer.time(), @transfer.endpoint)
-}
-
-// Whether each endpoint is in the set.
-type EndpointSet = [Bool; 16]
 
 // A copy would hand out the same descriptors and the same time again.
 pub unique type Timetable {
@@ -436,329 +408,6 @@ pub fn Timetable.has_taken_effect(self, version: Version) -> Bool uses hardware.
   @versions.has_taken_effect(version)
 }
 
-// Takes back the old time and the old descriptors of each switch that has taken effect.
-fn Timetable.finish_switches(edit self) {
-  claim @has_only_finished(old self) and @versions.has_only_learned(old @versions)
-  claim @keeps_settings_of(old self)
-  claim every address: Address {
-    every endpoint: Endpoint {
-      @booking(address, endpoint) == (old self).booking(address, endpoint)
-    }
-  }
-
-  claim every cue: Cue {
-    @versions.waiter(cue) is none
-      or (versions.is_ahead(cue) and not cue.has_come(@versions.started))
-  }
-
-  @versions.refresh()
-  while @versions.find_started() is some(address) {
-    // Finishing a switch changes nobody's latest setting, and so nobody's speed or hubs.
-    invariant @has_only_finished(old self) and @keeps_settings_of(old self)
-    invariant every cue: Cue {
-      @versions.waiter(cue) is none or cue.has_come(@versions.started) or versions.is_ahead(cue)
-    }
-
-    @finish_switch(address)
-  }
-}
-
-fn Timetable.finish_switch(edit self, address: Address) {
-  proved require awaited(@devices, address) is some(cue) and cue.has_come(@versions.started)
-  claim @has_only_finished(old self) and @keeps_settings_of(old self)
-  claim every cue: Cue {
-    @versions.waiter(cue) is none or (old @versions).waiter(cue) is not none
-  }
-
-  spec earlier = self
-  proof device_can_retire(earlier, address)
-  switch =
-    @devices[address].waiting.take() else panic("a device that's listed as waiting has a switch")
-  @loads.subtract_all(switch.old_time)
-  retire_replaced(edit @pool, @tree, switch.outgoing)
-  @versions.end_wait(switch.cue)
-  @devices[address].steady += switch.incoming
-  proof finishing_is_sound(earlier, address, @devices[address], @pool)
-}
-
-// The device that a setting is for. It's none if the streams don't make up a setting.
-fn address_of(streams: [Stream]) -> Address? {
-  claim result == if is_setting(streams) { streams[0].transfer.address } else { none }
-
-  address = (try streams.first()).transfer.address
-  var seen: EndpointSet = [false; 16]
-  for stream in streams {
-    if stream.transfer.address != address or seen[stream.transfer.endpoint] { return none }
-    seen[stream.transfer.endpoint] = true
-  }
-
-  address
-}
-
-// Finds the endpoints that a setting keeps, and puts its other streams in the order of placing.
-fn Timetable.differences(self, streams: [Stream]) -> (EndpointSet, List<Request>) fails Refusal {
-  proved require is_setting(streams)
-  claim succeeds == every each in streams { @config.allows(each.period) }
-  claim if fails refusal { refusal is :bad_period }
-  claim if succeeds {
-    is_plan(@devices, streams, result.0, result.1)
-      and are_in_order(result.1)
-      and are_apart(result.1, streams[0].transfer.address, result.0)
-  }
-
-  var kept = [false; 16], requests = List<Request>()
-  for done, stream in streams {
-    invariant is_plan(@devices, streams[..done], kept, requests)
-    invariant are_apart(requests, streams[0].transfer.address, kept)
-
-    (transfer, period) = (stream.transfer, @checked_period(stream.period))
-    previous = @reservation(transfer.address, transfer.endpoint)
-    if previous?.transfer == transfer and previous?.period == period {
-      proof plan_keeps_next(@devices, streams, done, kept, requests)
-      kept[transfer.endpoint] = true
-    } else {
-      request = Request { transfer, period, replaced: previous?.slot() }
-      proof plan_requests_next(@devices, streams, done, kept, requests, request)
-      requests.push(request)
-    }
-  }
-
-  spec unsorted = requests
-  requests.sort_by(request => request.rank())
-  proof plan_survives_sorting(
-    @devices,
-    streams,
-    streams[0].transfer.address,
-    kept,
-    unsorted,
-    requests,
-  )
-  (kept, requests)
-}
-
-// Keeps a device's streams at these endpoints, and swaps all its others for the requests in one
-// edit. The requests are placed in the order given.
-fn Timetable.switch(edit self, address: Address, kept: EndpointSet, requests: [Request])
-    fails Refusal {
-  proved require address < @devices.size and are_apart(requests, address, kept)
-  claim (fails :bad_route) == not are_on_route(requests, (old @devices)[address].new_setting())
-  claim if succeeds {
-    is_outcome(
-      @devices[address].new_setting(),
-      (old @devices)[address].new_setting(),
-      kept,
-      requests,
-      @versions.latest,
-    )
-  }
-
-  claim if succeeds {
-    @has_published(old self, level_of(common_period(requests))) and @has_switched(old self, address)
-  } else {
-    Controller.publish never called and @versions.latest == old @versions.latest
-  }
-
-  claim if succeeds
-      and (old @devices)[address].steady.is_empty()
-      and requests is [only]
-      and only.replaced is none {
-    @reservation(address, only.transfer.endpoint) is some(granted)
-      and granted.phase < granted.period
-      and (old self).is_lightest(address, granted.slot())
-  }
-
-  claim if fails refusal {
-    identical(@devices, old @devices)
-      and (refusal is :bad_route or @is_fair_to_switch(refusal, address, kept, requests))
-  }
-
-  claim identical(@devices, (old @devices).with_item_at(address, @devices[address]))
-  claim @versions.keeps_edits_of(old @versions, none)
-  claim every cue: Cue {
-    cue.version > old @versions.latest or @versions.waiter(cue) == (old @versions).waiter(cue)
-  }
-
-  if not @devices[address].accepts_routes(requests) { fail :bad_route }
-  if @devices[address].waiting is not none { fail :change_waiting }
-
-  spec earlier = self
-  proof bookings_split(@devices[address].steady, kept)
-  outgoing = @devices[address].steady.filter(each => not kept[each.endpoint()])
-  old_turns = turns_of(outgoing)
-  @placed.clear()
-  @loads.subtract_all(old_turns)
-  proof lightest_has_most_room(earlier, address, @loads)
-  prove every frame in 0..@config.frames {
-    @config.budget - @loads.time_in(frame) == earlier.time_left(address, kept, frame)
-  }
-
-  {
-    place(edit @loads, edit @placed, @config.budget, requests)
-    find_descriptors(edit @pool, edit @tree, requests.size)
-  } catch refusal {
-    @loads.subtract_all(@placed)
-    @loads.add_all(old_turns)
-    proof reclaiming_is_sound(earlier, @tree, @pool)
-    fail refusal
-  }
-
-  cue = Cue { version: @versions.next(), level: level_of(common_period(requests)) }
-  incoming = install(edit @pool, edit @tree, requests, @placed, cue)
-  spec installed = (@tree, @pool)
-  proof grants_are_requests(incoming, requests, @placed, cue, address, kept)
-  proof switch_is_prepared(earlier, address, kept, incoming, cue, @tree, @pool)
-  proof settings_follow_switch(
-    earlier.devices[address].steady,
-    incoming,
-    requests,
-    @placed,
-    cue,
-    address,
-    kept,
-  )
-  proof route_survives_switch(earlier.devices[address].steady, incoming, requests, kept)
-  @devices[address].steady.retain(each => kept[each.endpoint()])
-  if cue.level == 0 {
-    // No later edit can overtake this one, so its old time is free at once.
-    retire(edit @pool, edit @tree, outgoing, cue.version)
-    @devices[address].steady += incoming
-    _ = @versions.publish()
-    proof switching_at_once_is_sound(
-      earlier,
-      address,
-      kept,
-      incoming,
-      @devices[address],
-      installed.0,
-      installed.1,
-      @tree,
-      @pool,
-    )
-  } else {
-    hand_over(edit @tree, outgoing, cue)
-    old_time = turns.excess(old_turns, @placed)
-    @loads.add_all(old_time)
-    @devices[address].waiting = Switch { cue, outgoing, incoming, old_time }
-    @versions.publish_waiting(cue.level, address)
-    proof waiting_is_sound(earlier, address, kept, @devices[address], installed.0, @tree, @pool)
-  }
-
-  // Each total fits beside the other devices' time, so the larger of the two does.
-  prove every frame in 0..@config.frames { @loads.time_in(frame) <= @config.budget }
-  prove every frame in 0..@config.frames {
-    @loads.time_in(frame) - time_taken(@devices[address], frame)
-      == @config.budget - earlier.time_for(address, frame)
-  }
-
-  proof totals_follow_edit(earlier.devices, address, @devices)
-}
-
 fn Timetable.granted(self, transfer: Transfer) -> Reservation {
   @reservation(transfer.address, transfer.endpoint) else panic("the stream has just been granted")
-}
-
-fn Timetable.check_address(self, address: Address) fails Refusal {
-  if address >= @devices.size { fail :bad_address }
-}
-
-fn Timetable.checked_period(self, period: Int) -> Period fails Refusal {
-  if period > @config.frames { fail :bad_period }
-  Period.of(period) else fail :bad_period
-}
-
-// Gives each request its time, one after another, and lists their turns in `placed`. If one finds
-// no room, those before it keep their time.
-fn place(edit loads: Loads, edit placed: List<Turn>, budget: FrameTime, requests: [Request])
-    fails Refusal {
-  proved require placed.is_empty()
-  proved require every frame in 0..loads.frames { loads.time_in(frame) <= budget }
-  claim are_placed(placed, requests) and succeeds == (placed.size == requests.size)
-  claim every frame in 0..loads.frames {
-    (old loads).time_in(frame) + total(placed, frame) == loads.time_in(frame) <= budget
-  }
-
-  claim if placed.size > 0 and requests.first() is some(first) and first.replaced is none {
-    (old loads).is_lightest(placed[0].slot)
-  }
-
-  claim if fails refusal {
-    refusal is :too_full(shortage)
-      and requests.get(placed.size) is some(next)
-      and is_shortage(
-        shortage,
-        next.transfer,
-        next.period,
-        loads.frames,
-        frame => budget - loads.time_in(frame),
-      )
-  }
-
-  for request in requests {
-    slot = find_room(loads, budget, request.transfer, request.period, request.preferred())
-    loads.add(slot, request.transfer.time())
-    placed.push(Turn { slot, time: request.transfer.time() })
-  }
-}
-
-// Picks the lightest slot within the preferred branch, or the lightest of all if that has no room.
-fn find_room(
-  loads: Loads,
-  budget: FrameTime,
-  transfer: Transfer,
-  period: Period,
-  preferred: Slot,
-) -> Slot fails Refusal {
-  spec time = transfer.time()
-  claim if succeeds {
-    result.period == period and loads.is_under(result, budget - time)
-  }
-
-  claim if succeeds {
-    every other: Slot {
-      every limit: Int {
-        if other.period == period and other.is_within(preferred) and loads.is_under(other, limit) {
-          loads.is_under(result, limit)
-        }
-      }
-    }
-  }
-
-  claim if fails refusal {
-    refusal is :too_full(shortage)
-      and shortage.endpoint == transfer.endpoint
-      and shortage.needed == time
-      and names_full_frames(
-        shortage.frames,
-        time,
-        loads.frames,
-        each => budget - loads.time_in(each),
-      )
-      and every slot: Slot {
-        slot.period != period or not loads.is_under(slot, budget - time)
-      }
-  }
-
-  for branch in [preferred, every_frame] {
-    lightest = loads.lightest(period, branch)
-    if lightest.busiest + transfer.time() <= budget { return lightest.slot }
-  }
-
-  fail :too_full(shortage_of(loads, budget, transfer.endpoint, transfer.time()))
-}
-
-fn find_descriptors(edit pool: Pool, edit tree: Tree, count: Size) fails Refusal {
-  proved require tree.is_sound() and pool.agrees_with(tree)
-  claim tree.is_sound() and pool.agrees_with(tree) and tree.has_only_unlinked(old tree)
-  claim pool.keeps_descriptors_of(old pool, tree) and pool.has_noted_frame(old pool)
-  claim every each: Descriptor {
-    tree.home(each) == (old tree).home(each)
-      or ((old pool).removal_of(each) is some(removal) and versions.is_running(removal.until, 0))
-  }
-
-  claim every each: Descriptor { not pool.is_free(each) or (old pool).is_out_of_reach(each) }
-  claim succeeds == (pool.free >= count)
-  claim if fails refusal { refusal is :no_descriptor }
-
-  pool.reclaim(edit tree)
-  if pool.free < count { fail :no_descriptor }
 }
