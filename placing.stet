@@ -2,6 +2,34 @@
 
 part of timetable
 
+// Gives the requests their time in place of the old turns, and makes sure that each can have a
+// descriptor. A refusal puts the loads back as they were, but leaves `placed` as it got to.
+fn reserve(
+  edit loads: Loads,
+  edit placed: List<Turn>,
+  edit pool: Pool,
+  edit tree: Tree,
+  budget: FrameTime,
+  old_turns: [Turn],
+  requests: [Request],
+) fails Refusal {
+  proved require tree.is_sound() and pool.agrees_with(tree)
+  proved require every frame in 0..loads.frames {
+    loads.time_in(frame) - total(old_turns, frame) <= budget
+  }
+
+  placed.clear()
+  loads.subtract_all(old_turns)
+  {
+    place(edit loads, edit placed, budget, requests)
+    find_descriptors(edit pool, edit tree, requests.size)
+  } catch refusal {
+    loads.subtract_all(placed)
+    loads.add_all(old_turns)
+    fail refusal
+  }
+}
+
 // Gives each request its time, one after another, and lists their turns in `placed`. If one finds
 // no room, those before it keep their time.
 fn place(edit loads: Loads, edit placed: List<Turn>, budget: FrameTime, requests: [Request])

@@ -45,79 +45,77 @@ fn Timetable.switch(edit self, address: Address, kept: EndpointSet, requests: [R
     cue.version > old @versions.latest or @versions.waiter(cue) == (old @versions).waiter(cue)
   }
 
-  if not @devices[address].accepts_routes(requests) { fail :bad_route }
-  if @devices[address].waiting is not none { fail :change_waiting }
+  @devices[address].check_switch(requests)
 
+  // The outgoing streams' time counts as free for the requests.
   spec earlier = self
   proof bookings_split(@devices[address].steady, kept)
+  proof outgoing_time_counts_as_free(earlier, address, kept)
   outgoing = @devices[address].steady.filter(each => not kept[each.endpoint()])
   old_turns = turns_of(outgoing)
-  @placed.clear()
-  @loads.subtract_all(old_turns)
-  proof lightest_has_most_room(earlier, address, @loads)
-  prove every frame in 0..@config.frames {
-    @config.budget - @loads.time_in(frame) == earlier.time_left(address, kept, frame)
-  }
-
-  {
-    place(edit @loads, edit @placed, @config.budget, requests)
-    find_descriptors(edit @pool, edit @tree, requests.size)
-  } catch refusal {
-    @loads.subtract_all(@placed)
-    @loads.add_all(old_turns)
+  reserve(
+    edit @loads,
+    edit @placed,
+    edit @pool,
+    edit @tree,
+    @config.budget,
+    old_turns,
+    requests,
+  ) catch refusal {
     proof reclaiming_is_sound(earlier, @tree, @pool)
     fail refusal
   }
 
+  // Nothing can be refused from here on.
   cue = Cue { version: @versions.next(), level: level_of(common_period(requests)) }
   incoming = install(edit @pool, edit @tree, requests, @placed, cue)
-  spec installed = (@tree, @pool)
-  proof grants_are_requests(incoming, requests, @placed, cue, address, kept)
-  proof switch_is_prepared(earlier, address, kept, incoming, cue, @tree, @pool)
-  proof settings_follow_switch(
-    earlier.devices[address].steady,
-    incoming,
-    requests,
-    @placed,
-    cue,
-    address,
-    kept,
-  )
-  proof route_survives_switch(earlier.devices[address].steady, incoming, requests, kept)
-  @devices[address].steady.retain(each => kept[each.endpoint()])
+  spec draft = Draft { address, kept, incoming, cue, links: @tree, pool: @pool }
+  proof installing_is_sound(earlier, draft, requests, @placed)
+
+  edit device = @devices[address]
+  device.steady.retain(each => kept[each.endpoint()])
   if cue.level == 0 {
-    // No later edit can overtake this one, so its old time is free at once.
-    retire(edit @pool, edit @tree, outgoing, cue.version)
-    @devices[address].steady += incoming
-    _ = @versions.publish()
-    proof switching_at_once_is_sound(
-      earlier,
-      address,
-      kept,
-      incoming,
-      @devices[address],
-      installed.0,
-      installed.1,
-      @tree,
-      @pool,
-    )
+    publish_at_once(edit @versions, edit @pool, edit @tree, outgoing)
+    device.steady += incoming
   } else {
-    hand_over(edit @tree, outgoing, cue)
-    old_time = turns.excess(old_turns, @placed)
-    @loads.add_all(old_time)
-    @devices[address].waiting = Switch { cue, outgoing, incoming, old_time }
-    @versions.publish_waiting(cue.level, address)
-    proof waiting_is_sound(earlier, address, kept, @devices[address], installed.0, @tree, @pool)
+    switch = Switch { cue, outgoing, incoming, old_time: turns.excess(old_turns, @placed) }
+    publish_waiting(edit @versions, edit @loads, edit @tree, address, switch)
+    device.waiting = switch
   }
 
-  // Each total fits beside the other devices' time, so the larger of the two does.
-  prove every frame in 0..@config.frames { @loads.time_in(frame) <= @config.budget }
-  prove every frame in 0..@config.frames {
-    @loads.time_in(frame) - time_taken(@devices[address], frame)
-      == @config.budget - earlier.time_for(address, frame)
-  }
+  proof publishing_is_sound(earlier, draft, @devices[address], @tree, @pool)
+  proof loads_follow_edit(earlier, address, @devices, @loads)
+}
 
-  proof totals_follow_edit(earlier.devices, address, @devices)
+fn Device.check_switch(self, requests: [Request]) fails Refusal {
+  if not @accepts_routes(requests) { fail :bad_route }
+  if @waiting is not none { fail :change_waiting }
+}
+
+// Publishes a switch that takes effect in the next frame. No later edit can overtake it, so its old
+// time stays free.
+fn publish_at_once(edit versions: Versions, edit pool: Pool, edit tree: Tree, outgoing: [Booking]) {
+  proved require tree.is_sound() and pool.agrees_with(tree) and can_retire(outgoing, pool, tree)
+
+  retire(edit pool, edit tree, outgoing, versions.next())
+  _ = versions.publish()
+}
+
+// Publishes a switch that waits for its cue. Its outgoing streams run until then, so it takes back
+// as much of their time as the incoming ones don't cover. Each total fits beside the other devices'
+// time, so the larger of the two does.
+fn publish_waiting(
+  edit versions: Versions,
+  edit loads: Loads,
+  edit tree: Tree,
+  address: Address,
+  switch: Switch,
+) {
+  proved require tree.is_sound()
+
+  hand_over(edit tree, switch.outgoing, switch.cue)
+  loads.add_all(switch.old_time)
+  versions.publish_waiting(switch.cue.level, address)
 }
 
 // Takes back the old time and the old descriptors of each switch that has taken effect.

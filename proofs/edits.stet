@@ -157,6 +157,23 @@ proof fn totals_follow_edit(earlier: [Device], address: Size, later: [Device]) {
       + descriptors_held(later[address])
 }
 
+// The loads stay right if they follow the edited device's own time, and keep to the budget.
+proof fn loads_follow_edit(bus: Timetable, address: Address, devices: [Device], loads: Loads) {
+  require address < bus.devices.size, address < devices.size
+  require identical(devices, bus.devices.with_item_at(address, devices[address]))
+  require every frame in 0..bus.config.frames { loads.time_in(frame) <= bus.config.budget }
+  require every frame in 0..bus.config.frames {
+    loads.time_in(frame) - time_taken(devices[address], frame)
+      == bus.config.budget - bus.time_for(address, frame)
+  }
+
+  claim every frame in 0..bus.config.frames {
+    loads.time_in(frame) == time_reserved(devices, frame) <= bus.config.budget
+  }
+
+  totals_follow_edit(bus.devices, address, devices)
+}
+
 proof fn holders_follow_edit(bus: Timetable, address: Size, edited: Device, each: Descriptor) {
   require address < bus.devices.size
 
@@ -338,35 +355,6 @@ spec fn is_prepared(bus: Timetable, incoming: [Booking], links: Tree, pool: Pool
   }
 }
 
-proof fn switch_is_prepared(
-  bus: Timetable,
-  address: Size,
-  kept: EndpointSet,
-  incoming: [Booking],
-  cue: Cue,
-  links: Tree,
-  pool: Pool,
-) {
-  require address < bus.devices.size and bus.devices[address].waiting is none
-  require is_prepared(bus, incoming, links, pool), are_incoming(incoming, address, kept, cue)
-
-  spec steady = bus.devices[address].steady
-  spec outgoing = rest_of(steady, kept)
-  claim can_retire(outgoing, pool, links)
-  claim every each: Descriptor {
-    not holds(incoming, each) or links.contents(each).from == cue
-  }
-
-  claim every each: Descriptor {
-    not holds(outgoing, each)
-      or (bus.is_endless(each) and bus.tree.contents(each).handover == no_handover)
-  }
-
-  parts_are_in(bus, address, kept, incoming, links, pool)
-  bookings_split(steady, kept)
-  descriptors_differ(outgoing, pool, links, address, no_handover)
-}
-
 // The kept bookings and the outgoing ones are still in the tree, and share no descriptor.
 proof fn parts_are_in(
   bus: Timetable,
@@ -397,74 +385,107 @@ proof fn parts_are_in(
   bookings_split(device.steady, kept)
 }
 
-proof fn switching_at_once_is_sound(
-  bus: Timetable,
-  address: Size,
+// A switch whose incoming bookings are installed but not yet published, with the tree and the pool
+// as they then stand.
+spec data Draft {
+  address: Address,
   kept: EndpointSet,
-  incoming: [Booking],
+  incoming: List<Booking>,
+  cue: Cue,
+  links: Tree,
+  pool: Pool,
+}
+
+proof fn installing_is_sound(bus: Timetable, draft: Draft, requests: [Request], placed: [Turn]) {
+  spec address = draft.address
+  spec kept = draft.kept
+  spec incoming = draft.incoming
+  spec cue = draft.cue
+
+  require address < bus.devices.size and bus.devices[address].waiting is none
+
+  spec steady = bus.devices[address].steady
+
+  require are_apart(requests, address, kept), are_on_route(requests, steady)
+  require are_placed(placed, requests), is_prepared(bus, incoming, draft.links, draft.pool)
+  require incoming.size == requests.size, are_grants(incoming, requests, placed, cue)
+
+  spec staying = kept_of(steady, kept)
+  spec outgoing = rest_of(steady, kept)
+  spec earlier = staying + outgoing
+  spec later = staying + incoming
+
+  // The new setting is what was asked for, on the old one's route.
+  claim are_incoming(incoming, address, kept, cue)
+  claim is_one_each(later) and is_outcome(later, steady, kept, requests, cue.version)
+  claim if incoming.first() is some(first) { entry_at(later, first.endpoint()) == first }
+  claim every endpoint: Endpoint { entry_at(earlier, endpoint) == entry_at(steady, endpoint) }
+  claim share_route(later, later) and share_route(earlier, later) and share_route(steady, later)
+
+  // It takes the time that was placed.
+  claim every frame: Size { time_of(incoming, frame) == total(placed, frame) }
+  claim every frame: Int {
+    time_of(later, frame) == time_of(staying, frame) + time_of(incoming, frame)
+  }
+
+  // The incoming descriptors begin at the cue, and the outgoing ones are ready to be stopped.
+  claim every each: Descriptor {
+    not holds(incoming, each) or draft.links.contents(each).from == cue
+  }
+
+  claim can_retire(outgoing, draft.pool, draft.links)
+  claim every each: Descriptor {
+    not holds(outgoing, each)
+      or (bus.is_endless(each) and bus.tree.contents(each).handover == no_handover)
+  }
+
+  grants_are_requests(incoming, requests, placed, cue, address, kept)
+  parts_are_in(bus, address, kept, incoming, draft.links, draft.pool)
+  bookings_split(steady, kept)
+  descriptors_differ(outgoing, draft.pool, draft.links, address, no_handover)
+  settings_follow_switch(steady, incoming, requests, placed, cue, address, kept)
+  route_survives_switch(steady, incoming, requests, kept)
+}
+
+proof fn publishing_is_sound(
+  bus: Timetable,
+  draft: Draft,
   edited: Device,
-  installed: Tree,
-  drawn: Pool,
   links: Tree,
   pool: Pool,
 ) {
+  spec address = draft.address
+  spec kept = draft.kept
+  spec incoming = draft.incoming
+  spec cue = draft.cue
+
   require address < bus.devices.size and bus.devices[address].waiting is none
 
   spec staying = kept_of(bus.devices[address].steady, kept)
   spec outgoing = rest_of(bus.devices[address].steady, kept)
-  spec latest = bus.versions.latest + 1
 
-  require is_prepared(bus, incoming, installed, drawn)
-  require are_incoming(incoming, address, kept, Cue { version: latest })
-  require are_ended(outgoing, latest, installed, links), are_retired(outgoing, latest, drawn, pool)
-  require edited.waiting is none, identical(edited.steady, staying + incoming)
+  require is_prepared(bus, incoming, draft.links, draft.pool)
+  require are_incoming(incoming, address, kept, cue), cue.version == bus.versions.latest + 1
+  require if edited.waiting is some(switch) {
+    identical(edited.steady, staying)
+      and switch.cue == cue
+      and identical(switch.outgoing, outgoing)
+      and identical(switch.incoming, incoming)
+      and are_handed_over(outgoing, cue, draft.links, links)
+      and identical(pool, draft.pool)
+  } else {
+    identical(edited.steady, staying + incoming)
+      and cue.level == 0
+      and are_ended(outgoing, cue.version, draft.links, links)
+      and are_retired(outgoing, cue.version, draft.pool, pool)
+  }
 
-  claim are_accounted_for(
-    bus.devices.with_item_at(address, edited),
-    links,
-    pool,
-    latest,
-    bus.versions.started,
-  )
+  spec devices = bus.devices.with_item_at(address, edited)
+  claim are_accounted_for(devices, links, pool, cue.version, bus.versions.started)
 
-  parts_are_in(bus, address, kept, incoming, installed, drawn)
+  parts_are_in(bus, address, kept, incoming, draft.links, draft.pool)
   bookings_join(staying, incoming)
-  bookings_stay(incoming, installed, links, address, no_handover)
-  editing_is_sound(bus, address, edited, links, pool, latest)
-}
-
-proof fn waiting_is_sound(
-  bus: Timetable,
-  address: Size,
-  kept: EndpointSet,
-  edited: Device,
-  installed: Tree,
-  links: Tree,
-  pool: Pool,
-) {
-  require address < bus.devices.size and bus.devices[address].waiting is none
-
-  spec latest = bus.versions.latest + 1
-
-  require identical(edited.steady, kept_of(bus.devices[address].steady, kept))
-  require edited.waiting is some(switch)
-    and switch.cue.version == latest
-    and identical(switch.outgoing, rest_of(bus.devices[address].steady, kept))
-    and is_prepared(bus, switch.incoming, installed, pool)
-    and are_incoming(switch.incoming, address, kept, switch.cue)
-    and are_handed_over(switch.outgoing, switch.cue, installed, links)
-
-  claim are_accounted_for(
-    bus.devices.with_item_at(address, edited),
-    links,
-    pool,
-    latest,
-    bus.versions.started,
-  )
-
-  switch = edited.waiting else return
-  parts_are_in(bus, address, kept, switch.incoming, installed, pool)
-  bookings_stay(edited.steady, installed, links, address, no_handover)
-  bookings_stay(switch.incoming, installed, links, address, no_handover)
-  editing_is_sound(bus, address, edited, links, pool, latest)
+  bookings_stay(staying, draft.links, links, address, no_handover)
+  bookings_stay(incoming, draft.links, links, address, no_handover)
+  editing_is_sound(bus, address, edited, links, pool, cue.version)
 }

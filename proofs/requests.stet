@@ -54,6 +54,24 @@ spec fn Request.longer_period(self) -> Int {
   if @replaced is some(slot) { max(slot.period, @period) } else { 1 }
 }
 
+// Once a device's outgoing time is taken off the loads, they say how much room its requests have.
+proof fn outgoing_time_counts_as_free(bus: Timetable, address: Address, kept: EndpointSet) {
+  require address < bus.devices.size and bus.devices[address].waiting is none
+
+  claim every others: Loads {
+    if others.frames == bus.config.frames
+        and (every frame in 0..others.frames {
+          bus.config.budget - others.time_in(frame) == bus.time_for(address, frame)
+        }) {
+      every slot: Slot {
+        not others.is_lightest(slot) or bus.is_lightest(address, slot)
+      }
+    }
+  } by {
+    if others.frames == bus.config.frames { lightest_has_most_room(bus, address, others) }
+  }
+}
+
 proof fn lightest_has_most_room(bus: Timetable, address: Address, others: Loads) {
   require others.frames == bus.config.frames
   claim if every frame in 0..others.frames {
