@@ -66,6 +66,7 @@ fn turns_of(bookings: [Booking]) -> List<Turn> {
   bookings.map(each => each.turn())
 }
 
+// Does the same as `loads.subtract_all(turns_of(bookings))`, but saves each leave an allocation.
 fn release_time(edit loads: Loads, bookings: [Booking]) {
   claim every frame in 0..loads.frames {
     loads.time_in(frame) == (old loads).time_in(frame) - time_of(bookings, frame)
@@ -145,13 +146,14 @@ fn retire(edit pool: Pool, edit tree: Tree, bookings: [Booking], until: Version)
   }
 }
 
-// Takes back descriptors that have handed over already.
-fn retire_replaced(edit pool: Pool, _tree: Tree, bookings: [Booking]) {
-  proved require pool.agrees_with(_tree) and can_retire(bookings, pool, _tree)
-  claim pool.agrees_with(_tree) and are_retired(bookings, 0, old pool, pool)
+// Takes back descriptors that have handed over already. They need no more writes, so the tree is
+// only there to prove that the pool still agrees with it.
+fn retire_replaced(edit pool: Pool, tree: ProofOnly<Tree>, bookings: [Booking]) {
+  proved require pool.agrees_with(tree) and can_retire(bookings, pool, tree)
+  claim pool.agrees_with(tree) and are_retired(bookings, 0, old pool, pool)
 
   for done, booking in bookings {
-    invariant pool.agrees_with(_tree) and are_retired(bookings[..done], 0, old pool, pool)
+    invariant pool.agrees_with(tree) and are_retired(bookings[..done], 0, old pool, pool)
 
     proof holds_one_more(bookings, done)
     pool.retire_replaced(booking.descriptor, booking.reservation.slot())

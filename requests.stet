@@ -9,6 +9,9 @@ type Request { transfer: Transfer, period: Period, replaced: Slot? }
 // Whether each endpoint is in the set.
 type EndpointSet = [Bool; 16]
 
+const no_endpoints: EndpointSet = [false; 16]
+const all_endpoints: EndpointSet = [true; 16]
+
 fn Timetable.check_address(self, address: Address) fails Refusal {
   if address >= @devices.size { fail :bad_address }
 }
@@ -23,7 +26,7 @@ fn address_of(streams: [Stream]) -> Address? {
   claim result == if is_setting(streams) { streams[0].transfer.address } else { none }
 
   address = (try streams.first()).transfer.address
-  var seen: EndpointSet = [false; 16]
+  var seen = no_endpoints
   for stream in streams {
     if stream.transfer.address != address or seen[stream.transfer.endpoint] { return none }
     seen[stream.transfer.endpoint] = true
@@ -43,7 +46,7 @@ fn Timetable.differences(self, streams: [Stream]) -> (EndpointSet, List<Request>
       and are_apart(result.1, streams[0].transfer.address, result.0)
   }
 
-  var kept = [false; 16], requests = List<Request>()
+  var kept = no_endpoints, requests = List<Request>()
   for done, stream in streams {
     invariant is_plan(@devices, streams[..done], kept, requests)
     invariant are_apart(requests, streams[0].transfer.address, kept)

@@ -157,7 +157,7 @@ fn Timetable.finish_switch(edit self, address: Address) {
   switch =
     @devices[address].waiting.take() else panic("a device that's listed as waiting has a switch")
   @loads.subtract_all(switch.old_time)
-  retire_replaced(edit @pool, @tree, switch.outgoing)
+  retire_replaced(edit @pool, proof_only(@tree), switch.outgoing)
   @versions.end_wait(switch.cue)
   @devices[address].steady += switch.incoming
   proof finishing_is_sound(earlier, address, @devices[address], @pool)

@@ -74,7 +74,8 @@ pub unique type Timetable {
   tree: Tree,
   pool: Pool,
   versions: Versions = Versions.new(),
-  // The turns that a request has placed so far. It's only a field so that its memory is reused.
+  // The turns that the latest switch placed. It's a field so that its memory is reused, and because
+  // `is_fair_to_switch` judges a `:too_full` by the turns that the refusal leaves here.
   placed: List<Turn> = [],
 }
   claim @devices.size == @config.addresses and @loads.frames == @config.frames
@@ -198,8 +199,8 @@ pub fn Timetable.join(edit self, transfer: Transfer, period: Int) -> Reservation
 
   request = Request { transfer, period: @checked_period(period), replaced: none }
   spec earlier = self
-  proof new_device_is_empty(earlier, transfer.address, [false; 16])
-  @switch(transfer.address, [false; 16], [request])
+  proof new_device_is_empty(earlier, transfer.address, no_endpoints)
+  @switch(transfer.address, kept: no_endpoints, requests: [request])
   proof lightest_stays(earlier, self, transfer.address)
   @granted(transfer)
 }
@@ -244,7 +245,7 @@ pub fn Timetable.change(edit self, transfer: Transfer, period: Int) -> Reservati
   previous = @reservation(transfer.address, transfer.endpoint) else fail :not_joined
   request = Request { transfer, period: @checked_period(period), replaced: previous.slot() }
 
-  var kept = [true; 16]
+  var kept = all_endpoints
   kept[transfer.endpoint] = false
   proof old_stream_decides_route(@devices[transfer.address], request)
   @switch(transfer.address, kept, [request])
