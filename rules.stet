@@ -590,14 +590,14 @@ spec fn Timetable.keeps_routes_of(self, earlier: Timetable) -> Bool {
   }
 }
 
-spec fn Timetable.keeps_settings_of(self, earlier: Timetable) -> Bool {
-  every address, device in @devices {
-    earlier.devices.get(address) is some(was) and identical(was.new_setting(), device.new_setting())
-  }
-}
-
+// Whether each device has the latest setting that it had, and is either untouched or no longer
+// waiting.
 spec fn Timetable.has_only_finished(self, earlier: Timetable) -> Bool {
-  every address: Address { @keeps_device_of(earlier, address) }
+  @devices.size == earlier.devices.size and every address, device in @devices {
+    was = earlier.devices[address]
+    identical(device.new_setting(), was.new_setting())
+      and (identical(device, was) or device.waiting is none)
+  }
 }
 
 // Whether the controller has said, during this call, that each earlier switch that still counts as

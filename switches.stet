@@ -121,13 +121,6 @@ fn publish_waiting(
 // Takes back the old time and the old descriptors of each switch that has taken effect.
 fn Timetable.finish_switches(edit self) {
   claim @has_only_finished(old self) and @versions.has_only_learned(old @versions)
-  claim @keeps_settings_of(old self)
-  claim every address: Address {
-    every endpoint: Endpoint {
-      @booking(address, endpoint) == (old self).booking(address, endpoint)
-    }
-  }
-
   claim every cue: Cue {
     @versions.waiter(cue) is none
       or (versions.is_ahead(cue) and not cue.has_come(@versions.started))
@@ -135,8 +128,7 @@ fn Timetable.finish_switches(edit self) {
 
   @versions.refresh()
   while @versions.find_started() is some(address) {
-    // Finishing a switch changes nobody's latest setting, and so nobody's speed or hubs.
-    invariant @has_only_finished(old self) and @keeps_settings_of(old self)
+    invariant @has_only_finished(old self)
     invariant every cue: Cue {
       @versions.waiter(cue) is none or cue.has_come(@versions.started) or versions.is_ahead(cue)
     }
@@ -147,7 +139,7 @@ fn Timetable.finish_switches(edit self) {
 
 fn Timetable.finish_switch(edit self, address: Address) {
   proved require awaited(@devices, address) is some(cue) and cue.has_come(@versions.started)
-  claim @has_only_finished(old self) and @keeps_settings_of(old self)
+  claim @has_only_finished(old self)
   claim every cue: Cue {
     @versions.waiter(cue) is none or (old @versions).waiter(cue) is not none
   }
