@@ -2,58 +2,6 @@
 
 part of timetable
 
-// Whether the requests are for different endpoints of one device, and none that it keeps.
-spec fn are_apart(requests: [Request], address: Address, kept: EndpointSet) -> Bool {
-  opaque
-  (every each in requests {
-    each.transfer.address == address and not kept[each.transfer.endpoint]
-  })
-    and every j in 0..requests.size {
-      every i in 0..j {
-        requests[i].transfer.endpoint != requests[j].transfer.endpoint
-      }
-    }
-}
-
-// Whether the requests have the same speed and hubs as each other, and as all of the setting.
-spec fn are_on_route(requests: [Request], setting: [Booking]) -> Bool {
-  opaque
-  every each in requests {
-    (every own in setting { is_same_route(each.transfer, own.reservation.transfer) })
-      and every other in requests { is_same_route(each.transfer, other.transfer) }
-  }
-}
-
-// Whether the later setting has what the earlier had at the kept endpoints, a booking of this
-// version for each request, and nothing else.
-spec fn is_outcome(
-  later: [Booking],
-  earlier: [Booking],
-  kept: EndpointSet,
-  requests: [Request],
-  version: Version,
-) -> Bool {
-  opaque
-  (every endpoint: Endpoint {
-    if kept[endpoint] {
-      entry_at(later, endpoint) == entry_at(earlier, endpoint)
-    } else {
-      entry_at(later, endpoint) is none or is_requested(requests, endpoint)
-    }
-  })
-    and every each in requests {
-      entry_at(later, each.transfer.endpoint)?.reservation is some(granted)
-        and granted.transfer == each.transfer
-        and granted.period == each.period
-        and granted.version == version
-    }
-}
-
-// The longer of a replaced stream's two periods. An added stream has none to wait for.
-spec fn Request.longer_period(self) -> Int {
-  if @replaced is some(slot) { max(slot.period, @period) } else { 1 }
-}
-
 // Once a device's outgoing time is taken off the loads, they say how much room its requests have.
 proof fn outgoing_time_counts_as_free(bus: Timetable, address: Address, kept: EndpointSet) {
   require address < bus.devices.size and bus.devices[address].waiting is none
