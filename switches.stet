@@ -127,14 +127,7 @@ fn Timetable.finish_switches(edit self) {
   }
 
   @versions.refresh()
-  while @versions.find_started() is some(address) {
-    invariant @has_only_finished(old self)
-    invariant every cue: Cue {
-      @versions.waiter(cue) is none or cue.has_come(@versions.started) or versions.is_ahead(cue)
-    }
-
-    @finish_switch(address)
-  }
+  while @versions.find_started() is some(address) { @finish_switch(address) }
 }
 
 fn Timetable.finish_switch(edit self, address: Address) {

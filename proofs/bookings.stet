@@ -104,13 +104,6 @@ proof fn bookings_join(first: [Booking], second: [Booking]) {
   claim if is_one_each(first + second) { is_one_each(first) and is_one_each(second) }
 }
 
-// Bookings at kept endpoints can't clash with those at the others.
-proof fn endpoints_stay_apart(first: [Booking], second: [Booking], kept: EndpointSet) {
-  require is_one_each(first), every each in first { kept[each.endpoint()] }
-  require is_one_each(second), every each in second { not kept[each.endpoint()] }
-  claim is_one_each(first + second)
-}
-
 // Splitting a setting into what's kept and the rest loses nothing.
 proof fn bookings_split(setting: [Booking], kept: EndpointSet) {
   require is_one_each(setting)

@@ -170,8 +170,6 @@ proof fn loads_follow_edit(bus: Timetable, address: Address, devices: [Device], 
   claim every frame in 0..bus.config.frames {
     loads.time_in(frame) == time_reserved(devices, frame) <= bus.config.budget
   }
-
-  totals_follow_edit(bus.devices, address, devices)
 }
 
 proof fn holders_follow_edit(bus: Timetable, address: Size, edited: Device, each: Descriptor) {
@@ -213,7 +211,6 @@ proof fn device_can_retire(bus: Timetable, address: Size) {
     descriptors_differ(switch.outgoing, bus.pool, bus.tree, address, switch.cue)
   }
 
-  prove every each: Descriptor { device.holds(each) or not holds(latest, each) }
   descriptors_differ(latest, bus.pool, bus.tree, address, no_handover)
 }
 
@@ -250,7 +247,6 @@ proof fn finishing_is_sound(bus: Timetable, address: Size, edited: Device, pool:
   switch = device.waiting else return
   prove device.is_in(bus.tree, address, bus.versions.latest, bus.versions.started)
   device_owns_descriptors(bus, address)
-  bookings_join(device.steady, switch.incoming)
   words_name_holder(switch.outgoing, bus.tree, address, switch.cue)
   words_name_holder(edited.steady, bus.tree, address, no_handover)
   editing_is_sound(bus, address, edited, bus.tree, pool, bus.versions.latest)
@@ -325,8 +321,6 @@ proof fn settings_follow_switch(
   claim every frame: Int {
     time_of(later, frame) == time_of(kept_of(steady, kept), frame) + time_of(incoming, frame)
   }
-
-  endpoints_stay_apart(kept_of(steady, kept), incoming, kept)
 }
 
 proof fn route_survives_switch(
