@@ -1,8 +1,10 @@
 # timetable
-The periodic schedule of a host controller driver, as a Stet package. It gives microphones, cameras and mice a repeating turn on one bus, picks phases that balance the load, and edits the schedule while the controller is following it.
+Microphones, cameras and mice that share a bus each need a turn at regular intervals. This Stet package is the part of a host controller driver that reserves those turns. It admits a device if there's time for it, spreads the load, and edits the schedule while the controller is following it. The controller is an invented one, which hardware.stet describes, and a simulator of it is included.
 
-## Using it
-Add it with `stet add PATH_TO_THIS_FOLDER bus/timetable`. This program runs on the simulated controller that comes with it:
+## Reserving turns
+The bus runs in *frames* of one millisecond, and the *budget* is how much of each frame may be reserved. A *transfer* is what a device does in one turn, at one of its *endpoints*, which are numbered from 0 to 15. A *stream* is a transfer that repeats once in each *period*. That's a number of frames, and is refused unless it's a power of two up to `Config.frames`, the length of the controller's repeating *frame list*. The package picks the stream's *phase*, which is the frame of each period in which the controller visits it. A device's *setting* is all its streams, with at most one at each endpoint.
+
+Add the package with `stet add PATH_TO_THIS_FOLDER bus/timetable`. This program admits a camera and a mouse, and runs two frames on the simulator. For real hardware, provide the `Controller` port yourself.
 
 ```stet
 import bus/timetable { Config, Stream, Timetable, Transfer }
@@ -35,116 +37,85 @@ a turn takes 109,000 ns, and these frames are too full: 0, 2, 4, 6, 8, 10, 12, 1
 [1, 2]
 ```
 
-A *stream* is a transfer and its period. A device's *setting* is all its streams, at most one for each endpoint from 0 to 15. A transfer that names no endpoint has 0.
-
-A device has one speed and one count of hubs, from its admission until it leaves, even at high speed, where hubs add no time. A change or a setting is refused with `:bad_route` if any of its streams differs from those, and so is a new device's setting if its streams differ from each other. A transfer that leaves out `hubs` has 0, so give them in every request. After a leave, the address can be used at once with any speed and hubs.
-
 | Call | What it does |
 |-|-|
-| `Timetable.new(config)` | Restarts the controller with an empty schedule. It's your duty to drop any earlier `Timetable`: using one writes over the new schedule, and devices lose their turns with no error. |
-| `join(transfer, period)` | Admits a device with one stream, in the phase whose busiest frame is lightest. The period is a power of two, in frames. |
-| `change(transfer, period)` | Replaces the stream at the transfer's endpoint, even with an equal one, and keeps the rest. |
-| `configure(streams)` | Gives a new or joined device its whole setting. Its `Grant` has the `reservations`, in the order given, and one new `version`. |
-| `leave(address)` | Ends all a device's streams in one frame, and cancels its waiting change or setting. All its time, and its address, can be given to another at once. |
-| `set_budget(budget)` | Sets how much of each frame may be reserved, from 0 to 1,000,000 ns. It's refused with `:over_budget` if any frame holds more than that. |
-| `reclaim()` | Takes back old time and removed descriptors as the controller moves on. Call it about once a frame. |
-| `has_taken_effect(version)` | Says whether the edit that returned this version has taken effect, even if later ones have overtaken it. A cancelled change or setting has once the leave has. Keep a device's old buffers until it's true. |
-| `period_for(interval)` | Rounds the interval that a device asks for down to a period. |
-| `reservation(address, endpoint = 0)`, `frame_times()`, `free_descriptors()` | Report a stream's latest grant, the time that's held, and what's left. |
+| `Timetable.new(config)` | It restarts the controller with an empty schedule. |
+| `join(transfer, period)` | It admits a device with one stream, in the phase whose busiest frame is lightest. |
+| `change(transfer, period)` | It swaps the stream at the transfer's endpoint for this one, even if they're equal, and keeps the rest. |
+| `configure(streams)` | It gives a new or joined device its whole setting, and returns the reservations in the order given. |
+| `leave(address)` | It ends all a device's streams in one frame. The device's time and address are free at once. |
+| `set_budget(budget)` | It sets the budget, from 0 to 1,000,000 ns, for the next frame on. |
+| `reclaim()` | It takes back what old streams held, as the controller moves on. |
+| `has_taken_effect(version)` | It says whether the edit that returned this version has taken effect. |
+| `period_for(interval)` | It rounds the interval that a device asks for down to a period. |
+| `reservation(address, endpoint = 0)`, `frame_times()`, `free_descriptors()` | They report a stream's latest grant, the time that's held in each frame, and the descriptors that are left. |
 
-No call waits for the controller, and no device waits for another. A join or a leave takes effect by the first frame that begins after the call returns. A change takes effect in a frame that's a multiple of both its periods, by the first such frame that begins after the call returns, and needs no further call.
+### Changing a device's streams
+In a new setting, a stream is *kept* if its endpoint already has the same transfer and period, and *replaced* if it has others. A stream at an unused endpoint is *added*, and an old one that the setting leaves out is *dropped*. A `change` replaces one stream. The old time of replaced and dropped streams counts as free for the new ones.
 
-Until then the change is *waiting*. The old reservation runs, the stream holds the longer of its old and new turns in each frame, and another change or setting for that device is refused with `:change_waiting`. The first request or `reclaim` after it takes effect finds the old time free. A change from period 1 to period 1 never counts as waiting.
+No call waits for the controller, and no device waits for another. A join or a leave takes effect by the first frame that begins after the call returns. A change or a setting takes effect all at once, by the first such frame whose number is a multiple of the old and new periods of every replaced stream. It needs no further call.
 
-A refused request fails with a `Refusal`. `:too_full` gives the stream's endpoint, and lists every frame that lacks room, with the time it has left. For a change, the stream's own old time counts as free.
+Until then it's *waiting*. The old setting runs, and in each frame the device holds the larger of its old and new totals. So if you shrink a stream to make room or to lower the budget, wait until `has_taken_effect` is true. An edit that replaces nothing, or only period 1 with period 1, never counts as waiting. A leave cancels its device's waiting edit, for which `has_taken_effect` then goes by the leave.
 
-For real hardware, provide the `Controller` port. hardware.stet describes the controller, its memory and its timings. `stet build demo/main.stet -o tmp/demo` builds a demo that draws each frame as devices come and go.
+### Refusals
+A request that can't be granted fails with a `Refusal`, and the old reservations go on working. refusals.stet lists all the reasons, and NOTES.md says which comes first. These are the main ones:
+- `:too_full` means that a stream has no room in any phase. It gives the endpoint, and each frame that lacks room, with the time that it has left.
+- `:over_budget` means that some frames hold more than a new budget. It lists them, and its `needed` is the lowest budget that would be granted.
+- `:change_waiting` means that the device's last change or setting is still waiting.
+- `:bad_route` means that a device's streams would differ in speed or count of hubs, from each other or from those that it was admitted with.
 
-### One `Timetable` for each run of each controller
-**A `Timetable` doesn't outlive a restart.** If you stop and start the controller yourself, as for a suspend or a reset, it goes back to version 0. If you go on with the same `Timetable`, its devices keep their time but aren't visited, and no call gives an error. `has_taken_effect` can go back to false, and a later edit may wake some streams and leave others silent. To bring the devices back:
-1. Replace it, with `bus = Timetable.new(bus.config)`. That keeps the latest budget, and itself stops and starts the controller, with an empty schedule.
-2. Call `configure` for each device, with its latest setting. It's admitted as a new device, so it may get other phases, and on a crowded bus it may be refused.
-3. Forget the old reservations and versions. The new `Timetable` numbers its own from 1.
+## Your duties
+- **Call `reclaim` about once a frame.**
+- **Keep a device's old buffers** until `has_taken_effect` is true of its change, setting or leave.
+- **Give the device's speed and hubs in every request.** A transfer that leaves out `hubs` or `endpoint` has 0 for it.
+- **Drop any earlier `Timetable`** when you make a new one. Using it writes over the new schedule, and devices lose their turns with no error.
+- **Use each `Timetable` only with the controller that it was made with.** With two buses, make every call inside its own bus's `with Controller`, even `reclaim` and `has_taken_effect`. Nothing checks that. A request under the wrong one writes over that bus's schedule, where devices can lose their turns and frames can go over their budget.
+- **Make a new `Timetable` if you restart the controller,** as for a suspend or a reset. With the old one, devices keep their time but aren't visited, and no call gives an error. `bus = Timetable.new(bus.config)` keeps the latest budget. Then call `configure` for each device, and forget the old reservations and versions. Each device is admitted afresh, so it may get other phases, or be refused on a crowded bus.
 
-**It's your duty to use each `Timetable` only with the controller that it was made with.** Nothing checks that, so with two buses, make every call inside its own bus's `with Controller`, even `reclaim` and `has_taken_effect`. A request under the other one can be granted, and then writes over that bus's schedule. Devices there can lose their turns, and its frames can go over their budget, with no error. The request's own bus never gets the edit.
-
-### Choosing `Config.descriptors`
-Allow one for each stream that can be on the bus at once, and then add spares. A request that finds too few free is refused with `:no_descriptor`.
+## Choosing `Config.descriptors`
+A *descriptor* is a stream's entry in the controller's memory. Allow one for each stream that can be on the bus at once, and then add spares. A request that finds too few free is refused with `:no_descriptor`.
 - **Each added or replaced stream needs a free descriptor,** and those that the same request gives up don't count. So even shrinking a stream needs a spare, and a setting that replaces three streams needs three. The default of 256 leaves none once 128 devices have two streams each, and then waiting doesn't help.
-- **Removed ones only come back as the controller moves on and `reclaim` is called.** The descriptor of a replaced, dropped or ended stream is out of use until that edit has taken effect, which can take as long as the frame list. It's back after two more calls of `reclaim`, in different frames. So allow for all the streams that can be removed in that time. A request that gets as far as looking for descriptors counts as such a call.
+- **Removed ones only come back as the controller moves on.** A replaced, dropped or ended stream's descriptor is out of use until that edit has taken effect, which can take as long as the frame list. It's back after two more calls of `reclaim`, in different frames, and a request that gets as far as looking for descriptors counts as such a call. Allow for all the streams that can be removed in that time.
 
-### Switching a setting
-A stream that matches its endpoint's latest grant, in transfer and period, is *kept*, with its whole reservation and its descriptor. One that differs is *replaced*, one at an unused endpoint is *added*, and an old one that's left out is *dropped*.
-- **Phases.** The old time of replaced and dropped streams counts as free. Replaced and added streams are placed one at a time, as a change or a join would place them: period 1 first, then the longer turn, then the lower endpoint. No other arrangement is tried.
-- **Timing.** The whole setting takes effect in one frame, a multiple of the old and new periods of every replaced stream. It waits for that frame as a change does. The old setting runs, and in each frame the device holds the larger of its old and new totals. If it replaces nothing, or only period 1 with period 1, it never counts as waiting.
-- **Refusals.** The first that applies is given: `:bad_setting` (no streams, more than one address, or an endpoint twice), `:bad_address`, `:bad_period`, `:bad_route`, `:change_waiting`, `:too_full` and `:no_descriptor`. A shortage is for the first stream that finds no room, with the free times as they stood when it was tried. Each replaced or added stream needs a free descriptor.
+## Limits
+- A stream can't be dropped while its device's change or setting waits, except by a leave.
+- A device that's alone on the bus can be refused its own earlier setting, since its new phases depend on its present ones. It can leave and then ask again.
+- One edit may write every link of the frame list, whether the bus is nearly empty or busy. With 2,048 devices in 1,024 frames, one period-1 change made 1,031 stores.
+- One `reclaim` after many leaves may write the whole frame list for each of them.
+- Without `reclaim`, even an empty bus can refuse a device for lack of descriptors.
+- Any request may allocate memory, and so may a `reclaim` that finds that a change or a setting has taken effect.
 
-### Setting the budget
-A new budget applies from the first frame that begins after `set_budget` returns. `config.budget` gives it at once, and every later request goes by it. The call makes no version, needs no descriptor, and moves or drops nobody. A higher budget, or the same one, is always granted.
-
-`:over_budget` holds an `Overload`. Its `needed` is the busiest frame's total, which is the lowest budget that would have been granted. Its `frames` lists each `frame` that's over the budget that was asked for, in order, with its `total`.
-
-A device whose change or setting is waiting counts for the larger of its old and new totals, since the old one still runs. So if you shrink a stream to make room, lower the budget once `has_taken_effect` is true. That needs no `reclaim`.
-
-## How it works
-- **The tree.** A frame's links lead from its longest period to its shortest, so a stream has one descriptor however many frames it's in, and there are no placeholders (tree.stet).
-- **Live edits.** Each descriptor says at which versions of the schedule it begins and ends, and the controller only moves to a new version between frames. One register write publishes an edit, so no frame sees half of one (hardware.stet).
-- **Waiting changes.** The controller keeps a running version for each power of two, which only moves on in the frames that are multiples of it. A change's two descriptors go by the one for its longer period, so it waits for its own frame while other edits pass it (versions.stet).
-- **Settings.** All of a setting's new descriptors begin, and all its old ones stop, at the same running version, so no frame can have some of each (bookings.stet). A join and a change are switched by the same code. The extra time that a waiting device holds is kept as a short list of repeating turns, and not for each frame (turns.stet).
-- **Reuse.** A removed descriptor is unlinked once its removal has taken effect, and is free once that frame has too (pool.stet).
-- **Balance.** A second tree holds the loads, so finding the lightest phase takes one step for each doubling of the period (loads.stet).
-
-In bench/main.stet, a rate change takes 0.4 to 0.8 us with anything from 4 to 65,536 devices, and a setting about as much for each stream that it replaces, apart from the hardware's own delays. Granting a budget takes about 10 ns, apart from any old time that it frees. Listing 1,024 full frames in a refusal takes 3 us. On a nearly empty bus, one edit may write every link of the frame list. Any request may allocate memory, and so may a `reclaim` that finds a change has taken effect.
+In bench/main.stet, a change takes 0.4 to 0.8 us with anything from 4 to 65,536 devices, and a setting about as much for each stream that it replaces. That leaves out the hardware's own delays.
 
 ## What's proved
-These hold for every `Config` and any sequence of calls. The claims are in timetable.stet and rules.stet, and beside the code that they're about. proofs/ has the lemmas.
+These hold for every `Config` and any sequence of calls.
+- **Visits.** A frame that begins between calls visits each stream that's in force and due exactly once, and no other. Those visits fit the latest budget that was granted.
+- **Settings.** What's in force for a device is the whole of its latest setting or, while that waits, the whole of the one before. It waits only for the periods of its replaced streams.
+- **Frames under way.** A call leaves the turns of a frame that began before it as they were, unless the controller has said that it has moved on.
+- **Descriptors.** A descriptor is linked after each call, until the controller has said that it has ended or been replaced. Once unlinked, it's neither freed nor changed until the frame counter has moved on. None is lost or given to two devices.
+- **Grants.** A granted join, change or setting records just what was asked for. Kept streams and other devices have the reservations that they had. A join gets a phase with as much room as any, a device keeps its speed and hubs, and a joined device is never refused when it leaves.
+- **Refusals.** A refused request publishes nothing, and changes no reservation or visit. The reason for refusing a join, a change, a setting or a budget is true, and `:too_full` and `:over_budget` list exactly the frames at fault. A setting's `:too_full` goes by the phases that its earlier streams were given, and the choice of those is only tested.
+- **The budget.** A budget is granted just when no frame holds more than it, and setting it disturbs nobody. `frame_times` gives the time that's held, and each request or `reclaim` frees the old time of the edits that the controller says have taken effect.
+- **Answers.** If `has_taken_effect` says yes, the controller has reached that edit, or the leave that cancelled it. If it says no, it hadn't when the call began. `period_for` gives the longest period that fits.
+- **The order of writes.** A descriptor is whole before any link leads to it, and an edit is published after the call's last write. Only `Timetable.new` stops the controller, and it clears the frame list before starting it.
 
-**Visits and the budget**
-- After each call, a frame's links in the shared memory lead to an end. Whichever waiting changes and settings have taken effect, a frame that begins then visits each stream that's in force and due exactly once, and no other. Those visits fit the latest budget that was granted.
-- What's in force for a device is the whole of its latest setting, unless its own change or setting is still waiting, and then it's the whole of the one before. No other device's edit comes into it.
-- No call changes the turns of a frame that began before it, unless the controller has said that it has moved past that frame's versions.
-- The old descriptors of a change or a setting all stop just where its new ones all begin. That goes by the longest old or new period of a replaced stream, and by no kept, added or dropped stream.
-- If `has_taken_effect` says yes, the controller has reached that edit, or the leave that cancelled it. If it says no, it hadn't when the call began. Once a stream's latest grant has taken effect, no older one is in force.
-
-**Descriptors**
-- After each call, a descriptor is still linked, unless the controller has said that it has ended or been replaced. Once unlinked, it's neither freed nor changed until the controller's frame counter has moved on.
-- No free descriptor is linked, and none is lost or given to two devices.
-
-**Requests**
-- A refused request publishes nothing, and leaves every reservation and its visits as they were. The only time that it frees is the old time of changes and settings that have taken effect.
-- A join, a change or a setting that's granted records what was asked for, and publishes just one version. No request alters another device's reservations, and a change keeps its own device's other streams.
-- From its admission until it leaves, all of a device's streams have the same speed and hubs, including the old ones of a waiting change or setting. A change gets `:bad_route` just when its endpoint has a stream, its period is allowed, and its speed or hubs differ from that stream's.
-- After a setting, the device has just those streams, and their reservations come back in the order given. A kept one has the reservation and the descriptor that it had.
-- Each request and each `reclaim` asks the controller about the waiting changes and settings. Only those that haven't taken effect go on holding their old time, or cause a `:change_waiting` refusal.
-- A join or a change is only refused for a reason that's true. `:too_full` means that no phase has room, and it lists just the frames that are too full, in order, with the time that each has left.
-- A setting is refused for the first reason that applies, though it's only tested that `:too_full` comes before `:no_descriptor`.
-- A setting's `:too_full` names the first stream, in the order above, that has no room beside those already placed, and lists its frames as a join's does. Which phases the earlier streams were given is only tested.
-- A join gets a phase with as much room as any. No device can join at an address that has a stream. A device is never refused when it leaves, and then has no streams.
-- A budget is granted just when no frame holds more than it, and so always if it's no lower than the last. `:over_budget` gives the busiest frame's total, and lists just the frames that are over, in order, with their totals.
-- A granted budget is in `config` at once. A refused one leaves `config` as it was, and so does every other call. Either way, `set_budget` writes nothing to the shared memory, publishes nothing, takes no descriptor and changes no reservation.
-- `frame_times` gives the time that's held in each frame. A waiting device counts for the larger of its old and new totals, and still does after its change has taken effect, until the next request or `reclaim`.
-- `period_for` gives the longest period that fits both the interval and the frame list.
-
-**The order of writes**
-- A descriptor's words are all written, with no provisional values, before any link to it. Linking or unlinking it writes only a link's final value. A version is published after the call's last write.
-- No write makes a descriptor begin, end or hand over at a version that's already published, even for a moment.
-- `Timetable.new` stops the controller, clears the whole frame list, and only then starts it. No other call stops it.
-
-### Where the proofs stop
-- They're about the memory between calls, and the order of the writes. They don't follow a controller that's partway through a frame while the driver writes. For example, they would let a call unlink a running stream's descriptor and link it again. So it's only tested that such a frame keeps the rules.
-- They take the controller to work as hardware.stet says, and nothing else to write its memory, such as an earlier `Timetable` or another bus's. They also take every call to reach the same controller, and nothing else to restart it.
-- They speak of the versions that the controller is running, and not of frame numbers. That it moves on in the frames that hardware.stet gives, and never goes back, is taken on trust.
-- They count time by `Transfer.time`. It's proved that a transfer survives being packed into its descriptor, but its timings are only tested. The speed and hubs that a device is admitted with are taken on trust.
-- They don't show that a call returns. Indexes and arithmetic that aren't proved safe are checked at run time, and so is running out of version numbers.
+The proofs are about the memory between calls, and the order of the writes. They don't follow a controller that's partway through a frame while the driver writes. They take it on trust that you keep to your duties, that nothing else writes the memory, and that the controller works as hardware.stet says. They don't show that a call returns, since some indexes and arithmetic are checked at run time, as is running out of version numbers.
 
 ## What's only tested
-- While edits overlap the controller's walk, each stream is visited exactly once in each period, no device runs part of a setting, no frame goes over its budget, and no descriptor is reused within reach.
-- Each edit takes effect in the frame that's given above, whatever other devices do. `has_taken_effect` is true from that frame on, and the old transfers are never carried out again.
-- A removed descriptor does come back, without waiting for another device's change. The proof of a `:no_descriptor` refusal only says that too few were free.
-- Every write falls within `Config.memory_words()`.
-- A replaced stream stays in step with its old phase if there's room, and takes the lightest such phase. A setting's added stream takes the lightest of all, and a granted setting's streams are placed in the order above. Ties go as NOTES.md says.
-- A refusal's text is true. Those of `:too_full` and `:over_budget` are checked on examples, and the others on random requests between frames.
-- A new `Timetable` brings a device back after a restart, and two buses that each use their own controller keep their own schedules.
-- The simulator.
+- While edits overlap a frame, each stream is still visited exactly once in each period, no device runs part of a setting, no frame goes over its budget, and no descriptor is reused within the controller's reach.
+- Each edit takes effect in the frame that's given above. `has_taken_effect` is true from that frame on, and the old transfers are never carried out again.
+- A removed descriptor does come back, without waiting for another device.
+- The phases of a change or a setting are chosen as NOTES.md says, and so are ties. A lack of time is named before a lack of descriptors.
+- `Transfer.time` gives the right times, and every write falls within `Config.memory_words()`.
+- A refusal's text is true.
+- A new `Timetable` brings devices back after a restart, and two buses keep their own schedules.
+- The simulator behaves as hardware.stet says.
 
-tests/live.tests checks random requests against a plain model, on every length of frame list from 1 to 32,768, with the controller running on by a random amount between any two of the driver's calls to it. Half of its runs keep setting the budget, and check each frame against the one that applied when it began. The model works out each edit's frame from that device's own calls. In each frame that an edit overlaps, it also follows every other way that the controller's reads could have fallen among that frame's writes. It has up to 8 devices, each with any of the 16 endpoints. Each is admitted at any of the three speeds, behind up to two hubs, and sometimes asks for others. Above 16 frames, it makes only twelve runs for each length. test/largest.stet checks the visits and the budget with 65,536 devices in 32,768 frames, editing between frames. test/largest_settings.stet does that with 16 streams for each device.
+tests/live.tests checks random requests from up to 8 devices against a plain model, while the controller runs on between any two of the driver's steps. It covers every length of frame list, though with only twelve runs for each above 16. The scripts in test/ check 65,536 devices in 32,768 frames, editing between frames.
+
+## Where things are
+Each edit is written as part of a new version of the schedule, which one register write publishes. The controller only moves to a new version between frames, so no frame sees half an edit.
+- timetable.stet has the public calls and their claims. rules.stet has the main guarantee and the claims' terms, and proofs/ has the lemmas.
+- A request is planned in requests.stet, gets its time in placing.stet, and is carried out in switches.stet. bookings.stet records what each device has.
+- tree.stet links the descriptors, and pool.stet takes removed ones back. loads.stet counts each frame's time, and versions.stet follows the edits that are waiting.
+- `stet build demo/main.stet -o tmp/demo` builds a demo that draws each frame as devices come and go.
